@@ -1,0 +1,25 @@
+# Notes
+
+## Open questions
+- **Which supplier is "the first"?** It could be a fixed one, or whichever a core went to first. The
+  program takes the stricter reading, a fixed one. So a deposit at the second supplier can expire
+  while a core goes to the first, even at a reduced value.
+- **What if the first supplier holds no deposit for a core?** Having no match isn't a refusal, so the
+  program asks the first supplier, and waits for its "no" before it goes to the second.
+- **What is a damaged or expired match worth?** The spec only says less than full value. The program
+  claims half for either and a quarter for both, rounded down to the cent.
+- **What are the suppliers' APIs?** The spec gives none, so both are taken to speak one that this
+  project defines.
+
+## Rules that must always hold
+1. No core is in two live claims, and no deposit is either. A claim's line is live from the moment
+   it's written until the supplier rejects or withdraws it.
+2. The second supplier never hears of a core until the first has said that it won't take it. Silence,
+   a timeout or an error isn't a refusal.
+3. A damaged core or an expired deposit is never claimed at full value, and a sound core on time is
+   never claimed for less.
+4. A core is only matched to a deposit on the same part or an interchangeable one, and the deposit
+   that's about to expire goes first.
+5. No claim that a supplier may have received is forgotten, whatever crashes or times out.
+6. A packing slip lists exactly the cores that the supplier accepted.
+7. Every difference between the credits received and those expected is shown.
