@@ -1,0 +1,39 @@
+// The things that the store keeps track of: worn parts, and the deposits that they can reclaim.
+import time
+
+// The first supplier has first refusal on every core.
+pub type Supplier = first | second
+
+// A part number, or the tag on a core. It's kept in capitals, so that typing it in another case
+// doesn't make it another part.
+pub type Code = Text where is_code(it)
+
+fn is_code(text: Str) -> Bool {
+  not text.is_empty() and text.bytes.all(byte => byte is ' '..='~' and byte is not 'a'..='z')
+}
+
+// Reads a code as it was typed or scanned.
+pub fn read_code(text: Str) -> Code? { Code.of(text.trim().upper_ascii()) }
+
+pub type Condition = sound | damaged
+
+// A worn part. Its tag is the label that the store puts on this one unit.
+pub data Core { tag: Code, part: Code, condition: Condition }
+
+pub type Money = Decimal(2)
+
+// The upper bound only keeps totals from overflowing.
+pub type DepositAmount = Money where 0 < it <= 1_000_000
+
+// The reference is the supplier's own name for the deposit, such as an invoice and line number.
+pub data DepositId { supplier: Supplier, reference: Text }
+
+// What the store paid on top of one rebuilt part. It's refunded in full up to and including the day
+// `return_by`.
+pub data Deposit { id: DepositId, part: Code, amount: DepositAmount, return_by: time.Date }
+
+pub fn Deposit.is_expired(self, today: time.Date) -> Bool { today > @return_by }
+
+expect read_code(" al-1042 ") == "AL-1042"
+expect read_code(" ") is none
+expect read_code("AL\t1042") is none
