@@ -1,4 +1,5 @@
 // The things that the store keeps track of: worn parts, and the deposits that they can reclaim.
+import json { Json }
 import time
 
 // The first supplier has first refusal on every core.
@@ -18,7 +19,7 @@ pub fn read_code(text: Str) -> Code? { Code.of(text.trim().upper_ascii()) }
 pub type Condition = sound | damaged
 
 // A worn part. Its tag is the label that the store puts on this one unit.
-pub data Core { tag: Code, part: Code, condition: Condition }
+pub data Core is Json { tag: Code, part: Code, condition: Condition }
 
 pub type Money = Decimal(2)
 

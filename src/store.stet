@@ -1,0 +1,30 @@
+// Keeps the ledger in a file.
+import error
+import io
+import json
+import ./ledger { Ledger }
+
+pub type Store { folder: Path }
+
+pub fn Store.new(folder: Path) -> Store { Store { folder } }
+
+pub fn Store.load(self) -> Ledger {
+  saved = io.read(@ledger_file()) catch io.Error { reason: :missing, .. } { return Ledger() }
+  decode(saved)
+}
+
+// Applies `action` to the ledger and saves it, while other runs wait. Nothing is saved if it fails.
+pub fn Store.change<T: Owned, E>(self, action: fn(edit Ledger) -> T fails E) -> T {
+  io.make_folders(@folder)
+  _lock = io.lock("{@folder}/")
+  var books = @load()
+  outcome = action(edit books)
+  io.save(@ledger_file(), json.encode(books))
+  outcome
+}
+
+fn Store.ledger_file(self) -> Path { "{@folder}/ledger.json" }
+
+fn decode(saved: [u8]) -> Ledger {
+  json.decode_saved<Ledger>(saved) catch e { fail error.other("the ledger is damaged: {e}") }
+}
