@@ -1,9 +1,13 @@
 // Everything that the store has on record. The fields can only be changed in this module.
 import json { Json }
-import ./parts { Code, Core }
+import ./parts { Code, Core, Deposit, DepositId }
 
-pub type Ledger { pub readonly cores: Map<Code, Core> = Map() }
+pub type Ledger {
+  pub readonly cores: Map<Code, Core> = Map(),
+  pub readonly deposits: Map<DepositId, Deposit> = Map(),
+}
   claim every tag, core in @cores { core.tag == tag }
+  claim every id, deposit in @deposits { deposit.id == id }
 
 pub Ledger is Json { is_saved = true }
 
@@ -43,3 +47,15 @@ pub fn Ledger.discard(edit self, tag: Code) {
 
 // Returns the cores that are waiting to be claimed, in the order they were scanned.
 pub fn Ledger.shelf(self) -> List<Core> { @cores.values() }
+
+// ## Deposits
+
+// Adds a deposit or corrects it. Returns false if it's on record just like this already.
+pub fn Ledger.record_deposit(edit self, deposit: Deposit) -> Bool {
+  if @deposits.get(deposit.id) == deposit { return false }
+  @deposits[deposit.id] = deposit
+  true
+}
+
+// Returns the deposits that are waiting for a core.
+pub fn Ledger.open_deposits(self) -> List<Deposit> { @deposits.values() }

@@ -5,6 +5,9 @@ import cli
 import error
 import io
 import system
+import time
+import zone
+import ./imports
 import ./ledger
 import ./parts { Code, Core }
 import ./reports
@@ -20,7 +23,9 @@ Options is cli.Cli { folder as "--data FOLDER", command as "COMMAND" }
 
 type Command =
   | scan(tag: Text, part: Text, ScanOptions)  // put a core on the shelf
+  | scan_batch(file: cli.File)                // put the cores in a CSV file on the shelf
   | discard(tag: Text)                        // forget a core that's scrapped or wrongly scanned
+  | purchases(file: cli.File)                 // record the deposits in a CSV file
   | status                                    // list what's on record
 
 data ScanOptions is cli.Cli {
@@ -39,7 +44,9 @@ fn main() -> u8 {
   run(store, options.command) catch failure {
     return match failure {
       Refused(refused) => report(exit_refused, refused.message)
+      imports.BadFile(bad) => report(exit_refused, "nothing was imported: {bad.message}")
       ledger.Conflict(conflict) => report(exit_refused, "{conflict}")
+      zone.UnknownZone(e) => report(exit_cannot_run, "{e}")
       io.Error(e) => report(exit_cannot_run, "{e}")
       error.Error(e) => report(exit_cannot_run, e.operator_message())
     }
@@ -55,13 +62,19 @@ fn report(exit_code: u8, message: Str) -> u8 {
 fn run(store: Store, command: Command) {
   match command {
     :scan(tag, part, options) => scan(store, tag, part, options.damaged)
+    :scan_batch(file) => scan_batch(store, file.path())
     :discard(tag) => discard(store, code_argument(tag))
-    :status => io.write_stdout(reports.status(store.load()))
+    :purchases(file) => import_purchases(store, file.path())
+    :status => io.write_stdout(reports.status(store.load(), today(local_zone())))
   }
 }
 
+fn local_zone() -> zone.Zone { zone.local(system.time_zone()) }
+
+fn today(local: zone.Zone) -> time.Date { local.to_local(Clock.now()).date }
+
 fn code_argument(text: Str) -> Code {
-  parts.read_code(text) else fail Refused { message: "a tag or part number has to be plain ASCII" }
+  parts.read_code(text) else fail Refused { message: parts.code_rule }
 }
 
 fn scan(store: Store, tag: Str, part: Str, is_damaged: Bool) {
@@ -76,7 +89,35 @@ fn scan(store: Store, tag: Str, part: Str, is_damaged: Bool) {
   Console.print("{verb} {core.tag}, a {core.condition.name} {core.part}.")
 }
 
+fn scan_batch(store: Store, file: Path) {
+  cores = imports.read_scans(io.read_text(file))
+  added = store.change((edit books) => {
+    var count = 0
+    for core in cores {
+      if books.scan(core) { count += 1 }
+    }
+
+    count
+  })
+
+  Console.print("Cores: {added} new, {cores.size - added} already scanned.")
+}
+
 fn discard(store: Store, tag: Code) {
   store.change((edit books) => books.discard(tag))
   Console.print("Discarded {tag}.")
+}
+
+fn import_purchases(store: Store, file: Path) {
+  deposits = imports.read_purchases(io.read_text(file))
+  changed = store.change((edit books) => {
+    var count = 0
+    for deposit in deposits {
+      if books.record_deposit(deposit) { count += 1 }
+    }
+
+    count
+  })
+
+  Console.print("Deposits: {changed} new or corrected, {deposits.size - changed} unchanged.")
 }

@@ -14,6 +14,11 @@ fn cores(arguments: Str) -> Text {
   ran.stdout
 }
 
+fn buy(rows: [Str]) -> Text {
+  write_file("purchases.csv", "supplier,reference,part,deposit,return_by\n{rows.join("\n")}")
+  cores("purchases purchases.csv")
+}
+
 fn refusal(message: Str) -> CommandResult {
   CommandResult { exit_code: 1, stderr: "cores: {message}\n" }
 }
@@ -68,5 +73,43 @@ test "whatever fails, a scan is saved whole or not at all" {
   at_the_store(() => {
     _ = cores("scan T1 ALT-1")
     check_all_or_nothing("scan T2 ALT-1", reads: ["status"])
+  })
+}
+
+test "a batch is scanned whole or not at all" {
+  at_the_store(() => {
+    _ = cores("scan T1 ALT")
+    write_file("batch.csv", "tag,part,condition\nT2,ALT,sound\nT1,ALT,damaged\n")
+    expect run_command("scan-batch batch.csv") == refusal("T1 is already the tag of a sound ALT")
+
+    write_file("batch.csv", "tag,part,condition\nT2,ALT,sound\nT1,ALT,sound\n")
+    expect cores("scan-batch batch.csv") == "Cores: 1 new, 1 already scanned.\n"
+    expect run_command("scan-batch missing.csv").exit_code == 2
+  })
+}
+
+// ## Purchases
+
+test "importing purchases again adds and corrects deposits, and doubles none" {
+  at_the_store(() => {
+    _ = buy(["first,D1,ALT,80,2027-03-31", "second,D2,STR,45,2027-03-02"])
+    expect buy([
+      "first,D1,ALT,80,2027-03-31", "second,D2,STR,54,2027-03-02", "first,D3,ALT,9.5,2027-02-28",
+    ]) == "Deposits: 2 new or corrected, 1 unchanged.\n"
+    expect cores("status").contains("""
+      Open deposits: 3
+      Supplier  Reference  Part  Deposit  Return by   Note
+      first     D3         ALT      9.50  2027-02-28  expired
+      second    D2         STR     54.00  2027-03-02  1 day left
+      first     D1         ALT     80.00  2027-03-31  30 days left
+      """)
+  })
+}
+
+test "a deposit expires by the store's own calendar" {
+  at_the_store(() => {
+    _ = buy(["first,D1,ALT,80,2027-02-28"])
+    expect cores("status").contains("expired")
+    expect cores("TZ=HST10 status").contains("0 days left")
   })
 }

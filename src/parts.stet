@@ -9,6 +9,8 @@ pub type Supplier = first | second
 // doesn't make it another part.
 pub type Code = Text where is_code(it)
 
+pub const code_rule: Str = "a tag or part number has to be plain ASCII, and can't be blank"
+
 fn is_code(text: Str) -> Bool {
   not text.is_empty() and text.bytes.all(byte => byte is ' '..='~' and byte is not 'a'..='z')
 }
@@ -27,11 +29,11 @@ pub type Money = Decimal(2)
 pub type DepositAmount = Money where 0 < it <= 1_000_000
 
 // The reference is the supplier's own name for the deposit, such as an invoice and line number.
-pub data DepositId { supplier: Supplier, reference: Text }
+pub data DepositId is Json { supplier: Supplier, reference: Text }
 
 // What the store paid on top of one rebuilt part. It's refunded in full up to and including the day
 // `return_by`.
-pub data Deposit { id: DepositId, part: Code, amount: DepositAmount, return_by: time.Date }
+pub data Deposit is Json { id: DepositId, part: Code, amount: DepositAmount, return_by: time.Date }
 
 pub fn Deposit.is_expired(self, today: time.Date) -> Bool { today > @return_by }
 

@@ -1,4 +1,5 @@
 // The pages that are printed from the ledger.
+import time
 import unicode { Align }
 import ./ledger { Ledger }
 
@@ -7,12 +8,32 @@ pub fn columns(headings: List<Text>, rows: List<List<Text>>, alignments: [Align]
   unicode.format_table([headings] + rows, alignments)
 }
 
-pub fn status(books: Ledger) -> Text { shelf_section(books) }
+pub fn status(books: Ledger, today: time.Date) -> Text {
+  [shelf_section(books), deposits_section(books, today)].join("\n")
+}
 
 fn shelf_section(books: Ledger) -> Text {
   var rows = List<List<Text>>()
   for core in books.shelf() { rows.push([core.tag, core.part, core.condition.name]) }
   section("Cores on the shelf", ["Tag", "Part", "Condition"], rows)
+}
+
+fn deposits_section(books: Ledger, today: time.Date) -> Text {
+  var rows = List<List<Text>>()
+  for deposit in books.open_deposits().sorted_by(deposit => deposit.return_by) {
+    days_left = time.days_between(today, deposit.return_by)
+    rows.push([
+      deposit.id.supplier.name,
+      deposit.id.reference,
+      deposit.part,
+      "{deposit.amount}",
+      "{deposit.return_by}",
+      if deposit.is_expired(today) { "expired" } else { "{days_left.with_noun("day")} left" },
+    ])
+  }
+
+  headings: List<Text> = ["Supplier", "Reference", "Part", "Deposit", "Return by", "Note"]
+  section("Open deposits", headings, rows, [:left, :left, :left, :right])
 }
 
 fn section(

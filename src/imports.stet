@@ -1,0 +1,70 @@
+// Reads the CSV files that the store's other systems export.
+import csv
+import time
+import ./parts { Code, Condition, Core, Deposit, DepositAmount, DepositId, Supplier }
+
+pub data BadFile { message: Text }
+
+data ScanRow is csv.Csv { tag: Text, part: Text, condition: Condition }
+
+// Reads a handheld scanner's batch.
+pub fn read_scans(text: Str) -> List<Core> {
+  var cores = List<Core>()
+  each_row<ScanRow>(text, (row, line) => {
+    cores.push(Core {
+      tag: code(row.tag, line),
+      part: code(row.part, line),
+      condition: row.condition,
+    })
+  })
+
+  cores
+}
+
+data PurchaseRow is csv.Csv {
+  supplier: Supplier,
+  reference: Text,
+  part: Text,
+  deposit: DepositAmount,
+  return_by: time.Date,
+}
+
+// Reads one deposit from each row. A repeated reference is refused, since it may stand for a second
+// unit whose deposit would otherwise be lost.
+pub fn read_purchases(text: Str) -> List<Deposit> {
+  var deposits = Map<DepositId, Deposit>()
+  each_row<PurchaseRow>(text, (row, line) => {
+    if row.reference.is_empty() { fail bad_line(line, "the reference is blank") }
+    id = DepositId { supplier: row.supplier, reference: row.reference }
+    if deposits.has(id) { fail bad_line(line, "{id.reference} is listed twice") }
+    deposits[id] = Deposit {
+      id,
+      part: code(row.part, line),
+      amount: row.deposit,
+      return_by: row.return_by,
+    }
+  })
+
+  deposits.values()
+}
+
+fn each_row<Row: csv.Csv + Owned>(text: Str, handle: fn(Row, Int) fails BadFile) {
+  {
+    var reader = csv.named_reader(text, ',')
+    while reader.next() {
+      handle(reader.decode<Row>(csv.RecordOptions { trim_cells: true }), reader.line)
+    }
+  } catch failure {
+    fail match failure {
+      csv.ParseError(e) => BadFile { message: "{e}" }
+      csv.RecordError(e) => BadFile { message: "{e}" }
+      BadFile(bad) => bad
+    }
+  }
+}
+
+fn code(cell: Str, line: Int) -> Code {
+  parts.read_code(cell) else fail bad_line(line, parts.code_rule)
+}
+
+fn bad_line(line: Int, problem: Str) -> BadFile { BadFile { message: "line {line}: {problem}" } }

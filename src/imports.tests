@@ -1,0 +1,46 @@
+import ./samples { deposit }
+
+fn purchases_problem(rows: Str) -> Text {
+  _ = read_purchases("supplier,reference,part,deposit,return_by\n{rows}") catch bad {
+    return bad.message
+  }
+
+  "no problem"
+}
+
+test "purchases are read by column name, and other columns are ignored" {
+  text = "part,clerk,supplier,reference,return_by,deposit\r\n alt ,Ann,second,D1,2027-03-31,80\r\n"
+  expect read_purchases(text) == [deposit("D1", supplier: :second)]
+}
+
+test "a bad purchase is reported with its line" {
+  row = each(
+    "third,D2,ALT,80,2027-03-31",
+    "first,,ALT,80,2027-03-31",
+    "first,D2,,80,2027-03-31",
+    "first,D2,ALT,0,2027-03-31",
+    "first,D2,ALT,-80,2027-03-31",
+    "first,D2,ALT,80.005,2027-03-31",
+    "first,D2,ALT,1000000.01,2027-03-31",
+    "first,D2,ALT,80,2027-02-30",
+    "first,D2,ALT,80",
+    "first,D1,ALT,80,2027-03-31",
+  )
+  expect purchases_problem("first,D1,ALT,80,2027-03-31\n{row}\n").contains("line 3")
+}
+
+test "the two suppliers may use the same reference" {
+  expect purchases_problem("first,D1,A,1,2027-03-31\nsecond,D1,A,1,2027-03-31\n") == "no problem"
+}
+
+test "a scan has to say whether the core is damaged" {
+  expect read_scans("tag,part,condition\nt1,alt,damaged\n")
+    == [Core { tag: "T1", part: "ALT", condition: :damaged }]
+  expect read_scans("tag,part,condition\nT1,ALT,\n") fails BadFile { .. }
+  expect read_scans("tag,part\nT1,ALT\n") fails BadFile { .. }
+}
+
+test "no text makes a reader panic" (text: Text) {
+  _ = purchases_problem(text)
+  _ = read_scans("tag,part,condition\n{text}") catch _ { return }
+}
