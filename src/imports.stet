@@ -1,6 +1,7 @@
 // Reads the CSV files that the store's other systems export.
 import csv
 import time
+import ./interchange { Interchange }
 import ./parts { Code, Condition, Core, Deposit, DepositAmount, DepositId, Supplier }
 
 pub data BadFile { message: Text }
@@ -46,6 +47,25 @@ pub fn read_purchases(text: Str) -> List<Deposit> {
   })
 
   deposits.values()
+}
+
+data InterchangeRow is csv.Csv { group: Text, part: Text }
+
+pub fn read_interchange(text: Str) -> Interchange {
+  var group_of = Map<Code, Text>()
+  each_row<InterchangeRow>(text, (row, line) => {
+    if row.group.is_empty() { fail bad_line(line, "the group is blank") }
+    part = code(row.part, line)
+    if group_of.get(part) is some(earlier) and earlier != row.group {
+      fail bad_line(line, "{part} is already in the group {earlier}")
+    }
+
+    group_of[part] = row.group
+  })
+
+  // An empty table replaces the old one, so a file that's empty by accident mustn't pass for one.
+  if text.is_blank() { fail bad_line(1, "the headings are missing") }
+  Interchange { group_of }
 }
 
 fn each_row<Row: csv.Csv + Owned>(text: Str, handle: fn(Row, Int) fails BadFile) {

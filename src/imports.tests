@@ -40,6 +40,20 @@ test "a scan has to say whether the core is damaged" {
   expect read_scans("tag,part\nT1,ALT\n") fails BadFile { .. }
 }
 
+test "a part can be in only one group" {
+  expect read_interchange("group,part\nG,a1\nG,A2\nG,A1\n").allows("A1", "A2")
+  expect read_interchange("group,part\nG,A1\nH,a1\n") fails BadFile {
+    message: "line 3: A1 is already in the group G",
+  }
+
+  expect read_interchange("group,part\n,A1\n") fails BadFile { .. }
+}
+
+test "a table can be emptied, but not by an empty file" {
+  expect read_interchange("group,part\n").group_of.is_empty()
+  expect read_interchange("") fails BadFile { .. }
+}
+
 test "no text makes a reader panic" (text: Text) {
   _ = purchases_problem(text)
   _ = read_scans("tag,part,condition\n{text}") catch _ { return }

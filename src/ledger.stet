@@ -1,10 +1,12 @@
 // Everything that the store has on record. The fields can only be changed in this module.
 import json { Json }
-import ./parts { Code, Core, Deposit, DepositId }
+import ./interchange { Interchange }
+import ./parts { Code, Core, Deposit, DepositId, Supplier }
 
 pub type Ledger {
   pub readonly cores: Map<Code, Core> = Map(),
   pub readonly deposits: Map<DepositId, Deposit> = Map(),
+  interchanges: Map<Supplier, Interchange> = Map(),
 }
   claim every tag, core in @cores { core.tag == tag }
   claim every id, deposit in @deposits { deposit.id == id }
@@ -59,3 +61,13 @@ pub fn Ledger.record_deposit(edit self, deposit: Deposit) -> Bool {
 
 // Returns the deposits that are waiting for a core.
 pub fn Ledger.open_deposits(self) -> List<Deposit> { @deposits.values() }
+
+// ## Interchange tables
+
+pub fn Ledger.interchange(self, supplier: Supplier) -> Interchange {
+  @interchanges.get(supplier) else Interchange {}
+}
+
+pub fn Ledger.replace_interchange(edit self, supplier: Supplier, take latest: Interchange) {
+  @interchanges[supplier] = latest
+}

@@ -9,7 +9,7 @@ import time
 import zone
 import ./imports
 import ./ledger
-import ./parts { Code, Core }
+import ./parts { Code, Core, Supplier }
 import ./reports
 import ./store { Store }
 
@@ -23,10 +23,11 @@ Options is cli.Cli { folder as "--data FOLDER", command as "COMMAND" }
 
 type Command =
   | scan(tag: Text, part: Text, ScanOptions)  // put a core on the shelf
-  | scan_batch(file: cli.File)                // put the cores in a CSV file on the shelf
-  | discard(tag: Text)                        // forget a core that's scrapped or wrongly scanned
-  | purchases(file: cli.File)                 // record the deposits in a CSV file
-  | status                                    // list what's on record
+  | scan_batch(file: cli.File)  // put the cores in a CSV file on the shelf
+  | discard(tag: Text)  // forget a core that's scrapped or wrongly scanned
+  | purchases(file: cli.File)  // record the deposits in a CSV file
+  | interchange(supplier: Supplier, file: cli.File)  // replace a supplier's interchange table
+  | status  // list what's on record
 
 data ScanOptions is cli.Cli {
   damaged: Bool,  // the core is cracked, seized or incomplete
@@ -65,6 +66,7 @@ fn run(store: Store, command: Command) {
     :scan_batch(file) => scan_batch(store, file.path())
     :discard(tag) => discard(store, code_argument(tag))
     :purchases(file) => import_purchases(store, file.path())
+    :interchange(supplier, file) => import_interchange(store, supplier, file.path())
     :status => io.write_stdout(reports.status(store.load(), today(local_zone())))
   }
 }
@@ -120,4 +122,11 @@ fn import_purchases(store: Store, file: Path) {
   })
 
   Console.print("Deposits: {changed} new or corrected, {deposits.size - changed} unchanged.")
+}
+
+fn import_interchange(store: Store, supplier: Supplier, file: Path) {
+  latest = imports.read_interchange(io.read_text(file))
+  store.change((edit books) => books.replace_interchange(supplier, latest))
+  size = latest.group_of.size.with_noun("part number")
+  Console.print("The {supplier.name} supplier's table now has {size}.")
 }

@@ -113,3 +113,17 @@ test "a deposit expires by the store's own calendar" {
     expect cores("TZ=HST10 status").contains("0 days left")
   })
 }
+
+// ## Interchange tables
+
+test "each supplier's interchange table is replaced by itself" {
+  at_the_store(() => {
+    write_file("table.csv", "group,part\nG,A1\nG,A2\n")
+    expect cores("interchange second table.csv")
+      == "The second supplier's table now has 2 part numbers.\n"
+    write_file("table.csv", "group,part\nG,B1\n")
+    expect cores("interchange first table.csv")
+      == "The first supplier's table now has 1 part number.\n"
+    expect run_command("interchange third table.csv").exit_code == 2
+  })
+}
