@@ -1,28 +1,68 @@
 // Everything that the store has on record. The fields can only be changed in this module.
 import json { Json }
+import time
+import ./claims { Answer, Claim, Line, Outcome }
 import ./interchange { Interchange }
 import ./parts { Code, Core, Deposit, DepositId, Supplier }
+import ./pricing { Offer }
 
 pub type Ledger {
   pub readonly cores: Map<Code, Core> = Map(),
   pub readonly deposits: Map<DepositId, Deposit> = Map(),
   interchanges: Map<Supplier, Interchange> = Map(),
+  pub readonly claims: List<Claim> = [],
+  // The lines of every claim, oldest first. None is ever removed.
+  pub readonly lines: List<Line> = [],
+  // The position of the live line that holds each core, and each deposit.
+  core_holders: Map<Code, Size> = Map(),
+  deposit_holders: Map<DepositId, Size> = Map(),
 }
   claim every tag, core in @cores { core.tag == tag }
   claim every id, deposit in @deposits { deposit.id == id }
+  claim every at, filed in @claims { filed.number == at + 1 }
+
+  // A live line is the one holder of its core and its deposit, and has them as they're on record.
+  claim every at, line in @lines {
+    if line.is_live() {
+      @core_holders.get(line.offer.core.tag) == at
+        and @deposit_holders.get(line.offer.deposit.id) == at
+        and @cores.get(line.offer.core.tag) == line.offer.core
+        and @deposits.get(line.offer.deposit.id) == line.offer.deposit
+    }
+  }
+
+  // Nothing stays held once its line has been rejected or withdrawn.
+  claim every tag, at in @core_holders {
+    at < @lines.size and @lines[at].is_live() and @lines[at].offer.core.tag == tag
+  }
+  claim every id, at in @deposit_holders {
+    at < @lines.size and @lines[at].is_live() and @lines[at].offer.deposit.id == id
+  }
 
 pub Ledger is Json { is_saved = true }
 
 pub fn Ledger.new() -> Ledger { Ledger {} }
 
+pub proof fn nothing_is_claimed_twice(books: Ledger, a: Size, b: Size) {
+  require a < b < books.lines.size, books.lines[a].is_live(), books.lines[b].is_live()
+  claim books.lines[a].offer.core.tag != books.lines[b].offer.core.tag
+  claim books.lines[a].offer.deposit.id != books.lines[b].offer.deposit.id
+}
+
 // Why a change was refused.
-pub type Conflict = tag_in_use(Core) | unknown_tag(Code)
+pub type Conflict =
+  | tag_in_use(Core)
+  | unknown_tag(Code)
+  | core_claimed(Code)
+  | deposit_claimed(DepositId)
 
 pub Conflict is Shown {
   fn text(self) -> Text {
     match self {
       :tag_in_use(core) => "{core.tag} is already the tag of a {core.condition.name} {core.part}"
       :unknown_tag(tag) => "no core has the tag {tag}"
+      :core_claimed(tag) => "{tag} is in a live claim"
+      :deposit_claimed(id) => "the deposit {id.reference} is in a live claim, so it can't change"
     }
   }
 }
@@ -44,23 +84,29 @@ pub fn Ledger.scan(edit self, core: Core) -> Bool {
 // Forgets a core that was scrapped, or scanned by mistake.
 pub fn Ledger.discard(edit self, tag: Code) {
   if not @cores.has(tag) { fail Conflict.unknown_tag(tag) }
+  if @core_holders.has(tag) { fail Conflict.core_claimed(tag) }
   @cores.retain((other, _) => other != tag)
 }
 
 // Returns the cores that are waiting to be claimed, in the order they were scanned.
-pub fn Ledger.shelf(self) -> List<Core> { @cores.values() }
+pub fn Ledger.shelf(self) -> List<Core> {
+  @cores.values().filter(core => not @core_holders.has(core.tag))
+}
 
 // ## Deposits
 
 // Adds a deposit or corrects it. Returns false if it's on record just like this already.
 pub fn Ledger.record_deposit(edit self, deposit: Deposit) -> Bool {
   if @deposits.get(deposit.id) == deposit { return false }
+  if @deposit_holders.has(deposit.id) { fail Conflict.deposit_claimed(deposit.id) }
   @deposits[deposit.id] = deposit
   true
 }
 
 // Returns the deposits that are waiting for a core.
-pub fn Ledger.open_deposits(self) -> List<Deposit> { @deposits.values() }
+pub fn Ledger.open_deposits(self) -> List<Deposit> {
+  @deposits.values().filter(deposit => not @deposit_holders.has(deposit.id))
+}
 
 // ## Interchange tables
 
@@ -70,4 +116,60 @@ pub fn Ledger.interchange(self, supplier: Supplier) -> Interchange {
 
 pub fn Ledger.replace_interchange(edit self, supplier: Supplier, take latest: Interchange) {
   @interchanges[supplier] = latest
+}
+
+// ## Claims
+
+// Starts a claim that holds the offers' cores and deposits. The matcher only proposes the offers,
+// and each is checked here.
+pub fn Ledger.open_claim(
+  edit self,
+  key: Str,
+  supplier: Supplier,
+  today: time.Date,
+  offers: [Offer],
+) -> Claim {
+  opened = Claim { number: @claims.size + 1, key, supplier, date: today }
+  @claims.push(opened)
+  for offer in offers { @add_line(opened, offer) }
+  opened
+}
+
+fn Ledger.add_line(edit self, opened: Claim, offer: Offer) {
+  require offer.deposit.id.supplier == opened.supplier, offer.date == opened.date
+  require @cores.get(offer.core.tag) == offer.core, not @core_holders.has(offer.core.tag)
+  require @deposits.get(offer.deposit.id) == offer.deposit,
+    not @deposit_holders.has(offer.deposit.id)
+  require @interchange(opened.supplier).allows(offer.core.part, offer.deposit.part)
+
+  @core_holders[offer.core.tag] = @lines.size
+  @deposit_holders[offer.deposit.id] = @lines.size
+  @lines.push(Line { claim_number: opened.number, offer })
+}
+
+// Records the supplier's answer, and frees the cores and deposits of the lines that it didn't
+// accept.
+pub fn Ledger.settle(edit self, number: Size, answer: Answer) {
+  require 1 <= number <= @claims.size, @claims[number - 1].state is :unanswered
+
+  @claims[number - 1].state = answer.state()
+  for at in 0..@lines.size {
+    if @lines[at].claim_number == number and @lines[at].outcome is :unanswered {
+      @settle_line(at, answer.outcome(@lines[at].offer.core.tag))
+    }
+  }
+}
+
+fn Ledger.settle_line(edit self, at: Size, outcome: Outcome) {
+  require at < @lines.size, @lines[at].outcome is :unanswered
+
+  @lines[at].outcome = outcome
+  if not @lines[at].is_live() {
+    _ = @core_holders.swap_remove(@lines[at].offer.core.tag)
+    _ = @deposit_holders.swap_remove(@lines[at].offer.deposit.id)
+  }
+}
+
+pub fn Ledger.lines_of(self, number: Size) -> List<Line> {
+  @lines.filter(line => line.claim_number == number)
 }

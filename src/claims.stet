@@ -1,0 +1,54 @@
+// A claim asks one supplier to refund some deposits. It has a line for each core.
+import json { Json }
+import time
+import ./parts { Code, Supplier }
+import ./pricing { Offer }
+
+// The store knows a claim by its number, and the supplier by its key. The key is random, so that a
+// ledger restored from a backup can't give a new claim the name of an old one.
+pub data Claim is Json {
+  number: Size,
+  key: Text,
+  supplier: Supplier,
+  date: time.Date,
+  state: State = :unanswered,
+}
+
+// The supplier may or may not have received an unanswered claim. `rma` is its number for the return
+// of the cores that it accepted.
+pub type State = unanswered | decided(rma: Text) | withdrawn
+
+pub data Line is Json { claim_number: Size, offer: Offer, outcome: Outcome = :unanswered }
+
+pub type Outcome = unanswered | accepted | rejected(Reason) | withdrawn
+
+// Only `core_refused` is a refusal of the core. The others turn down one match.
+pub table Reason | description: Str {
+  core_refused   | "core refused"
+  wrong_part     | "wrong part for this deposit"
+  deposit_closed | "deposit unknown or already refunded"
+  other          | "no known reason"
+}
+
+// A live line holds its core and its deposit, so that no other line can use them.
+pub fn Line.is_live(self) -> Bool { @outcome is :unanswered | :accepted }
+
+// A supplier's final word on a claim. The verdicts are by the cores' tags.
+pub type Answer = decided(rma: Text, verdicts: Map<Code, Verdict>) | withdrawn
+
+pub type Verdict = accepted | rejected(Reason)
+
+pub fn Answer.outcome(self, tag: Code) -> Outcome {
+  :decided(_, verdicts) = self else return :withdrawn
+  match verdicts.get(tag) else panic("an answer has a verdict for each line of its claim") {
+    :accepted => :accepted
+    :rejected(reason) => :rejected(reason)
+  }
+}
+
+pub fn Answer.state(self) -> State {
+  match self {
+    :decided(rma, _) => :decided(rma)
+    :withdrawn => :withdrawn
+  }
+}

@@ -1,0 +1,47 @@
+import ./claims { Verdict }
+import ./samples { core, day, deposit }
+
+// Returns a ledger in which claim 1 offers T1 for D1 and T2 for D2, and has no answer yet.
+fn with_one_claim() -> Ledger {
+  var books = Ledger(), offers = List<Offer>()
+  for n in 1..=2 {
+    _ = books.scan(core("T{n}"))
+    _ = books.record_deposit(deposit("D{n}"))
+    offers.push(Offer(core("T{n}"), deposit("D{n}"), day(0)))
+  }
+
+  _ = books.open_claim("key", :first, day(0), offers)
+  books
+}
+
+fn decision(first: Verdict, second: Verdict) -> Answer {
+  :decided("RMA-1", Map.of_pairs([("T1", first), ("T2", second)]))
+}
+
+test "an unanswered claim holds its cores and deposits" {
+  var books = with_one_claim()
+  expect books.shelf().is_empty() and books.open_deposits().is_empty()
+  expect books.discard("T1") fails :core_claimed("T1")
+  expect books.record_deposit(deposit("D1", amount: 99)) fails :deposit_claimed(_)
+  expect not books.record_deposit(deposit("D1")) and not books.scan(core("T1"))
+}
+
+test "a rejected line frees its core and deposit, and an accepted one doesn't" {
+  var books = with_one_claim()
+  books.settle(1, decision(:accepted, :rejected(:wrong_part)))
+  expect books.shelf() == [core("T2")] and books.open_deposits() == [deposit("D2")]
+  expect books.lines_of(1).map(line => line.outcome) == [:accepted, :rejected(:wrong_part)]
+}
+
+test "a withdrawn claim frees everything" {
+  var books = with_one_claim()
+  books.settle(1, :withdrawn)
+  expect books.shelf().size == 2 and books.open_deposits().size == 2
+}
+
+test "a saved ledger that breaks a rule isn't read" {
+  saved = json.encode(with_one_claim())
+  expect json.try_decode<Ledger>(saved) == with_one_claim()
+  expect json.try_decode<Ledger>(saved.replace("sound", "damaged")) is none
+  expect json.try_decode<Ledger>(saved.replace("T2", "T1")) is none
+}
