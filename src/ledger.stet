@@ -16,6 +16,8 @@ pub type Ledger {
   // The position of the live line that holds each core, and each deposit.
   core_holders: Map<Code, Size> = Map(),
   deposit_holders: Map<DepositId, Size> = Map(),
+  // A refusal is of the core as it was described, so it doesn't pass to a corrected scan.
+  pub readonly refused_by_first: Set<Core> = Set(),
 }
   claim every tag, core in @cores { core.tag == tag }
   claim every id, deposit in @deposits { deposit.id == id }
@@ -37,6 +39,14 @@ pub type Ledger {
   }
   claim every id, at in @deposit_holders {
     at < @lines.size and @lines[at].is_live() and @lines[at].offer.deposit.id == id
+  }
+
+  // The second supplier's claims only have cores that the first has refused.
+  claim every line in @lines {
+    if line.offer.deposit.id.supplier is :second { @refused_by_first.has(line.offer.core) }
+  }
+  claim every method except [settle, settle_line, record_refusal] {
+    identical(@refused_by_first, old @refused_by_first)
   }
 
 pub Ledger is Json { is_saved = true }
@@ -141,6 +151,7 @@ fn Ledger.add_line(edit self, opened: Claim, offer: Offer) {
   require @deposits.get(offer.deposit.id) == offer.deposit,
     not @deposit_holders.has(offer.deposit.id)
   require @interchange(opened.supplier).allows(offer.core.part, offer.deposit.part)
+  require @may_offer(offer.core, opened.supplier)
 
   @core_holders[offer.core.tag] = @lines.size
   @deposit_holders[offer.deposit.id] = @lines.size
@@ -151,6 +162,12 @@ fn Ledger.add_line(edit self, opened: Claim, offer: Offer) {
 // accept.
 pub fn Ledger.settle(edit self, number: Size, answer: Answer) {
   require 1 <= number <= @claims.size, @claims[number - 1].state is :unanswered
+
+  // A core only comes to count as refused if the answer says that it is.
+  claim every core in @refused_by_first {
+    (old @refused_by_first).has(core)
+      or (answer is :decided(_, verdicts) and verdicts.get(core.tag) == :rejected(:core_refused))
+  }
 
   @claims[number - 1].state = answer.state()
   for at in 0..@lines.size {
@@ -164,12 +181,26 @@ fn Ledger.settle_line(edit self, at: Size, outcome: Outcome) {
   require at < @lines.size, @lines[at].outcome is :unanswered
 
   @lines[at].outcome = outcome
+  offer = @lines[at].offer
   if not @lines[at].is_live() {
-    _ = @core_holders.swap_remove(@lines[at].offer.core.tag)
-    _ = @deposit_holders.swap_remove(@lines[at].offer.deposit.id)
+    _ = @core_holders.swap_remove(offer.core.tag)
+    _ = @deposit_holders.swap_remove(offer.deposit.id)
+  }
+
+  if outcome is :rejected(:core_refused) and offer.deposit.id.supplier is :first {
+    _ = @refused_by_first.add(offer.core)
   }
 }
 
 pub fn Ledger.lines_of(self, number: Size) -> List<Line> {
   @lines.filter(line => line.claim_number == number)
 }
+
+// ## First refusal
+
+pub fn Ledger.may_offer(self, core: Core, supplier: Supplier) -> Bool {
+  supplier is :first or @refused_by_first.has(core)
+}
+
+// Records that the first supplier was asked about a core outside any claim, and won't take it.
+pub fn Ledger.record_refusal(edit self, core: Core) { _ = @refused_by_first.add(core) }

@@ -45,3 +45,19 @@ test "a saved ledger that breaks a rule isn't read" {
   expect json.try_decode<Ledger>(saved.replace("sound", "damaged")) is none
   expect json.try_decode<Ledger>(saved.replace("T2", "T1")) is none
 }
+
+test "only a refusal of the core itself lets it go to the second supplier" {
+  var books = with_one_claim()
+  expect not books.may_offer(core("T1"), :second)
+
+  reason = each(claims.Reason.wrong_part, :deposit_closed, :other)
+  books.settle(1, decision(:rejected(:core_refused), :rejected(reason)))
+  expect books.may_offer(core("T1"), :second) and not books.may_offer(core("T2"), :second)
+  expect not books.may_offer(core("T1", part: "STR"), :second)
+}
+
+test "a withdrawal isn't a refusal" {
+  var books = with_one_claim()
+  books.settle(1, :withdrawn)
+  expect not books.may_offer(core("T1"), :second)
+}
