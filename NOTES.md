@@ -23,3 +23,18 @@
 5. No claim that a supplier may have received is forgotten, whatever crashes or times out.
 6. A packing slip lists exactly the cores that the supplier accepted.
 7. Every difference between the credits received and those expected is shown.
+
+## Other rules
+- A deposit is worth its full amount up to and including its `return_by` day, in the machine's time
+  zone.
+- Sound cores are matched before damaged ones. Within each, a core that a rejection has left with
+  fewer choices goes first, and then the one that was scanned first.
+- Of two deposits with the same last day, the larger is used first. An expired deposit is only used
+  when no other is left for the core, and then the most recently expired goes first.
+- A rejection is of a core or a deposit as it was recorded. Correcting the record lifts it.
+- A scan that disagrees with an earlier scan of its tag is refused. To correct one, discard it first.
+- A core or a deposit that's in a live claim can't be discarded or changed.
+- Tags and part numbers are ASCII, and their case doesn't matter. A deposit's reference is exact.
+- A deposit is from 0.01 to 1,000,000.00.
+- A file with a bad row imports nothing. A reference that's listed twice for one supplier is a bad
+  row, and so is a part number in a second group.

@@ -1,0 +1,108 @@
+// Chooses which core goes back against which deposit.
+import time
+import ./interchange { Family, Interchange }
+import ./ledger { Ledger }
+import ./parts { Code, Core, Deposit, Supplier }
+import ./pricing { Offer }
+
+// Returns the lines for the next claim to this supplier. Each core in turn gets the most urgent
+// deposit that's left for it.
+pub fn propose(books: Ledger, supplier: Supplier, today: time.Date) -> List<Offer> {
+  var pool = Pool(books, supplier, today), offers = List<Offer>()
+  cores = books.shelf().filter(core => books.may_offer(core, supplier))
+
+  // Sound cores choose first, since a damaged one uses up a deposit for part of its value. Then
+  // come those that a rejection has left with fewer choices, and then the longest on the shelf.
+  for core in cores.sorted_by(
+    core => (core.condition is :damaged, not pool.rejections.limit(core))
+  ) {
+    if pool.take_best(core) is some(deposit) { offers.push(Offer(core, deposit, today)) }
+  }
+
+  offers
+}
+
+// Lower is more urgent. Deposits that are about to expire come first, and expired ones come last,
+// the most recent of them first. On the same day, the larger one wins.
+fn urgency(deposit: Deposit, today: time.Date) -> (Bool, Int, Int) {
+  days_away = time.days_between(today, deposit.return_by).abs()
+  (deposit.is_expired(today), days_away, -deposit.amount.units)
+}
+
+// ## What a supplier's rejections rule out
+
+// Cores and deposits are compared whole, so correcting one gives it another chance.
+type Rejections {
+  cores: Set<Core> = Set(),
+  deposits: Set<Deposit> = Set(),
+  wrong_parts: Map<Core, Set<Code>> = Map(),
+}
+
+fn Rejections.new(books: Ledger, supplier: Supplier, today: time.Date) -> Rejections {
+  var found = Rejections {}
+  for line in books.lines {
+    offer = line.offer
+    if offer.deposit.id.supplier != supplier { continue }
+    :rejected(reason) = line.outcome else continue
+    match reason {
+      :core_refused => _ = found.cores.add(offer.core)
+      :deposit_closed => _ = found.deposits.add(offer.deposit)
+      :wrong_part => found.add_wrong_part(offer)
+      // An unexplained rejection may be a passing one, such as an account that's on hold.
+      :other => if offer.date == today { found.add_wrong_part(offer) }
+    }
+  }
+
+  found
+}
+
+fn Rejections.add_wrong_part(edit self, offer: Offer) {
+  _ = @wrong_parts.get_or_insert(offer.core, Set()).add(offer.deposit.part)
+}
+
+fn Rejections.limit(self, core: Core) -> Bool { @wrong_parts.has(core) }
+
+fn Rejections.rule_out(self, core: Core, bought: Code) -> Bool {
+  @cores.has(core) or (@wrong_parts.get(core) is some(wrong) and wrong.has(bought))
+}
+
+// ## A supplier's open deposits
+
+type Pool {
+  today: time.Date,
+  interchange: Interchange,
+  rejections: Rejections,
+  // For each family and each part number in it, the deposits, with the most urgent in front.
+  queues: Map<Family, Map<Code, Deque<Deposit>>> = Map(),
+}
+
+fn Pool.new(books: Ledger, supplier: Supplier, today: time.Date) -> Pool {
+  rejections = Rejections(books, supplier, today)
+  deposits = books.open_deposits()
+    .filter(deposit => deposit.id.supplier == supplier and not rejections.deposits.has(deposit))
+
+  var pool = Pool { today, interchange: books.interchange(supplier), rejections }
+  for deposit in deposits.sorted_by(deposit => urgency(deposit, today)) {
+    family = pool.interchange.family(deposit.part)
+    pool.queues.get_or_insert(family, Map()).get_or_insert(deposit.part, Deque()).push_back(deposit)
+  }
+
+  pool
+}
+
+// Returns the part number whose queue has the most urgent deposit for this core.
+fn Pool.best_part(self, core: Core) -> Code? {
+  var best: (Code, (Bool, Int, Int))? = none
+  for part, queue in try @queues.get(@interchange.family(core.part)) {
+    rank = urgency(queue.first() else continue, @today)
+    if best is some((_, best_rank)) and best_rank <= rank { continue }
+    if not @rejections.rule_out(core, part) { best = (part, rank) }
+  }
+
+  (try best).0
+}
+
+fn Pool.take_best(edit self, core: Core) -> Deposit? {
+  part = try @best_part(core)
+  @queues[@interchange.family(core.part)][part].pop_front()
+}
