@@ -1,0 +1,32 @@
+# The suppliers' API
+
+Both suppliers speak this API, and src/suppliers.stet is the only code that knows it. Every call has
+a bearer token, and is safe to repeat. Only a 2xx response with a body as described here is an
+answer. After anything else, the program assumes that the supplier may have acted on the call.
+
+## Filing a claim
+
+    PUT /claims/KEY
+    {"number": 7, "date": "2027-03-01", "lines": [
+      {"core": "T1", "part": "ALT-1042", "condition": "sound", "deposit": "INV-501/1", "cents": 8000}]}
+
+The supplier decides a claim once, and gives the same answer whenever it gets that key again. The
+answer has one verdict for each line, `accepted` or `rejected`, and an RMA number for the return.
+
+    {"state": "decided", "rma": "R-88", "lines": [
+      {"core": "T1", "verdict": "rejected", "reason": "wrong_part"}]}
+
+| Reason | It means | What the program does |
+|-|-|-|
+| `deposit_closed` | The deposit is unknown or already refunded | Leaves that deposit, and rematches the core |
+| `wrong_part` | This core isn't taken for the part that was bought | Rematches it to a purchase of another part number |
+| `core_refused` | The supplier won't take this core at all | Doesn't offer it to that supplier again |
+| Any other | | The same as `wrong_part`, but only for that day |
+
+## Withdrawing a claim that got no answer
+
+    POST /claims/KEY/withdrawal
+
+If the supplier has decided the claim, the decision stands, and is the answer. Otherwise it answers
+`{"state": "withdrawn"}`, even for a key that it has never seen, and from then on gives that answer
+to a `PUT` of the key too. That's what makes it safe to use the cores again.

@@ -1,0 +1,104 @@
+// Calls the suppliers' servers. API.md says what they have to do.
+import json { Json }
+import time
+import web
+import ./claims { Answer, Claim, Reason, Verdict }
+import ./parts { Code, Condition, Supplier }
+import ./pricing { Offer }
+
+pub type Api { pub readonly supplier: Supplier, client: web.Client }
+
+// A call got no answer that can be relied on. The supplier may still have acted on it.
+pub data NoAnswer { reason: Text }
+
+// Each token goes only to its own supplier's host.
+pub fn Api.from_env(supplier: Supplier) -> Api {
+  client = match supplier {
+    :first => web.from_env(url: "FIRST_SUPPLIER_URL", bearer: "FIRST_SUPPLIER_TOKEN")
+    :second => web.from_env(url: "SECOND_SUPPLIER_URL", bearer: "SECOND_SUPPLIER_TOKEN")
+  }
+
+  Api {
+    supplier,
+    client: web.Client { ..client, timeout: 30s, retry: web.Retry { max_attempts: 3 } },
+  }
+}
+
+// An answer that's too large to read would leave its claim unanswered for good.
+const max_reply_bytes = 1 << 30
+
+// Every call in the API is safe to repeat.
+fn Api.call<Reply: Json + Owned>(self, method: Str, path: Url, body: web.Body = :empty) -> Reply {
+  request = web.Request { method, body, effect: :repeatable, max_body: max_reply_bytes }
+  @client.request(path, request).parse_json<Reply>() catch e {
+    fail NoAnswer { reason: e.operator_message() }
+  }
+}
+
+// ## Claims
+
+data ClaimBody is Json { number: Int, date: time.Date, lines: List<LineBody> }
+data LineBody is Json { core: Text, part: Text, condition: Condition, deposit: Text, cents: Int }
+
+data ClaimReply is Json { state: ReplyState, rma: Text?, lines: List<LineReply> = [] }
+type ReplyState = decided | withdrawn
+data LineReply is Json { core: Text, verdict: ReplyVerdict, reason: Text? }
+type ReplyVerdict = accepted | rejected
+
+pub fn Api.submit(self, filed: Claim, offers: [Offer]) -> Answer {
+  require filed.supplier == @supplier
+
+  body = ClaimBody { number: filed.number, date: filed.date, lines: offers.map(line_body) }
+  read_answer(@call<ClaimReply>("PUT", "/claims/{filed.key}", :json(json.encode(body))), offers)
+}
+
+// Returns the supplier's decision if it has received the claim. Otherwise the supplier promises
+// never to accept it, even if it's still on its way.
+pub fn Api.withdraw(self, filed: Claim, offers: [Offer]) -> Answer {
+  require filed.supplier == @supplier
+
+  read_answer(@call<ClaimReply>("POST", "/claims/{filed.key}/withdrawal"), offers)
+}
+
+fn line_body(offer: Offer) -> LineBody {
+  claim (result.cents == offer.deposit.amount.units)
+    == (offer.core.condition is :sound and offer.date <= offer.deposit.return_by)
+  claim 0 <= result.cents <= offer.deposit.amount.units
+
+  LineBody {
+    core: offer.core.tag,
+    part: offer.core.part,
+    condition: offer.core.condition,
+    deposit: offer.deposit.id.reference,
+    cents: offer.amount.units,
+  }
+}
+
+// Only a reply with exactly one verdict for each line is an answer. A line that it leaves out may
+// have been accepted.
+fn read_answer(reply: ClaimReply, offers: [Offer]) -> Answer {
+  if reply.state is :withdrawn {
+    if not reply.lines.is_empty() { fail mismatch() }
+    return :withdrawn
+  }
+
+  if reply.lines.size != offers.size { fail mismatch() }
+  by_tag = Map.of(reply.lines, line => (line.core, line.to_verdict()))
+  var verdicts = Map<Code, Verdict>()
+  for offer in offers {
+    verdicts[offer.core.tag] = by_tag.get(offer.core.tag) else fail mismatch()
+  }
+
+  :decided(reply.rma else "", verdicts)
+}
+
+fn mismatch() -> NoAnswer {
+  NoAnswer { reason: "its reply doesn't match the claim's lines" }
+}
+
+fn LineReply.to_verdict(self) -> Verdict {
+  match @verdict {
+    :accepted => :accepted
+    :rejected => :rejected(Reason.from_name(@reason else "") else :other)
+  }
+}

@@ -1,0 +1,69 @@
+import ./samples { core, day, deposit }
+
+fn first_supplier() -> Api {
+  Api { supplier: :first, client: web.Client { site: web.site("https://first.example") } }
+}
+
+fn two_offers() -> List<Offer> {
+  [
+    Offer(core("T1"), deposit("D1"), day(0)),
+    Offer(core("T2", condition: :damaged), deposit("D2"), day(0)),
+  ]
+}
+
+fn sample_claim() -> Claim {
+  Claim { number: 7, key: "k7", supplier: :first, date: day(0) }
+}
+
+fn answer_to(status: u16, body: Str) -> Answer {
+  with Http = web.FakeHttp { replies: [web.reply(status, body)] } {
+    first_supplier().submit(sample_claim(), two_offers())
+  }
+}
+
+const accept_t1: Str = `{"core":"T1","verdict":"accepted"}`
+
+test "a claim is sent under its key, with the amounts in cents" {
+  var http = web.FakeHttp { replies: [web.reply(200, `{"state":"withdrawn"}`)] }
+  with Http = edit http {
+    expect first_supplier().submit(sample_claim(), two_offers()) is :withdrawn
+  }
+
+  expect http.sent[0].method == "PUT" and http.sent[0].url == "https://first.example/claims/k7"
+  expect http.sent[0].body.utf8_lossy()
+    == [
+      `{"number":7,"date":"2027-03-01","lines":[`,
+      `{"core":"T1","part":"ALT","condition":"sound","deposit":"D1","cents":8000},`,
+      `{"core":"T2","part":"ALT","condition":"damaged","deposit":"D2","cents":4000}]}`,
+    ].join("")
+}
+
+test "verdicts are read by tag, and an unknown reason isn't a refusal of the core" {
+  (given, reason) = each(
+    (`"core_refused"`, Reason.core_refused),
+    (`"on hold"`, Reason.other),
+    ("null", Reason.other),
+  )
+  reject_t2 = `{"core":"T2","verdict":"rejected","reason":` + given + "\}"
+  answer = answer_to(200, `{"state":"decided","rma":"R1","lines":[` + "{reject_t2},{accept_t1}]\}")
+  expect answer.outcome("T1") is :accepted and answer.outcome("T2") == :rejected(reason)
+  expect answer.state() == :decided("R1")
+}
+
+test "a reply without exactly one verdict for each line isn't an answer" {
+  lines = each(
+    "",
+    "{accept_t1}",
+    "{accept_t1},{accept_t1}",
+    "{accept_t1},{accept_t1.replace("T1", "T9")}",
+    "{accept_t1},{accept_t1.replace("T1", "T2")},{accept_t1}",
+    "{accept_t1},{accept_t1.replace("T1", "T2").replace("accepted", "pending")}",
+  )
+  expect answer_to(200, `{"state":"decided","lines":[` + "{lines}]\}") fails NoAnswer { .. }
+}
+
+test "an error isn't an answer, and nor is a reply that contradicts itself" {
+  expect answer_to(each(400, 401, 404, 409, 500), `{"state":"withdrawn"}`) fails NoAnswer { .. }
+  expect answer_to(200, each("", "<html>", "\{\}")) fails NoAnswer { .. }
+  expect answer_to(200, `{"state":"withdrawn","lines":[` + "{accept_t1}]\}") fails NoAnswer { .. }
+}
