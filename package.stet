@@ -5,3 +5,4 @@ limits src/main.stet
   may run nothing
   may edit $--data, data
   may read /etc/localtime, /usr/share/zoneinfo, args
+  may connect to $FIRST_SUPPLIER_URL with FIRST_SUPPLIER_TOKEN, $SECOND_SUPPLIER_URL with SECOND_SUPPLIER_TOKEN

@@ -4,14 +4,17 @@
 import cli
 import error
 import io
+import settings
 import system
-import time
 import zone
+import ./calendar
+import ./filing
 import ./imports
 import ./ledger
 import ./parts { Code, Core, Supplier }
 import ./reports
 import ./store { Store }
+import ./suppliers { Api }
 
 // Reclaims the deposits on worn parts (cores) that go back to their suppliers.
 data Options {
@@ -27,6 +30,7 @@ type Command =
   | discard(tag: Text)  // forget a core that's scrapped or wrongly scanned
   | purchases(file: cli.File)  // record the deposits in a CSV file
   | interchange(supplier: Supplier, file: cli.File)  // replace a supplier's interchange table
+  | file  // match the cores, and claim their deposits
   | status  // list what's on record
 
 data ScanOptions is cli.Cli {
@@ -38,6 +42,7 @@ data Refused { message: Text }
 
 const exit_refused: u8 = 1
 const exit_cannot_run: u8 = 2
+const exit_no_answer: u8 = 3
 
 fn main() -> u8 {
   options = cli.read<Options>("cores") catch e { return cli.report(e) }
@@ -47,6 +52,8 @@ fn main() -> u8 {
       Refused(refused) => report(exit_refused, refused.message)
       imports.BadFile(bad) => report(exit_refused, "nothing was imported: {bad.message}")
       ledger.Conflict(conflict) => report(exit_refused, "{conflict}")
+      suppliers.NoAnswer(trouble) => report(exit_no_answer, trouble.reason)
+      settings.Invalid(e) => report(exit_cannot_run, "{e}")
       zone.UnknownZone(e) => report(exit_cannot_run, "{e}")
       io.Error(e) => report(exit_cannot_run, "{e}")
       error.Error(e) => report(exit_cannot_run, e.operator_message())
@@ -67,13 +74,10 @@ fn run(store: Store, command: Command) {
     :discard(tag) => discard(store, code_argument(tag))
     :purchases(file) => import_purchases(store, file.path())
     :interchange(supplier, file) => import_interchange(store, supplier, file.path())
-    :status => io.write_stdout(reports.status(store.load(), today(local_zone())))
+    :file => file_claims(store)
+    :status => io.write_stdout(reports.status(store.load(), calendar.today(calendar.local_zone())))
   }
 }
-
-fn local_zone() -> zone.Zone { zone.local(system.time_zone()) }
-
-fn today(local: zone.Zone) -> time.Date { local.to_local(Clock.now()).date }
 
 fn code_argument(text: Str) -> Code {
   parts.read_code(text) else fail Refused { message: parts.code_rule }
@@ -129,4 +133,17 @@ fn import_interchange(store: Store, supplier: Supplier, file: Path) {
   store.change((edit books) => books.replace_interchange(supplier, latest))
   size = latest.group_of.size.with_noun("part number")
   Console.print("The {supplier.name} supplier's table now has {size}.")
+}
+
+fn file_claims(store: Store) {
+  if not filing.file_claims(
+    store,
+    Api.from_env(:first),
+    Api.from_env(:second),
+    calendar.local_zone(),
+  ) {
+    fail suppliers.NoAnswer { reason: "filing isn't finished, so run `cores file` again later" }
+  }
+
+  Console.print("Nothing more can be claimed. Cores on the shelf: {store.load().shelf().size}.")
 }

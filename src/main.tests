@@ -1,11 +1,23 @@
 // These tests run the real main on a simulated machine. Each begins on 2027-03-01 at 09:00 UTC.
+import time
 import server/scenarios {
-  CommandResult, check_all_or_nothing, check_concurrent, read_file, run_command, write_file,
+  CommandResult, Peers, peer_address, check_all_or_nothing, check_concurrent, read_file,
+  run_command, write_file,
 }
+import ./fake_suppliers { Suppliers, Terms }
 
 with scenarios
+with Peers = Suppliers {}
 
-fn at_the_store(scene: fn()) { scenarios.run(main, autostart: false, scene) }
+fn at_the_store(scene: fn()) {
+  variables: [Str] = [
+    "FIRST_SUPPLIER_URL={peer_address("first")}",
+    "FIRST_SUPPLIER_TOKEN=placeholder-first",
+    "SECOND_SUPPLIER_URL={peer_address("second")}",
+    "SECOND_SUPPLIER_TOKEN=placeholder-second",
+  ]
+  scenarios.run(main, autostart: false, settings: variables, scene)
+}
 
 // Runs a command that has to succeed, and returns what it printed.
 fn cores(arguments: Str) -> Text {
@@ -14,7 +26,16 @@ fn cores(arguments: Str) -> Text {
   ran.stdout
 }
 
+// Imports these purchases, and tells the suppliers about them.
 fn buy(rows: [Str]) -> Text {
+  for row in rows {
+    [supplier, reference, _, amount, date] =
+      row.split(',').list() else panic("a row has five cells")
+    cents = parts.Money.read(amount)?.units else panic("that's an amount")
+    return_by = time.Date.parse(date) else panic("that's a date")
+    Peers.add_terms("{supplier} {reference}", Terms { cents, return_by })
+  }
+
   write_file("purchases.csv", "supplier,reference,part,deposit,return_by\n{rows.join("\n")}")
   cores("purchases purchases.csv")
 }
@@ -125,5 +146,58 @@ test "each supplier's interchange table is replaced by itself" {
     expect cores("interchange first table.csv")
       == "The first supplier's table now has 1 part number.\n"
     expect run_command("interchange third table.csv").exit_code == 2
+  })
+}
+
+// ## Filing
+
+test "cores are claimed once, against interchangeable parts, for what they're worth" {
+  at_the_store(() => {
+    write_file("table.csv", "group,part\nG,ALT\nG,ALT-B\n")
+    _ = cores("interchange first table.csv")
+    _ = buy([
+      "first,D1,ALT,80,2027-03-31", "first,D2,ALT-B,70,2027-03-01", "first,D3,STR,40,2027-02-28",
+    ])
+    for scanned in ["T1 ALT --damaged", "T2 ALT", "T3 STR", "T4 PUMP"] {
+      _ = cores("scan {scanned}")
+    }
+
+    expect cores("file") == """
+      Claim 1 to the first supplier: 3 of 3 accepted, for 130.00.
+      Nothing more can be claimed. Cores on the shelf: 1.
+
+      """
+    expect cores("file") == "Nothing more can be claimed. Cores on the shelf: 1.\n"
+    expect Peers.accepted == ["first T2 D2 7000", "first T3 D3 2000", "first T1 D1 4000"]
+    expect run_command("discard T1") == refusal("T1 is in a live claim")
+  })
+}
+
+test "rejected lines are rematched, and a refused core goes to the second supplier" {
+  at_the_store(() => {
+    _ = buy([
+      "first,D1,ALT,80,2027-03-10", "first,D2,ALT,70,2027-03-20", "second,D1,ALT,60,2027-03-02",
+    ])
+    for tag in ["T1", "T2"] { _ = cores("scan {tag} ALT") }
+    Peers.reject("first D1", "deposit_closed")
+    Peers.reject("first T2", "core_refused")
+
+    expect cores("file") == """
+      Claim 1 to the first supplier: 0 of 2 accepted, for 0.00.
+        T1 against D1: deposit unknown or already refunded
+        T2 against D2: core refused
+      Claim 2 to the first supplier: 1 of 1 accepted, for 70.00.
+      Claim 3 to the second supplier: 1 of 1 accepted, for 60.00.
+      Nothing more can be claimed. Cores on the shelf: 0.
+
+      """
+    expect Peers.accepted == ["first T1 D2 7000", "second T2 D1 6000"]
+  })
+}
+
+test "filing needs both suppliers' settings" {
+  scenarios.run(main, autostart: false, () => {
+    ran = run_command("file")
+    expect ran.exit_code == 2 and ran.stderr.contains("FIRST_SUPPLIER_URL")
   })
 }

@@ -1,7 +1,10 @@
 // The pages that are printed from the ledger.
+import printf
 import time
 import unicode { Align }
+import ./claims { Line }
 import ./ledger { Ledger }
+import ./parts { Money }
 
 // Lays out rows under their headings. Outside text can't break the layout or control the terminal.
 pub fn columns(headings: List<Text>, rows: List<List<Text>>, alignments: [Align] = []) -> Text {
@@ -45,3 +48,29 @@ fn section(
   if rows.is_empty() { return "{title}: none\n" }
   "{title}: {rows.size}\n{columns(headings, rows, alignments)}"
 }
+
+// Says how a claim turned out, with the reason for each rejection.
+pub fn claim_summary(books: Ledger, number: Size) -> Text {
+  filed = books.claims[number - 1]
+  lines = books.lines_of(number)
+  var text =
+    "Claim {number} to the {filed.supplier.name} supplier: {outcome(filed.state, lines)}.\n"
+  for line in lines {
+    :rejected(reason) = line.outcome else continue
+    reference = printf.replace_control_chars(line.offer.deposit.id.reference)
+    text.add("  {line.offer.core.tag} against {reference}: {reason.description}\n")
+  }
+
+  text
+}
+
+fn outcome(state: claims.State, lines: [Line]) -> Text {
+  accepted = lines.filter(line => line.outcome is :accepted)
+  match state {
+    :unanswered => "no answer yet"
+    :withdrawn => "withdrawn"
+    :decided(_) => "{accepted.size} of {lines.size} accepted, for {total(accepted)}"
+  }
+}
+
+fn total(lines: [Line]) -> Money { lines.sum(line => line.offer.amount) }

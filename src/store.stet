@@ -23,6 +23,13 @@ pub fn Store.change<T: Owned, E>(self, action: fn(edit Ledger) -> T fails E) -> 
   outcome
 }
 
+// Waits until no other run is filing claims, so that one can't withdraw a claim that another is
+// still sending. It doesn't lock the ledger, so a slow supplier never holds up the counter.
+pub fn Store.take_filing_turn(self) -> io.Lock {
+  io.make_folders("{@folder}/filing")
+  io.lock("{@folder}/filing/")
+}
+
 fn Store.ledger_file(self) -> Path { "{@folder}/ledger.json" }
 
 fn decode(saved: [u8]) -> Ledger {

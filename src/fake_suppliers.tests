@@ -1,0 +1,83 @@
+// Both suppliers, as API.md describes them. They check the store's rules at every call, from what
+// they've been sent and what they've answered.
+import json
+import time
+import server/scenarios { FakeResponse, PeerRequest, Peers }
+
+pub shared data Suppliers {
+  // What a test sets. A rejection's key is a supplier and a tag or a reference, such as "first T1".
+  rejections: Map<Text, Text> = Map(),
+  terms: Map<Text, Terms> = Map(),
+
+  // What has happened. `accepted` has an entry such as "first T1 D1 8000" for each line.
+  accepted: List<Text> = [],
+  answers: Map<Text, Text> = Map(),
+  taken: Set<Text> = Set(),
+  refused_by_first: Set<Text> = Set(),
+}
+
+// What a supplier knows of a deposit that was paid to it.
+pub data Terms { cents: Int, return_by: time.Date }
+
+pub fn Suppliers.add_terms(edit self, deposit: Str, terms: Terms) { @terms[deposit] = terms }
+
+pub fn Suppliers.reject(edit self, what: Str, reason: Str) { @rejections[what] = reason }
+
+const withdrawn: Str = `{"state":"withdrawn"}`
+
+pub Suppliers is Peers {
+  fn respond(edit self, request: PeerRequest) -> FakeResponse {
+    expect request.header("authorization") == "Bearer placeholder-{request.peer}"
+    body = match request.route {
+      ["PUT", "claims", key] => @decide(key, request)
+      ["POST", "claims", key, "withdrawal"] => copy @answers.get_or_insert(key, withdrawn)
+      else => return FakeResponse { status: 404 }
+    }
+
+    FakeResponse { body }
+  }
+}
+
+data SentClaim is json.Json { number: Int, lines: List<SentLine> }
+data SentLine is json.Json { core: Text, condition: Text, deposit: Text, cents: Int }
+
+fn Suppliers.decide(edit self, key: Str, request: PeerRequest) -> Text {
+  sent = json.try_decode<SentClaim>(request.body) else panic("a claim is well formed")
+  if request.peer == "second" {
+    expect sent.lines.all(line => @refused_by_first.has(line.core))
+  }
+
+  if @answers.get(key) is some(earlier) { return earlier }
+
+  var verdicts = List<Text>()
+  for line in sent.lines {
+    verdicts.push(@decide_line(request.peer, line, time.date(request.at)))
+  }
+
+  answer = json.object()
+    .put("state", "decided")
+    .put("rma", "R-{sent.number}")
+    .raw_list("lines", verdicts)
+    .finish()
+  @answers[key] = answer
+  answer
+}
+
+fn Suppliers.decide_line(edit self, peer: Str, line: SentLine, today: time.Date) -> Text {
+  deposit = "{peer} {line.deposit}"
+  expect not @taken.has(line.core) and not @taken.has(deposit)
+
+  terms = @terms.get(deposit) else panic("the deposit was paid to this supplier")
+  expect (line.cents == terms.cents) == (line.condition == "sound" and today <= terms.return_by)
+  expect line.cents <= terms.cents
+
+  verdict = json.object().put("core", line.core)
+  if (@rejections.get("{peer} {line.core}") else @rejections.get(deposit)) is some(reason) {
+    if peer == "first" and reason == "core_refused" { _ = @refused_by_first.add(line.core) }
+    return verdict.put("verdict", "rejected").put("reason", reason).finish()
+  }
+
+  @taken.extend([line.core, deposit])
+  @accepted.push("{peer} {line.core} {line.deposit} {line.cents}")
+  verdict.put("verdict", "accepted").finish()
+}

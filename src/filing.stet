@@ -1,0 +1,74 @@
+// Files claims with the suppliers, and rematches the lines that they reject.
+import io
+import system
+import uuid
+import zone
+import ./calendar
+import ./claims { Answer, Claim }
+import ./matching
+import ./pricing { Offer }
+import ./reports
+import ./store { Store }
+import ./suppliers { Api }
+
+// Claims all that can be claimed. Returns false if a supplier didn't answer.
+pub fn file_claims(store: Store, first: Api, second: Api, local: zone.Zone) -> Bool {
+  _turn = store.take_filing_turn()
+  first_answered = file_with(store, first, local)
+  second_answered = file_with(store, second, local)
+  first_answered and second_answered
+}
+
+// Each round either uses up a match or rules one out, so the rounds come to an end.
+fn file_with(store: Store, api: Api, local: zone.Zone) -> Bool {
+  {
+    withdraw_unanswered(store, api)
+    while file_next_claim(store, api, local) {}
+  } catch suppliers.NoAnswer(trouble) {
+    warn("no answer from the {api.supplier.name} supplier: {trouble.reason}")
+    return false
+  }
+
+  true
+}
+
+// A claim that an earlier run left unanswered isn't sent again, because its deposits may have
+// expired since it was priced. If it never arrived, its cores are matched afresh.
+fn withdraw_unanswered(store: Store, api: Api) {
+  books = store.load()
+  for filed in books.claims {
+    if filed.supplier != api.supplier or filed.state is not :unanswered { continue }
+    offers = books.lines_of(filed.number).map(line => line.offer)
+    record_answer(store, filed, api.withdraw(filed, offers))
+  }
+}
+
+// Returns false if there's nothing left to claim from this supplier.
+fn file_next_claim(store: Store, api: Api, local: zone.Zone) -> Bool {
+  draft = save_draft(store, api, local) else return false
+  record_answer(store, draft.filed, api.submit(draft.filed, draft.offers))
+  true
+}
+
+data Draft { filed: Claim, offers: List<Offer> }
+
+fn save_draft(store: Store, api: Api, local: zone.Zone) -> Draft? {
+  key = "{uuid.v4(Random.bytes(16))}"
+  store.change<Draft?>((edit books) => {
+    today = calendar.today(local)
+    offers = matching.propose(books, api.supplier, today)
+    if offers.is_empty() { return none }
+    Draft { filed: books.open_claim(key, api.supplier, today, offers), offers }
+  })
+}
+
+fn record_answer(store: Store, filed: Claim, answer: Answer) {
+  summary = store.change((edit books) => {
+    books.settle(filed.number, answer)
+    reports.claim_summary(books, filed.number)
+  })
+
+  io.write_stdout(summary)
+}
+
+fn warn(message: Str) { io.print_error("cores: {system.unquoted_line(message)}") }
