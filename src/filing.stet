@@ -53,6 +53,8 @@ fn file_next_claim(store: Store, api: Api, local: zone.Zone) -> Bool {
 data Draft { filed: Claim, offers: List<Offer> }
 
 fn save_draft(store: Store, api: Api, local: zone.Zone) -> Draft? {
+  claim if succeeds { io.save returned _ }
+
   key = "{uuid.v4(Random.bytes(16))}"
   store.change<Draft?>((edit books) => {
     today = calendar.today(local)

@@ -10,11 +10,24 @@ import zone
 import ./calendar
 import ./filing
 import ./imports
-import ./ledger
+import ./ledger { Ledger }
 import ./parts { Code, Core, Supplier }
 import ./reports
 import ./store { Store }
 import ./suppliers { Api }
+
+// A claim is saved before it's sent, so a crash can't lose one that a supplier has received.
+claim before Api.submit(_, filed, offers) {
+  last filing.save_draft returned some(draft) and draft.filed == filed and draft.offers == offers
+}
+
+// What's recorded is the supplier's own answer, to that very claim.
+claim before filing.record_answer(_, filed, answer) {
+  (any Api.submit(_, sent, _) returned given { sent == filed and identical(given, answer) })
+    or (any Api.withdraw(_, sent, _) returned given { sent == filed and identical(given, answer) })
+}
+
+claim never uses Ledger.settle except [filing.record_answer]
 
 // Reclaims the deposits on worn parts (cores) that go back to their suppliers.
 data Options {

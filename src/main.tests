@@ -1,8 +1,9 @@
 // These tests run the real main on a simulated machine. Each begins on 2027-03-01 at 09:00 UTC.
+import tasks
 import time
 import server/scenarios {
-  CommandResult, Peers, peer_address, check_all_or_nothing, check_concurrent, read_file,
-  run_command, write_file,
+  Behavior, checkpoint, set_peer, set_peer_behavior, start_command, wait, CommandResult, Peers,
+  peer_address, check_all_or_nothing, check_concurrent, read_file, run_command, write_file,
 }
 import ./fake_suppliers { Suppliers, Terms }
 
@@ -199,5 +200,107 @@ test "filing needs both suppliers' settings" {
   scenarios.run(main, autostart: false, () => {
     ran = run_command("file")
     expect ran.exit_code == 2 and ran.stderr.contains("FIRST_SUPPLIER_URL")
+  })
+}
+
+// ## Failures while filing
+
+// The first supplier will refuse T1, and accept T2 at its second try.
+fn stock_for_both_suppliers() {
+  _ = buy([
+    "first,D1,ALT,80,2027-03-10", "first,D2,ALT,70,2027-03-20", "second,D3,ALT,60,2027-03-20",
+  ])
+  for scanned in ["T1 ALT", "T2 ALT --damaged"] { _ = cores("scan {scanned}") }
+  Peers.reject("first T1", "core_refused")
+  Peers.reject("first D2", "deposit_closed")
+}
+
+fn expect_both_claimed_once() {
+  expect cores("file").ends_with("Cores on the shelf: 0.\n")
+  expect Peers.accepted.sorted() == ["first T2 D1 4000", "second T1 D3 6000"]
+}
+
+test "an error or a lost reply from the first supplier sends nothing to the second" {
+  at_the_store(() => {
+    stock_for_both_suppliers()
+    trouble = each(
+      Behavior { response: :status(400) },
+      Behavior { response: :status(503) },
+      Behavior { delay: 1m },
+      Behavior { body: `{"state":"decided","lines":[]}` },
+    )
+    set_peer_behavior("first", trouble)
+    since = checkpoint()
+    for _ in 0..2 { expect run_command("file").exit_code == 3 }
+    expect since.outgoing_calls("PUT").all(call => call.contains(`"number":1,`))
+    expect run_command("discard T1") == refusal("T1 is in a live claim")
+
+    set_peer("first", :ok)
+    expect_both_claimed_once()
+  })
+}
+
+test "a claim that never arrived is priced again after its deposit expires" {
+  at_the_store(() => {
+    _ = buy(["first,D1,ALT,80,2027-03-01"])
+    _ = cores("scan T1 ALT")
+    set_peer("first", :status(503))
+    expect run_command("file").exit_code == 3
+
+    wait(24h)
+    set_peer("first", :ok)
+    expect cores("file").starts_with("Claim 1 to the first supplier: withdrawn.\n")
+    expect Peers.accepted == ["first T1 D1 4000"]
+  })
+}
+
+test "a claim that arrived in time keeps its full value, though its answer was lost" {
+  at_the_store(() => {
+    _ = buy(["first,D1,ALT,80,2027-03-01"])
+    _ = cores("scan T1 ALT")
+    set_peer_behavior("first", Behavior { delay: 1m })
+    expect run_command("file").exit_code == 3
+
+    wait(24h)
+    set_peer("first", :ok)
+    expect cores("file").starts_with("Claim 1 to the first supplier: 1 of 1 accepted, for 80.00.\n")
+    expect Peers.accepted == ["first T1 D1 8000"]
+  })
+}
+
+test "whatever fails, each core is claimed once" {
+  set_time_limit(120s)
+  at_the_store(() => {
+    stock_for_both_suppliers()
+    _ = simulate(() => run_command("file"))
+    expect_both_claimed_once()
+  })
+}
+
+test "two people can file at once, to unreliable suppliers" {
+  set_time_limit(120s)
+  at_the_store(() => {
+    stock_for_both_suppliers()
+    for name in ["first", "second"] { set_peer(name, :flaky(30), optional: true) }
+    _ = simulate(only: [], () => tasks.map_index(2, _ => run_command("file")))
+
+    for name in ["first", "second"] { set_peer(name, :ok, optional: true) }
+    expect_both_claimed_once()
+  })
+}
+
+test "the counter can scan while a supplier is slow" {
+  at_the_store(() => {
+    _ = buy(["first,D1,ALT,80,2027-03-10", "first,D2,ALT,70,2027-03-20"])
+    _ = cores("scan T1 ALT")
+    set_peer_behavior("first", Behavior { delay: 20s })
+    filer = start_command("file")
+    wait(1s)
+
+    started = Clock.now()
+    _ = cores("scan T2 ALT")
+    expect Clock.now() - started < 5s
+    expect filer.wait_for_exit(5m) == 0
+    expect Peers.accepted == ["first T1 D1 8000", "first T2 D2 7000"]
   })
 }
