@@ -30,3 +30,13 @@ answer has one verdict for each line, `accepted` or `rejected`, and an RMA numbe
 If the supplier has decided the claim, the decision stands, and is the answer. Otherwise it answers
 `{"state": "withdrawn"}`, even for a key that it has never seen, and from then on gives that answer
 to a `PUT` of the key too. That's what makes it safe to use the cores again.
+
+## Asking the first supplier about a core
+
+    POST /inquiries
+    {"cores": [{"core": "T2", "part": "STR-77", "condition": "damaged"}]}
+
+This is for cores that only the second supplier has a deposit for. It claims nothing. The first
+supplier lists those that it won't take, and only they may go to the second.
+
+    {"refused": ["T2"]}

@@ -38,3 +38,6 @@
 - A deposit is from 0.01 to 1,000,000.00.
 - A file with a bad row imports nothing. A reference that's listed twice for one supplier is a bad
   row, and so is a part number in a second group.
+- A core that the first supplier doesn't refuse when it's asked stays on the shelf, and is asked about
+  again at each filing.
+- While a supplier has an unanswered claim, it gets no new one. The other supplier still does.

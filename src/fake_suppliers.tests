@@ -31,6 +31,7 @@ pub Suppliers is Peers {
     body = match request.route {
       ["PUT", "claims", key] => @decide(key, request)
       ["POST", "claims", key, "withdrawal"] => copy @answers.get_or_insert(key, withdrawn)
+      ["POST", "inquiries"] if request.peer == "first" => @answer_inquiry(request)
       else => return FakeResponse { status: 404 }
     }
 
@@ -80,4 +81,15 @@ fn Suppliers.decide_line(edit self, peer: Str, line: SentLine, today: time.Date)
   @taken.extend([line.core, deposit])
   @accepted.push("{peer} {line.core} {line.deposit} {line.cents}")
   verdict.put("verdict", "accepted").finish()
+}
+
+data SentInquiry is json.Json { cores: List<SentCore> }
+data SentCore is json.Json { core: Text }
+
+fn Suppliers.answer_inquiry(edit self, request: PeerRequest) -> Text {
+  sent = json.try_decode<SentInquiry>(request.body) else panic("an inquiry is well formed")
+  tags = sent.cores.map(asked => asked.core)
+  refused = tags.filter(tag => @rejections.get("first {tag}") == "core_refused")
+  @refused_by_first.extend(refused)
+  json.object().put("refused", refused).finish()
 }

@@ -6,6 +6,7 @@ import zone
 import ./calendar
 import ./claims { Answer, Claim }
 import ./matching
+import ./parts { Core }
 import ./pricing { Offer }
 import ./reports
 import ./store { Store }
@@ -24,6 +25,7 @@ fn file_with(store: Store, api: Api, local: zone.Zone) -> Bool {
   {
     withdraw_unanswered(store, api)
     while file_next_claim(store, api, local) {}
+    if api.supplier is :first { collect_refusals(store, api, local) }
   } catch suppliers.NoAnswer(trouble) {
     warn("no answer from the {api.supplier.name} supplier: {trouble.reason}")
     return false
@@ -71,6 +73,21 @@ fn record_answer(store: Store, filed: Claim, answer: Answer) {
   })
 
   io.write_stdout(summary)
+}
+
+// Having no deposit with the first supplier isn't a refusal, since it may hold one that the store
+// hasn't imported. So it's asked.
+fn collect_refusals(store: Store, first: Api, local: zone.Zone) {
+  asked = matching.awaiting_refusal(store.load(), calendar.today(local))
+  if asked.is_empty() { return }
+
+  refused = first.ask_refusals(asked)
+  record_refusals(store, refused)
+  io.write_stdout(reports.inquiry_summary(asked, refused))
+}
+
+fn record_refusals(store: Store, refused: [Core]) {
+  store.change((edit books) => for core in refused { books.record_refusal(core) })
 }
 
 fn warn(message: Str) { io.print_error("cores: {system.unquoted_line(message)}") }

@@ -27,7 +27,12 @@ claim before filing.record_answer(_, filed, answer) {
     or (any Api.withdraw(_, sent, _) returned given { sent == filed and identical(given, answer) })
 }
 
+claim before filing.record_refusals(_, refused) {
+  last Api.ask_refusals returned given and given == refused
+}
+
 claim never uses Ledger.settle except [filing.record_answer]
+claim never uses Ledger.record_refusal except [filing.record_refusals]
 
 // Reclaims the deposits on worn parts (cores) that go back to their suppliers.
 data Options {

@@ -196,6 +196,27 @@ test "rejected lines are rematched, and a refused core goes to the second suppli
   })
 }
 
+test "a core with no deposit at the first supplier still waits for its refusal" {
+  at_the_store(() => {
+    _ = buy(["second,D1,ALT,60,2027-03-20", "second,D2,ALT,50,2027-03-20"])
+    for tag in ["T1", "T2"] { _ = cores("scan {tag} ALT") }
+    Peers.reject("first T2", "core_refused")
+
+    set_peer("first", :status(500))
+    expect run_command("file").exit_code == 3 and Peers.accepted.is_empty()
+
+    set_peer("first", :ok)
+    expect cores("file") == """
+      Asked the first supplier about 2 unmatched cores: 1 refused.
+        T1 wasn't refused: look for its purchase from the first supplier
+      Claim 1 to the second supplier: 1 of 1 accepted, for 60.00.
+      Nothing more can be claimed. Cores on the shelf: 1.
+
+      """
+    expect Peers.accepted == ["second T2 D1 6000"]
+  })
+}
+
 test "filing needs both suppliers' settings" {
   scenarios.run(main, autostart: false, () => {
     ran = run_command("file")
@@ -205,19 +226,22 @@ test "filing needs both suppliers' settings" {
 
 // ## Failures while filing
 
-// The first supplier will refuse T1, and accept T2 at its second try.
+// The first supplier will refuse T1 in a claim and T3 in an inquiry, and accept T2 at its second
+// try.
 fn stock_for_both_suppliers() {
   _ = buy([
     "first,D1,ALT,80,2027-03-10", "first,D2,ALT,70,2027-03-20", "second,D3,ALT,60,2027-03-20",
   ])
-  for scanned in ["T1 ALT", "T2 ALT --damaged"] { _ = cores("scan {scanned}") }
+  _ = buy(["second,D4,STR,30,2027-03-20"])
+  for scanned in ["T1 ALT", "T2 ALT --damaged", "T3 STR"] { _ = cores("scan {scanned}") }
+  Peers.reject("first T3", "core_refused")
   Peers.reject("first T1", "core_refused")
   Peers.reject("first D2", "deposit_closed")
 }
 
-fn expect_both_claimed_once() {
+fn expect_each_claimed_once() {
   expect cores("file").ends_with("Cores on the shelf: 0.\n")
-  expect Peers.accepted.sorted() == ["first T2 D1 4000", "second T1 D3 6000"]
+  expect Peers.accepted.sorted() == ["first T2 D1 4000", "second T1 D3 6000", "second T3 D4 3000"]
 }
 
 test "an error or a lost reply from the first supplier sends nothing to the second" {
@@ -236,7 +260,7 @@ test "an error or a lost reply from the first supplier sends nothing to the seco
     expect run_command("discard T1") == refusal("T1 is in a live claim")
 
     set_peer("first", :ok)
-    expect_both_claimed_once()
+    expect_each_claimed_once()
   })
 }
 
@@ -273,7 +297,7 @@ test "whatever fails, each core is claimed once" {
   at_the_store(() => {
     stock_for_both_suppliers()
     _ = simulate(() => run_command("file"))
-    expect_both_claimed_once()
+    expect_each_claimed_once()
   })
 }
 
@@ -285,7 +309,7 @@ test "two people can file at once, to unreliable suppliers" {
     _ = simulate(only: [], () => tasks.map_index(2, _ => run_command("file")))
 
     for name in ["first", "second"] { set_peer(name, :ok, optional: true) }
-    expect_both_claimed_once()
+    expect_each_claimed_once()
   })
 }
 

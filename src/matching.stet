@@ -22,6 +22,18 @@ pub fn propose(books: Ledger, supplier: Supplier, today: time.Date) -> List<Offe
   offers
 }
 
+// Returns the cores that only the second supplier has a deposit for, and that the first has yet to
+// refuse.
+pub fn awaiting_refusal(books: Ledger, today: time.Date) -> List<Core> {
+  first = Pool(books, :first, today)
+  second = Pool(books, :second, today)
+  books.shelf().filter(
+    core => not books.may_offer(core, :second)
+      and first.best_part(core) is none
+      and second.best_part(core) is not none
+  )
+}
+
 // Lower is more urgent. Deposits that are about to expire come first, and expired ones come last,
 // the most recent of them first. On the same day, the larger one wins.
 fn urgency(deposit: Deposit, today: time.Date) -> (Bool, Int, Int) {

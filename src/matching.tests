@@ -57,6 +57,18 @@ test "each supplier goes by its own table, and the second needs the first's refu
   expect pairs(books, :second) == "A:D3"
 }
 
+test "the first supplier is only asked about cores that would go to the second" {
+  deposits = [
+    deposit("D1"),
+    deposit("D2", supplier: :second),
+    deposit("D3", part: "STR", supplier: :second),
+  ]
+  var books = stocked([core("both"), core("second", "STR"), core("neither", "PUMP")], deposits)
+  expect awaiting_refusal(books, day(0)) == [core("second", "STR")]
+  books.record_refusal(core("second", "STR"))
+  expect awaiting_refusal(books, day(0)).is_empty()
+}
+
 test "what's rematched depends on the reason for the rejection" {
   deposits = [
     deposit("D1", days_left: 1),

@@ -4,7 +4,7 @@ import time
 import unicode { Align }
 import ./claims { Line }
 import ./ledger { Ledger }
-import ./parts { Money }
+import ./parts { Core, Money }
 
 // Lays out rows under their headings. Outside text can't break the layout or control the terminal.
 pub fn columns(headings: List<Text>, rows: List<List<Text>>, alignments: [Align] = []) -> Text {
@@ -59,6 +59,18 @@ pub fn claim_summary(books: Ledger, number: Size) -> Text {
     :rejected(reason) = line.outcome else continue
     reference = printf.replace_control_chars(line.offer.deposit.id.reference)
     text.add("  {line.offer.core.tag} against {reference}: {reason.description}\n")
+  }
+
+  text
+}
+
+pub fn inquiry_summary(asked: [Core], refused: [Core]) -> Text {
+  var text = "Asked the first supplier about {asked.size.with_noun("unmatched core")}: {refused.size} refused.\n"
+  is_refused = Set.of(refused)
+  for core in asked {
+    if not is_refused.has(core) {
+      text.add("  {core.tag} wasn't refused: look for its purchase from the first supplier\n")
+    }
   }
 
   text

@@ -3,7 +3,7 @@ import json { Json }
 import time
 import web
 import ./claims { Answer, Claim, Reason, Verdict }
-import ./parts { Code, Condition, Supplier }
+import ./parts { Code, Condition, Core, Supplier }
 import ./pricing { Offer }
 
 pub type Api { pub readonly supplier: Supplier, client: web.Client }
@@ -101,4 +101,21 @@ fn LineReply.to_verdict(self) -> Verdict {
     :accepted => :accepted
     :rejected => :rejected(Reason.from_name(@reason else "") else :other)
   }
+}
+
+// ## Inquiries
+
+data InquiryBody is Json { cores: List<CoreBody> }
+data CoreBody is Json { core: Text, part: Text, condition: Condition }
+data InquiryReply is Json { refused: List<Text> }
+
+// Asks the first supplier about cores without claiming them, and returns those that it refuses.
+pub fn Api.ask_refusals(self, cores: [Core]) -> List<Core> {
+  require @supplier is :first
+
+  described =
+    cores.map(core => CoreBody { core: core.tag, part: core.part, condition: core.condition })
+  body = json.encode(InquiryBody { cores: described })
+  refused = Set.of(@call<InquiryReply>("POST", "/inquiries", :json(body)).refused)
+  cores.filter(core => refused.has(core.tag))
 }
