@@ -49,6 +49,7 @@ type Command =
   | purchases(file: cli.File)  // record the deposits in a CSV file
   | interchange(supplier: Supplier, file: cli.File)  // replace a supplier's interchange table
   | file  // match the cores, and claim their deposits
+  | slip(number: Int)  // print a claim's packing slip
   | status  // list what's on record
 
 data ScanOptions is cli.Cli {
@@ -70,6 +71,7 @@ fn main() -> u8 {
       Refused(refused) => report(exit_refused, refused.message)
       imports.BadFile(bad) => report(exit_refused, "nothing was imported: {bad.message}")
       ledger.Conflict(conflict) => report(exit_refused, "{conflict}")
+      reports.NoSlip(why) => report(exit_refused, why.message)
       suppliers.NoAnswer(trouble) => report(exit_no_answer, trouble.reason)
       settings.Invalid(e) => report(exit_cannot_run, "{e}")
       zone.UnknownZone(e) => report(exit_cannot_run, "{e}")
@@ -93,6 +95,7 @@ fn run(store: Store, command: Command) {
     :purchases(file) => import_purchases(store, file.path())
     :interchange(supplier, file) => import_interchange(store, supplier, file.path())
     :file => file_claims(store)
+    :slip(number) => io.write_stdout(reports.packing_slip(store.load(), number))
     :status => io.write_stdout(reports.status(store.load(), calendar.today(calendar.local_zone())))
   }
 }

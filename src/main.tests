@@ -328,3 +328,49 @@ test "the counter can scan while a supplier is slow" {
     expect Peers.accepted == ["first T1 D1 8000", "first T2 D2 7000"]
   })
 }
+
+// ## Packing slips
+
+test "a slip lists the accepted cores, and no others" {
+  at_the_store(() => {
+    _ = buy([
+      "first,D1,ALT,80,2027-03-10", "first,D2,STR,45.50,2027-02-20", "first,D3,PUMP,20,2027-03-10",
+    ])
+    for scanned in ["T1 ALT", "T2 STR --damaged", "T3 PUMP"] { _ = cores("scan {scanned}") }
+    Peers.reject("first T3", "wrong_part")
+    _ = cores("file")
+
+    expect cores("slip 1") == """
+      PACKING SLIP
+      To:     the first supplier
+      RMA:    R-1
+      Claim:  1, filed 2027-03-01
+
+      Tag  Part  Condition  Bought as  Reference  Deposit  Claimed  Note
+      T1   ALT   sound      ALT        D1           80.00    80.00
+      T2   STR   damaged    STR        D2           45.50    11.37  expired 2027-02-20
+
+      2 cores, 91.37 claimed
+
+      """
+    expect cores("status").ends_with("    1  first     2027-03-01  2 of 3 accepted, for 91.37\n")
+    expect run_command("slip {each(-1, 0, 2)}") == refusal("there's no such claim")
+  })
+}
+
+test "there's no slip for a claim that's unanswered, withdrawn or rejected" {
+  at_the_store(() => {
+    _ = buy(["first,D1,ALT,80,2027-03-10"])
+    _ = cores("scan T1 ALT")
+    Peers.reject("first T1", "wrong_part")
+    set_peer("first", :status(503))
+    expect run_command("file").exit_code == 3
+    expect run_command("slip 1") == refusal(reports.NoSlip.unanswered.message)
+
+    set_peer("first", :ok)
+    _ = cores("file")
+    for number in 1..=2 {
+      expect run_command("slip {number}") == refusal(reports.NoSlip.nothing_accepted.message)
+    }
+  })
+}

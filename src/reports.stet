@@ -5,14 +5,17 @@ import unicode { Align }
 import ./claims { Line }
 import ./ledger { Ledger }
 import ./parts { Core, Money }
+import ./pricing { Offer }
 
 // Lays out rows under their headings. Outside text can't break the layout or control the terminal.
 pub fn columns(headings: List<Text>, rows: List<List<Text>>, alignments: [Align] = []) -> Text {
   unicode.format_table([headings] + rows, alignments)
 }
 
+// ## Status
+
 pub fn status(books: Ledger, today: time.Date) -> Text {
-  [shelf_section(books), deposits_section(books, today)].join("\n")
+  [shelf_section(books), deposits_section(books, today), claims_section(books)].join("\n")
 }
 
 fn shelf_section(books: Ledger) -> Text {
@@ -39,6 +42,17 @@ fn deposits_section(books: Ledger, today: time.Date) -> Text {
   section("Open deposits", headings, rows, [:left, :left, :left, :right])
 }
 
+fn claims_section(books: Ledger) -> Text {
+  lines = books.lines.group_by(line => line.claim_number)
+  var rows = List<List<Text>>()
+  for filed in books.claims {
+    state = outcome(filed.state, lines.get(filed.number) else [])
+    rows.push(["{filed.number}", filed.supplier.name, "{filed.date}", state])
+  }
+
+  section("Claims", ["Claim", "Supplier", "Date", "Outcome"], rows, [:right])
+}
+
 fn section(
   title: Str,
   headings: List<Text>,
@@ -48,6 +62,8 @@ fn section(
   if rows.is_empty() { return "{title}: none\n" }
   "{title}: {rows.size}\n{columns(headings, rows, alignments)}"
 }
+
+// ## Filing
 
 // Says how a claim turned out, with the reason for each rejection.
 pub fn claim_summary(books: Ledger, number: Size) -> Text {
@@ -86,3 +102,53 @@ fn outcome(state: claims.State, lines: [Line]) -> Text {
 }
 
 fn total(lines: [Line]) -> Money { lines.sum(line => line.offer.amount) }
+
+// ## Packing slips
+
+// Why a claim has no packing slip.
+pub table NoSlip   | message: Str {
+  unknown          | "there's no such claim"
+  unanswered       | "the supplier hasn't answered that claim, so don't ship it yet"
+  nothing_accepted | "the supplier accepted no core in that claim"
+}
+
+pub fn packing_slip(books: Ledger, number: Int) -> Text {
+  if not 1 <= number <= books.claims.size { fail NoSlip.unknown }
+  filed = books.claims[number - 1]
+  rma = match filed.state {
+    :unanswered => fail NoSlip.unanswered
+    :withdrawn => fail NoSlip.nothing_accepted
+    :decided(given) => if given.is_empty() { "none given" } else { given }
+  }
+
+  packed = books.lines_of(filed.number).filter(line => line.outcome is :accepted)
+  if packed.is_empty() { fail NoSlip.nothing_accepted }
+
+  heading = unicode.format_table(
+    [
+      ["To:", "the {filed.supplier.name} supplier"],
+      ["RMA:", rma],
+      ["Claim:", "{filed.number}, filed {filed.date}"],
+    ],
+    [],
+  )
+  contents = columns(
+    ["Tag", "Part", "Condition", "Bought as", "Reference", "Deposit", "Claimed", "Note"],
+    packed.map(line => slip_row(line.offer)),
+    [:left, :left, :left, :left, :left, :right, :right],
+  )
+  "PACKING SLIP\n{heading}\n{contents}\n{packed.size.with_noun("core")}, {total(packed)} claimed\n"
+}
+
+fn slip_row(offer: Offer) -> List<Text> {
+  [
+    offer.core.tag,
+    offer.core.part,
+    offer.core.condition.name,
+    offer.deposit.part,
+    offer.deposit.id.reference,
+    "{offer.deposit.amount}",
+    "{offer.amount}",
+    if offer.deposit.is_expired(offer.date) { "expired {offer.deposit.return_by}" } else { "" },
+  ]
+}
