@@ -40,3 +40,13 @@ This is for cores that only the second supplier has a deposit for. It claims not
 supplier lists those that it won't take, and only they may go to the second.
 
     {"refused": ["T2"]}
+
+## Listing credits
+
+    GET /credits
+    GET /credits?after=CURSOR
+
+    {"credits": [{"id": "CM-1", "claim_key": "KEY", "core": "T1", "cents": 8000}], "next": "CURSOR"}
+
+The pages hold every credit memo on the account, and the last has no `next`. A core may have several
+memos, and a negative one takes money back. No memo is for more than 1,000,000.00 either way.

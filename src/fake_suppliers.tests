@@ -12,6 +12,7 @@ pub shared data Suppliers {
   // What has happened. `accepted` has an entry such as "first T1 D1 8000" for each line.
   accepted: List<Text> = [],
   answers: Map<Text, Text> = Map(),
+  memos: Map<Text, List<Text>> = Map(),
   taken: Set<Text> = Set(),
   refused_by_first: Set<Text> = Set(),
 }
@@ -32,6 +33,7 @@ pub Suppliers is Peers {
       ["PUT", "claims", key] => @decide(key, request)
       ["POST", "claims", key, "withdrawal"] => copy @answers.get_or_insert(key, withdrawn)
       ["POST", "inquiries"] if request.peer == "first" => @answer_inquiry(request)
+      ["GET", "credits"] => @list_credits(request.peer)
       else => return FakeResponse { status: 404 }
     }
 
@@ -52,7 +54,7 @@ fn Suppliers.decide(edit self, key: Str, request: PeerRequest) -> Text {
 
   var verdicts = List<Text>()
   for line in sent.lines {
-    verdicts.push(@decide_line(request.peer, line, time.date(request.at)))
+    verdicts.push(@decide_line(request.peer, key, line, time.date(request.at)))
   }
 
   answer = json.object()
@@ -64,7 +66,7 @@ fn Suppliers.decide(edit self, key: Str, request: PeerRequest) -> Text {
   answer
 }
 
-fn Suppliers.decide_line(edit self, peer: Str, line: SentLine, today: time.Date) -> Text {
+fn Suppliers.decide_line(edit self, peer: Str, key: Str, line: SentLine, today: time.Date) -> Text {
   deposit = "{peer} {line.deposit}"
   expect not @taken.has(line.core) and not @taken.has(deposit)
 
@@ -80,6 +82,7 @@ fn Suppliers.decide_line(edit self, peer: Str, line: SentLine, today: time.Date)
 
   @taken.extend([line.core, deposit])
   @accepted.push("{peer} {line.core} {line.deposit} {line.cents}")
+  @give_credit(peer, key, line)
   verdict.put("verdict", "accepted").finish()
 }
 
@@ -92,4 +95,15 @@ fn Suppliers.answer_inquiry(edit self, request: PeerRequest) -> Text {
   refused = tags.filter(tag => @rejections.get("first {tag}") == "core_refused")
   @refused_by_first.extend(refused)
   json.object().put("refused", refused).finish()
+}
+
+// The first supplier pays what's claimed, and the second always pays a dollar less.
+fn Suppliers.give_credit(edit self, peer: Str, key: Str, line: SentLine) {
+  cents = if peer == "first" { line.cents } else { line.cents - 100 }
+  memo = json.object().put("id", "M-{line.core}").put("claim_key", key).put("core", line.core)
+  @memos.get_or_insert(peer, []).push(memo.put("cents", cents).finish())
+}
+
+fn Suppliers.list_credits(self, peer: Str) -> Text {
+  json.object().raw_list("credits", @memos.get(peer) else []).finish()
 }

@@ -1,6 +1,5 @@
 // Files claims with the suppliers, and rematches the lines that they reject.
 import io
-import system
 import uuid
 import zone
 import ./calendar
@@ -27,7 +26,7 @@ fn file_with(store: Store, api: Api, local: zone.Zone) -> Bool {
     while file_next_claim(store, api, local) {}
     if api.supplier is :first { collect_refusals(store, api, local) }
   } catch suppliers.NoAnswer(trouble) {
-    warn("no answer from the {api.supplier.name} supplier: {trouble.reason}")
+    trouble.warn(api.supplier)
     return false
   }
 
@@ -89,5 +88,3 @@ fn collect_refusals(store: Store, first: Api, local: zone.Zone) {
 fn record_refusals(store: Store, refused: [Core]) {
   store.change((edit books) => for core in refused { books.record_refusal(core) })
 }
-
-fn warn(message: Str) { io.print_error("cores: {system.unquoted_line(message)}") }

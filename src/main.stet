@@ -8,6 +8,7 @@ import settings
 import system
 import zone
 import ./calendar
+import ./credits
 import ./filing
 import ./imports
 import ./ledger { Ledger }
@@ -50,6 +51,7 @@ type Command =
   | interchange(supplier: Supplier, file: cli.File)  // replace a supplier's interchange table
   | file  // match the cores, and claim their deposits
   | slip(number: Int)  // print a claim's packing slip
+  | credits  // compare the credits received with those expected
   | status  // list what's on record
 
 data ScanOptions is cli.Cli {
@@ -58,6 +60,9 @@ data ScanOptions is cli.Cli {
 
 // The user asked for something that can't be done.
 data Refused { message: Text }
+
+// A supplier didn't answer, so only part of the work was done.
+data Unfinished { message: Text }
 
 const exit_refused: u8 = 1
 const exit_cannot_run: u8 = 2
@@ -72,7 +77,7 @@ fn main() -> u8 {
       imports.BadFile(bad) => report(exit_refused, "nothing was imported: {bad.message}")
       ledger.Conflict(conflict) => report(exit_refused, "{conflict}")
       reports.NoSlip(why) => report(exit_refused, why.message)
-      suppliers.NoAnswer(trouble) => report(exit_no_answer, trouble.reason)
+      Unfinished(unfinished) => report(exit_no_answer, unfinished.message)
       settings.Invalid(e) => report(exit_cannot_run, "{e}")
       zone.UnknownZone(e) => report(exit_cannot_run, "{e}")
       io.Error(e) => report(exit_cannot_run, "{e}")
@@ -96,6 +101,7 @@ fn run(store: Store, command: Command) {
     :interchange(supplier, file) => import_interchange(store, supplier, file.path())
     :file => file_claims(store)
     :slip(number) => io.write_stdout(reports.packing_slip(store.load(), number))
+    :credits => compare_credits(store)
     :status => io.write_stdout(reports.status(store.load(), calendar.today(calendar.local_zone())))
   }
 }
@@ -163,8 +169,23 @@ fn file_claims(store: Store) {
     Api.from_env(:second),
     calendar.local_zone(),
   ) {
-    fail suppliers.NoAnswer { reason: "filing isn't finished, so run `cores file` again later" }
+    fail Unfinished { message: "filing isn't finished, so run `cores file` again later" }
   }
 
   Console.print("Nothing more can be claimed. Cores on the shelf: {store.load().shelf().size}.")
+}
+
+fn compare_credits(store: Store) {
+  var is_complete = true
+  for api in [Api.from_env(:first), Api.from_env(:second)] {
+    received = api.credits() catch trouble {
+      trouble.warn(api.supplier)
+      is_complete = false
+      continue
+    }
+
+    Console.print(credits.comparison(store.load(), api.supplier, received))
+  }
+
+  if not is_complete { fail Unfinished { message: "the comparison is incomplete" } }
 }

@@ -374,3 +374,28 @@ test "there's no slip for a claim that's unanswered, withdrawn or rejected" {
     }
   })
 }
+
+// ## Credits
+
+test "each supplier's credits are compared, even if the other is down" {
+  at_the_store(() => {
+    stock_for_both_suppliers()
+    _ = cores("file")
+    first = "The first supplier: 40.00 expected, 40.00 received.\nDifferences: none\n\n"
+    second = """
+      The second supplier: 90.00 expected, 88.00 received.
+      Differences: 2
+      Claim  Tag  Expected  Received  Difference  Note
+          3  T1      60.00     59.00       -1.00  short
+          3  T3      30.00     29.00       -1.00  short
+
+
+      """
+    expect cores("credits") == first + second
+
+    set_peer("first", :status(500))
+    ran = run_command("credits")
+    expect ran.exit_code == 3 and ran.stdout == second
+    expect ran.stderr.contains("no answer from the first supplier")
+  })
+}

@@ -8,7 +8,7 @@ import ./parts { Core, Money }
 import ./pricing { Offer }
 
 // Lays out rows under their headings. Outside text can't break the layout or control the terminal.
-pub fn columns(headings: List<Text>, rows: List<List<Text>>, alignments: [Align] = []) -> Text {
+fn columns(headings: List<Text>, rows: List<List<Text>>, alignments: [Align] = []) -> Text {
   unicode.format_table([headings] + rows, alignments)
 }
 
@@ -53,7 +53,7 @@ fn claims_section(books: Ledger) -> Text {
   section("Claims", ["Claim", "Supplier", "Date", "Outcome"], rows, [:right])
 }
 
-fn section(
+pub fn section(
   title: Str,
   headings: List<Text>,
   rows: List<List<Text>>,

@@ -1,15 +1,23 @@
 // Calls the suppliers' servers. API.md says what they have to do.
+import io
 import json { Json }
+import system
 import time
 import web
 import ./claims { Answer, Claim, Reason, Verdict }
-import ./parts { Code, Condition, Core, Supplier }
+import ./credits { Credit }
+import ./parts { Code, Condition, Core, Money, Supplier }
 import ./pricing { Offer }
 
 pub type Api { pub readonly supplier: Supplier, client: web.Client }
 
 // A call got no answer that can be relied on. The supplier may still have acted on it.
 pub data NoAnswer { reason: Text }
+
+pub fn NoAnswer.warn(self, supplier: Supplier) {
+  reason = system.unquoted_line(@reason)
+  io.print_error("cores: no answer from the {supplier.name} supplier: {reason}")
+}
 
 // Each token goes only to its own supplier's host.
 pub fn Api.from_env(supplier: Supplier) -> Api {
@@ -118,4 +126,38 @@ pub fn Api.ask_refusals(self, cores: [Core]) -> List<Core> {
   body = json.encode(InquiryBody { cores: described })
   refused = Set.of(@call<InquiryReply>("POST", "/inquiries", :json(body)).refused)
   cores.filter(core => refused.has(core.tag))
+}
+
+// ## Credits
+
+data CreditPage is Json { credits: List<Memo>, next: Text? }
+data Memo is Json { id: Text, claim_key: Text, core: Text, cents: MemoCents }
+
+// No deposit is larger than this, and the bound keeps totals from overflowing.
+type MemoCents = Int where -100_000_000 <= it <= 100_000_000
+
+// Returns every credit that the supplier has given. Pages may overlap, so each memo counts once.
+pub fn Api.credits(self) -> List<Credit> {
+  var memos = Map<Text, Memo>(), cursors = Set<Text>()
+  var page = @call<CreditPage>("GET", "/credits")
+  loop {
+    for memo in page.credits {
+      if memos.get_or_insert(memo.id, memo) != memo {
+        fail NoAnswer { reason: "two of its credits have the same id" }
+      }
+    }
+
+    cursor = page.next else break
+    if not cursors.add(cursor) {
+      fail NoAnswer { reason: "its pages of credits go round in a circle" }
+    }
+
+    page = @call<CreditPage>("GET", "/credits?after={cursor}")
+  }
+
+  memos.values().map(memo => Credit {
+    claim_key: memo.claim_key,
+    tag: memo.core,
+    amount: Money.units(memo.cents),
+  })
 }

@@ -67,3 +67,37 @@ test "an error isn't an answer, and nor is a reply that contradicts itself" {
   expect answer_to(200, each("", "<html>", "\{\}")) fails NoAnswer { .. }
   expect answer_to(200, `{"state":"withdrawn","lines":[` + "{accept_t1}]\}") fails NoAnswer { .. }
 }
+
+fn credit_page(memos: [(Str, Int)], next: Str? = none) -> web.SendResult {
+  listed = memos.map(
+    ((id, cents)) => json.object()
+      .put("id", id)
+      .put("claim_key", "k7")
+      .put("core", "T1")
+      .put("cents", cents)
+      .finish()
+  )
+  web.reply(200, json.object().raw_list("credits", listed).put("next", next).finish())
+}
+
+test "credits are read from every page, and a repeated memo counts once" {
+  pages = [credit_page([("M1", 100), ("M2", 100)], "a&b"), credit_page([("M2", 100), ("M3", -25)])]
+  var http = web.FakeHttp { replies: copy pages }
+  with Http = edit http {
+    expect first_supplier().credits().map(credit => credit.amount.units) == [100, 100, -25]
+  }
+
+  expect http.sent[1].url == "https://first.example/credits?after=a%26b"
+}
+
+test "a list of credits that can't be trusted isn't used at all" {
+  second_page = each(
+    web.reply(500),
+    credit_page([("M1", 200)]),
+    credit_page([("M2", 100)], "a"),
+    credit_page([("M2", Int.max_value())]),
+  )
+  with Http = web.FakeHttp { replies: [credit_page([("M1", 100)], "a"), second_page] } {
+    expect first_supplier().credits() fails NoAnswer { .. }
+  }
+}

@@ -1,0 +1,50 @@
+import ./claims { Verdict }
+import ./parts
+import ./pricing { Offer }
+import ./samples { code, core, day, deposit }
+
+// The first supplier has accepted T1 to T4 for 80.00 each in the claim "k1", and rejected T5.
+fn after_one_claim() -> Ledger {
+  var books = Ledger(), offers = List<Offer>(), verdicts = Map<parts.Code, Verdict>()
+  for n in 1..=5 {
+    _ = books.scan(core("T{n}"))
+    _ = books.record_deposit(deposit("D{n}"))
+    offers.push(Offer(core("T{n}"), deposit("D{n}"), day(0)))
+    verdicts[code("T{n}")] = if n < 5 { :accepted } else { :rejected(:wrong_part) }
+  }
+
+  _ = books.open_claim("k1", :first, day(0), offers)
+  books.settle(1, :decided("R1", verdicts))
+  books
+}
+
+fn memo(tag: Str, amount: Money, claim_key: Str = "k1") -> Credit {
+  Credit { claim_key, tag, amount }
+}
+
+test "each kind of difference is shown, even when the totals agree" {
+  received = [memo("T1", 80), memo("T2", 60), memo("T3", 90), memo("T5", 80), memo("T4", 10, "k9")]
+  expect comparison(after_one_claim(), :first, received) == """
+    The first supplier: 320.00 expected, 320.00 received.
+    Differences: 5
+    Claim  Tag  Expected  Received  Difference  Note
+        1  T2      80.00     60.00      -20.00  short
+        1  T3      80.00     90.00       10.00  over
+        1  T4      80.00      0.00      -80.00  not credited
+        1  T5       0.00     80.00       80.00  not expected
+       k9  T4       0.00     10.00       10.00  not expected
+
+    """
+}
+
+test "part payments and reversals are added up" {
+  received = [memo("T1", 50), memo("T2", 80), memo("T1", 30), memo("T3", 80), memo("T4", 80)]
+  expect comparison(after_one_claim(), :first, received).ends_with("Differences: none\n")
+  expect comparison(after_one_claim(), :first, received[..] + [memo("T2", -80)])
+    .ends_with("not credited\n")
+}
+
+test "one supplier's credit doesn't pay for the other's claim" {
+  expect comparison(after_one_claim(), :second, [memo("T1", 80)])
+    .ends_with("k1  T1       0.00     80.00       80.00  not expected\n")
+}
