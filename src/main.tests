@@ -5,6 +5,7 @@ import server/scenarios {
   Behavior, checkpoint, set_peer, set_peer_behavior, start_command, wait, CommandResult, Peers,
   peer_address, check_all_or_nothing, check_concurrent, read_file, run_command, write_file,
 }
+import ./claims
 import ./fake_suppliers { Suppliers, Terms }
 
 with scenarios
@@ -221,6 +222,48 @@ test "filing needs both suppliers' settings" {
   scenarios.run(main, autostart: false, () => {
     ran = run_command("file")
     expect ran.exit_code == 2 and ran.stderr.contains("FIRST_SUPPLIER_URL")
+  })
+}
+
+table Stock  | part: Str {
+  alternator | "ALT"
+  starter    | "STR"
+}
+
+table Due   | date: Str {
+  yesterday | "2027-02-28"
+  today     | "2027-03-01"
+  later     | "2027-03-20"
+}
+
+data Scanned { stock: Stock, is_damaged: Bool, first: claims.Reason?, second: claims.Reason? }
+data Bought { supplier: Supplier, stock: Stock, due: Due, is_closed: Bool }
+type Scans = List<Scanned> where it.size <= 6
+type Purchases = List<Bought> where it.size <= 8
+
+// The fake suppliers check each line as it arrives.
+test "whatever is rejected, filing keeps the rules and finishes in one run" (
+  scans: Scans,
+  purchases: Purchases,
+) {
+  at_the_store(() => {
+    for n, bought in purchases {
+      _ = buy(["{bought.supplier.name},D{n},{bought.stock.part},80,{bought.due.date}"])
+      if bought.is_closed {
+        Peers.reject("{bought.supplier.name} D{n}", "deposit_closed")
+      }
+    }
+
+    for n, scanned in scans {
+      _ = cores(
+        "scan T{n} {scanned.stock.part} {if scanned.is_damaged { "--damaged" } else { "" }}"
+      )
+      if scanned.first is some(reason) { Peers.reject("first T{n}", reason.name) }
+      if scanned.second is some(reason) { Peers.reject("second T{n}", reason.name) }
+    }
+
+    expect cores("file").ends_with("shelf: {scans.size - Peers.accepted.size}.\n")
+    expect not cores("file").contains("Claim ")
   })
 }
 

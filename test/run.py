@@ -1,0 +1,136 @@
+#!/usr/bin/env python3
+# Runs the built program over real sockets, on many years of a busy store's cores at once. One small
+# server stands in for both suppliers. The program's path is in PROGRAM, and a free port in PORT.
+import datetime
+import http.server
+import json
+import os
+import subprocess
+import threading
+import time
+import urllib.parse
+
+CORES = int(os.environ.get("CORES", 30_000))
+PARTS = 500
+PAGE_SIZE = 1000
+
+answers = {}
+memos = {"first": [], "second": []}
+refused = set()
+taken = set()
+broken_rules = []
+
+
+def number(name):
+    return int(name[1:])
+
+
+# The first supplier refuses every tenth core, and has closed every seventh deposit.
+def decide(supplier, key, line):
+    core, deposit = line["core"], (supplier, line["deposit"])
+    if core in taken or deposit in taken:
+        broken_rules.append(("claimed twice", line))
+    if supplier == "second" and core not in refused:
+        broken_rules.append(("not refused by the first", line))
+    if line["cents"] != (4000 if line["condition"] == "damaged" else 8000):
+        broken_rules.append(("wrong amount", line))
+
+    if supplier == "first" and number(core) % 10 == 0:
+        refused.add(core)
+        return {"core": core, "verdict": "rejected", "reason": "core_refused"}
+    if supplier == "first" and number(line["deposit"]) % 7 == 0:
+        return {"core": core, "verdict": "rejected", "reason": "deposit_closed"}
+
+    taken.update([core, deposit])
+    memos[supplier].append({"id": f"M-{core}", "claim_key": key, "core": core, "cents": line["cents"]})
+    return {"core": core, "verdict": "accepted"}
+
+
+class Suppliers(http.server.BaseHTTPRequestHandler):
+    def do_PUT(self):
+        _, supplier, _, key = self.path.split("/")
+        sent = json.loads(self.rfile.read(int(self.headers["Content-Length"])))
+        if key not in answers:
+            lines = [decide(supplier, key, line) for line in sent["lines"]]
+            answers[key] = {"state": "decided", "rma": f"R-{sent['number']}", "lines": lines}
+
+        # The first claim is carried out, but every reply to it is lost.
+        if sent["number"] > 1:
+            self.reply(answers[key])
+
+    def do_POST(self):
+        _, _, _, key, _ = self.path.split("/")
+        self.reply(answers.setdefault(key, {"state": "withdrawn"}))
+
+    def do_GET(self):
+        url = urllib.parse.urlparse(self.path)
+        listed = memos[url.path.split("/")[1]]
+        start = int(dict(urllib.parse.parse_qsl(url.query)).get("after", 0))
+        end = start + PAGE_SIZE
+        self.reply({"credits": listed[start:end], "next": str(end) if end < len(listed) else None})
+
+    def reply(self, value):
+        body = json.dumps(value).encode()
+        self.send_response(200)
+        self.send_header("Content-Length", str(len(body)))
+        self.end_headers()
+        self.wfile.write(body)
+
+    def log_message(self, *_):
+        pass
+
+
+server = http.server.ThreadingHTTPServer(("127.0.0.1", int(os.environ["PORT"])), Suppliers)
+threading.Thread(target=server.serve_forever, daemon=True).start()
+
+environment = dict(os.environ)
+for name in ["first", "second"]:
+    environment[f"{name.upper()}_SUPPLIER_URL"] = f"http://127.0.0.1:{server.server_port}/{name}"
+    environment[f"{name.upper()}_SUPPLIER_TOKEN"] = f"placeholder-{name}"
+
+
+def cores(*arguments, exit_code=0):
+    started = time.monotonic()
+    ran = subprocess.run([os.environ["PROGRAM"], *arguments], env=environment, capture_output=True, text=True)
+    assert ran.returncode == exit_code, (arguments, ran.returncode, ran.stderr)
+    print(f"{' '.join(arguments)}: {time.monotonic() - started:.2f} s")
+    return ran.stdout
+
+
+def write_csv(name, headings, rows):
+    with open(name, "w") as file:
+        file.write("\n".join([headings, *rows]) + "\n")
+    return name
+
+
+def purchase(supplier, n):
+    return_by = datetime.date.today() + datetime.timedelta(days=2 + n % 365)
+    return f"{supplier},D{n},NEW-{n % PARTS},80.00,{return_by}"
+
+
+table = [f"G{n},{age}-{n}" for n in range(PARTS) for age in ["OLD", "NEW"]]
+purchases = [purchase("first", n) for n in range(2 * CORES)] + [purchase("second", n) for n in range(0, CORES, 10)]
+scans = [f"T{n},OLD-{n % PARTS},{'damaged' if n % 9 == 0 else 'sound'}" for n in range(CORES)]
+
+for name in ["first", "second"]:
+    cores("interchange", name, write_csv("table.csv", "group,part", table))
+cores("purchases", write_csv("purchases.csv", "supplier,reference,part,deposit,return_by", purchases))
+cores("scan-batch", write_csv("scans.csv", "tag,part,condition", scans))
+
+cores("file", exit_code=3)
+assert not memos["second"], "a refusal that never arrived was acted on"
+cores("slip", "1", exit_code=1)
+
+assert cores("file").endswith("Cores on the shelf: 0.\n")
+assert not broken_rules, broken_rules[:5]
+assert len(memos["first"]) + len(memos["second"]) == CORES and len(memos["second"]) == CORES // 10
+
+first_answer = next(iter(answers.values()))
+accepted = [line["core"] for line in first_answer["lines"] if line["verdict"] == "accepted"]
+slip_rows = cores("slip", "1").splitlines()[6:-2]
+assert [row.split()[0] for row in slip_rows] == accepted
+
+assert cores("credits").count("Differences: none") == 2
+cores("scan", "ONE-MORE", "OLD-1")
+assert "Cores on the shelf: 1\n" in cores("status")
+cores("discard", "ONE-MORE")
