@@ -63,14 +63,18 @@ pub fn read_interchange(text: Str) -> Interchange {
     group_of[part] = row.group
   })
 
-  // An empty table replaces the old one, so a file that's empty by accident mustn't pass for one.
-  if text.is_blank() { fail bad_line(1, "the headings are missing") }
   Interchange { group_of }
 }
 
 fn each_row<Row: csv.Csv + Owned>(text: Str, handle: fn(Row, Int) fails BadFile) {
   {
     var reader = csv.named_reader(text, ',')
+
+    // Without this, any file of one line would pass for an empty table, and replace the real one.
+    for name in csv.column_names<Row>() {
+      if not reader.names.has(name) { fail bad_line(1, "there's no column called {name}") }
+    }
+
     while reader.next() {
       handle(reader.decode<Row>(csv.RecordOptions { trim_cells: true }), reader.line)
     }

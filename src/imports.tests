@@ -49,9 +49,12 @@ test "a part can be in only one group" {
   expect read_interchange("group,part\n,A1\n") fails BadFile { .. }
 }
 
-test "a table can be emptied, but not by an empty file" {
+test "a table can be emptied, but not by a file without headings" {
   expect read_interchange("group,part\n").group_of.is_empty()
   expect read_interchange("") fails BadFile { .. }
+  expect read_interchange("G,A1\n") fails BadFile {
+    message: "line 1: there's no column called group",
+  }
 }
 
 test "no text makes a reader panic" (text: Text) {
