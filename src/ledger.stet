@@ -23,6 +23,25 @@ pub type Ledger {
   claim every id, deposit in @deposits { deposit.id == id }
   claim every at, filed in @claims { filed.number == at + 1 }
 
+  claim every line in @lines {
+    1 <= line.claim_number <= @claims.size
+      and @claims[line.claim_number - 1].supplier == line.offer.deposit.id.supplier
+  }
+
+  // No line is lost or rewritten, and an answer is final.
+  claim every method {
+    (old @lines).size <= @lines.size and every at, line in old @lines {
+      @lines[at].offer == line.offer
+        and @lines[at].claim_number == line.claim_number
+        and (line.outcome is :unanswered or @lines[at].outcome == line.outcome)
+    }
+  }
+
+  // Only an answer can free what a line holds.
+  claim every method except [settle, settle_line] {
+    every at, line in old @lines { @lines.get(at) == line }
+  }
+
   // A live line is the one holder of its core and its deposit, and has them as they're on record.
   claim every at, line in @lines {
     if line.is_live() {
@@ -139,6 +158,12 @@ pub fn Ledger.open_claim(
   today: time.Date,
   offers: [Offer],
 ) -> Claim {
+  claim result.supplier == supplier and @claims == old @claims + [result]
+  claim @lines.size == (old @lines).size + offers.size
+  claim every at, offer in offers {
+    @lines[(old @lines).size + at] == Line { claim_number: result.number, offer }
+  }
+
   opened = Claim { number: @claims.size + 1, key, supplier, date: today }
   @claims.push(opened)
   for offer in offers { @add_line(opened, offer) }
@@ -146,6 +171,7 @@ pub fn Ledger.open_claim(
 }
 
 fn Ledger.add_line(edit self, opened: Claim, offer: Offer) {
+  require @claims.get(opened.number - 1) == opened
   require offer.deposit.id.supplier == opened.supplier, offer.date == opened.date
   require @cores.get(offer.core.tag) == offer.core, not @core_holders.has(offer.core.tag)
   require @deposits.get(offer.deposit.id) == offer.deposit,
@@ -162,6 +188,15 @@ fn Ledger.add_line(edit self, opened: Claim, offer: Offer) {
 // accept.
 pub fn Ledger.settle(edit self, number: Size, answer: Answer) {
   require 1 <= number <= @claims.size, @claims[number - 1].state is :unanswered
+
+  // Each of the claim's open lines gets its own verdict, and no other line changes.
+  claim every at, line in old @lines {
+    if line.claim_number == number and line.outcome is :unanswered {
+      @lines[at].outcome == answer.outcome(line.offer.core.tag)
+    } else {
+      @lines[at] == line
+    }
+  }
 
   // A core only comes to count as refused if the answer says that it is.
   claim every core in @refused_by_first {
