@@ -41,3 +41,8 @@
 - A core that the first supplier doesn't refuse when it's asked stays on the shelf, and is asked about
   again at each filing.
 - While a supplier has an unanswered claim, it gets no new one. The other supplier still does.
+- A claim is priced on the day it's written. One that got no answer is never sent again on a later
+  run: it's withdrawn, and if it never arrived, its cores are matched and priced afresh.
+- A claim stays unanswered until its supplier gives a proper answer. It can't be released by hand.
+- A credit for anything but an accepted line is shown as not expected, even if its claim is still
+  unanswered. The comparison covers every claim ever filed.
