@@ -1,4 +1,5 @@
 // Files claims with the suppliers, and rematches the lines that they reject.
+import error
 import io
 import uuid
 import zone
@@ -39,15 +40,15 @@ fn withdraw_unanswered(store: Store, api: Api) {
   books = store.load()
   for filed in books.claims {
     if filed.supplier != api.supplier or filed.state is not :unanswered { continue }
-    offers = books.lines_of(filed.number).map(line => line.offer)
-    record_answer(store, filed, api.withdraw(filed, offers))
+    offers = books.offers_of(filed.number)
+    record_answer(store, filed, offers, api.withdraw(filed, offers))
   }
 }
 
 // Returns false if there's nothing left to claim from this supplier.
 fn file_next_claim(store: Store, api: Api, local: zone.Zone) -> Bool {
   draft = save_draft(store, api, local) else return false
-  record_answer(store, draft.filed, api.submit(draft.filed, draft.offers))
+  record_answer(store, draft.filed, draft.offers, api.submit(draft.filed, draft.offers))
   true
 }
 
@@ -65,8 +66,13 @@ fn save_draft(store: Store, api: Api, local: zone.Zone) -> Draft? {
   })
 }
 
-fn record_answer(store: Store, filed: Claim, answer: Answer) {
+fn record_answer(store: Store, filed: Claim, offers: [Offer], answer: Answer) {
   summary = store.change((edit books) => {
+    // The ledger wasn't locked during the call, and someone may have restored it from a backup.
+    if books.claims.get(filed.number - 1) != filed or books.offers_of(filed.number) != offers {
+      fail error.other("the ledger was replaced while claim {filed.number} was with its supplier")
+    }
+
     books.settle(filed.number, answer)
     reports.claim_summary(books, filed.number)
   })

@@ -231,6 +231,10 @@ pub fn Ledger.lines_of(self, number: Size) -> List<Line> {
   @lines.filter(line => line.claim_number == number)
 }
 
+pub fn Ledger.offers_of(self, number: Size) -> List<Offer> {
+  @lines_of(number).map(line => line.offer)
+}
+
 // ## First refusal
 
 pub fn Ledger.may_offer(self, core: Core, supplier: Supplier) -> Bool {

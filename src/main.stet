@@ -23,7 +23,7 @@ claim before Api.submit(_, filed, offers) {
 }
 
 // What's recorded is the supplier's own answer, to that very claim.
-claim before filing.record_answer(_, filed, answer) {
+claim before filing.record_answer(_, filed, _, answer) {
   (any Api.submit(_, sent, _) returned given { sent == filed and identical(given, answer) })
     or (any Api.withdraw(_, sent, _) returned given { sent == filed and identical(given, answer) })
 }

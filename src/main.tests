@@ -372,6 +372,23 @@ test "the counter can scan while a supplier is slow" {
   })
 }
 
+test "an answer isn't recorded in a ledger that was replaced during the call" {
+  at_the_store(() => {
+    _ = buy(["first,D1,ALT,80,2027-03-10"])
+    _ = cores("scan T1 ALT")
+    backup = read_file("data/ledger.json") else panic("the scan saved it")
+    set_peer_behavior("first", Behavior { delay: 20s })
+    filer = start_command("file")
+    wait(1s)
+
+    sent = read_file("data/ledger.json") else panic("the claim was saved")
+    replacement = each(backup, sent.replace("T1", "T2"), sent.replace(`"key":"`, `"key":"other-`))
+    write_file("data/ledger.json", replacement)
+    expect filer.wait_for_exit(5m) == 2
+    expect read_file("data/ledger.json") == replacement
+  })
+}
+
 // ## Packing slips
 
 test "a slip lists the accepted cores, and no others" {
