@@ -163,12 +163,8 @@ fn import_interchange(store: Store, supplier: Supplier, file: Path) {
 }
 
 fn file_claims(store: Store) {
-  if not filing.file_claims(
-    store,
-    Api.from_env(:first),
-    Api.from_env(:second),
-    calendar.local_zone(),
-  ) {
+  (first, second) = (Api.from_env(:first), Api.from_env(:second))
+  if not filing.file_claims(store, first, second, calendar.local_zone()) {
     fail Unfinished { message: "filing isn't finished, so run `cores file` again later" }
   }
 

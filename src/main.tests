@@ -356,6 +356,17 @@ test "two people can file at once, to unreliable suppliers" {
   })
 }
 
+test "a core is either claimed or discarded, when both are tried at once" {
+  at_the_store(() => {
+    _ = buy(["first,D1,ALT,80,2027-03-10"])
+    _ = cores("scan T1 ALT")
+    commands: [Str] = ["file", "discard T1"]
+    runs = simulate(only: [], () => tasks.map_index(2, at => run_command(commands[at])))
+    expect runs[0].exit_code == 0
+    expect (runs[1].exit_code, Peers.accepted.size) is (0, 0) | (1, 1)
+  })
+}
+
 test "the counter can scan while a supplier is slow" {
   at_the_store(() => {
     _ = buy(["first,D1,ALT,80,2027-03-10", "first,D2,ALT,70,2027-03-20"])

@@ -81,7 +81,8 @@ pub fn claim_summary(books: Ledger, number: Size) -> Text {
 }
 
 pub fn inquiry_summary(asked: [Core], refused: [Core]) -> Text {
-  var text = "Asked the first supplier about {asked.size.with_noun("unmatched core")}: {refused.size} refused.\n"
+  cores = asked.size.with_noun("unmatched core")
+  var text = "Asked the first supplier about {cores}: {refused.size} refused.\n"
   is_refused = Set.of(refused)
   for core in asked {
     if not is_refused.has(core) {
