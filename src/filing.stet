@@ -5,6 +5,7 @@ import uuid
 import zone
 import ./calendar
 import ./claims { Answer, Claim }
+import ./ledger { Ledger }
 import ./matching
 import ./parts { Core }
 import ./pricing { Offer }
@@ -67,6 +68,10 @@ fn save_draft(store: Store, api: Api, local: zone.Zone) -> Draft? {
 }
 
 fn record_answer(store: Store, filed: Claim, offers: [Offer], answer: Answer) {
+  claim before Ledger.settle(books, number, given) {
+    books.claims.get(number - 1) == filed and identical(given, answer)
+  }
+
   summary = store.change((edit books) => {
     // The ledger wasn't locked during the call, and someone may have restored it from a backup.
     if books.claims.get(filed.number - 1) != filed or books.offers_of(filed.number) != offers {
@@ -92,5 +97,7 @@ fn collect_refusals(store: Store, first: Api, local: zone.Zone) {
 }
 
 fn record_refusals(store: Store, refused: [Core]) {
+  claim before Ledger.record_refusal(_, core) { refused.has(core) }
+
   store.change((edit books) => for core in refused { books.record_refusal(core) })
 }

@@ -198,10 +198,14 @@ pub fn Ledger.settle(edit self, number: Size, answer: Answer) {
     }
   }
 
-  // A core only comes to count as refused if the answer says that it is.
+  // A core only comes to count as refused if it's in a claim to the first supplier, and the answer
+  // to that claim says that it is.
   claim every core in @refused_by_first {
     (old @refused_by_first).has(core)
-      or (answer is :decided(_, verdicts) and verdicts.get(core.tag) == :rejected(:core_refused))
+      or (@claims[number - 1].supplier is :first
+        and (any line in old @lines { line.claim_number == number and line.offer.core == core })
+        and answer is :decided(_, verdicts)
+        and verdicts.get(core.tag) == :rejected(:core_refused))
   }
 
   @claims[number - 1].state = answer.state()
@@ -215,6 +219,14 @@ pub fn Ledger.settle(edit self, number: Size, answer: Answer) {
 fn Ledger.settle_line(edit self, at: Size, outcome: Outcome) {
   require at < @lines.size, @lines[at].outcome is :unanswered
 
+  // A refusal is only recorded on the first supplier's word. The second's would add nothing today,
+  // since its cores are refused already, so no claim about the result could notice it.
+  claim before Ledger.record_refusal(books, core) {
+    books.claims[books.lines[at].claim_number - 1].supplier is :first
+      and books.lines[at].outcome is :rejected(:core_refused)
+      and books.lines[at].offer.core == core
+  }
+
   @lines[at].outcome = outcome
   offer = @lines[at].offer
   if not @lines[at].is_live() {
@@ -223,7 +235,7 @@ fn Ledger.settle_line(edit self, at: Size, outcome: Outcome) {
   }
 
   if outcome is :rejected(:core_refused) and offer.deposit.id.supplier is :first {
-    _ = @refused_by_first.add(offer.core)
+    @record_refusal(offer.core)
   }
 }
 
@@ -241,5 +253,11 @@ pub fn Ledger.may_offer(self, core: Core, supplier: Supplier) -> Bool {
   supplier is :first or @refused_by_first.has(core)
 }
 
-// Records that the first supplier was asked about a core outside any claim, and won't take it.
-pub fn Ledger.record_refusal(edit self, core: Core) { _ = @refused_by_first.add(core) }
+// Records that the first supplier won't take a core, which it says in a verdict or when it's asked.
+pub fn Ledger.record_refusal(edit self, core: Core) {
+  claim every other: Core {
+    @refused_by_first.has(other) == (other == core or (old @refused_by_first).has(other))
+  }
+
+  _ = @refused_by_first.add(core)
+}

@@ -33,7 +33,7 @@ claim before filing.record_refusals(_, refused) {
 }
 
 claim never uses Ledger.settle except [filing.record_answer]
-claim never uses Ledger.record_refusal except [filing.record_refusals]
+claim never uses Ledger.record_refusal except [filing.record_refusals, Ledger.settle_line]
 
 // Reclaims the deposits on worn parts (cores) that go back to their suppliers.
 data Options {
