@@ -1,15 +1,15 @@
 import ./claims { Verdict }
 import ./parts
 import ./pricing { Offer }
-import ./samples { code, core, day, deposit }
+import ./samples { code, day, deposit, scan }
 
 // The first supplier has accepted T1 to T4 for 80.00 each in the claim "k1", and rejected T5.
 fn after_one_claim() -> Ledger {
   var books = Ledger(), offers = List<Offer>(), verdicts = Map<parts.Code, Verdict>()
   for n in 1..=5 {
-    _ = books.scan(core("T{n}"))
+    _ = books.scan(scan("T{n}"))
     _ = books.record_deposit(deposit("D{n}"))
-    offers.push(Offer(core("T{n}"), deposit("D{n}"), day(0)))
+    offers.push(Offer(books.cores[code("T{n}")], deposit("D{n}"), day(0)))
     verdicts[code("T{n}")] = if n < 5 { :accepted } else { :rejected(:wrong_part) }
   }
 

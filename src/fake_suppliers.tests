@@ -24,6 +24,12 @@ pub fn Suppliers.add_terms(edit self, deposit: Str, terms: Terms) { @terms[depos
 
 pub fn Suppliers.reject(edit self, what: Str, reason: Str) { @rejections[what] = reason }
 
+// The tag is now on another core, which neither supplier has seen.
+pub fn Suppliers.forget(edit self, tag: Str) {
+  for name in ["first", "second"] { _ = @rejections.swap_remove("{name} {tag}") }
+  _ = @refused_by_first.swap_remove(tag)
+}
+
 const withdrawn: Str = `{"state":"withdrawn"}`
 
 pub Suppliers is Peers {

@@ -2,24 +2,24 @@
 import csv
 import time
 import ./interchange { Interchange }
-import ./parts { Code, Condition, Core, Deposit, DepositAmount, DepositId, Supplier }
+import ./parts { Code, Condition, Deposit, DepositAmount, DepositId, Scan, Supplier }
 
 pub data BadFile { message: Text }
 
 data ScanRow is csv.Csv { tag: Text, part: Text, condition: Condition }
 
 // Reads a handheld scanner's batch.
-pub fn read_scans(text: Str) -> List<Core> {
-  var cores = List<Core>()
+pub fn read_scans(text: Str) -> List<Scan> {
+  var scans = List<Scan>()
   each_row<ScanRow>(text, (row, line) => {
-    cores.push(Core {
+    scans.push(Scan {
       tag: code(row.tag, line),
       part: code(row.part, line),
       condition: row.condition,
     })
   })
 
-  cores
+  scans
 }
 
 data PurchaseRow is csv.Csv {

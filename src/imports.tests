@@ -35,7 +35,7 @@ test "the two suppliers may use the same reference" {
 
 test "a scan has to say whether the core is damaged" {
   expect read_scans("tag,part,condition\nt1,alt,damaged\n")
-    == [Core { tag: "T1", part: "ALT", condition: :damaged }]
+    == [Scan { tag: "T1", part: "ALT", condition: :damaged }]
   expect read_scans("tag,part,condition\nT1,ALT,\n") fails BadFile { .. }
   expect read_scans("tag,part\nT1,ALT\n") fails BadFile { .. }
 }

@@ -3,7 +3,7 @@ import json { Json }
 import time
 import ./claims { Answer, Claim, Line, Outcome }
 import ./interchange { Interchange }
-import ./parts { Code, Core, Deposit, DepositId, Supplier }
+import ./parts { Code, Core, Deposit, DepositId, Scan, Supplier }
 import ./pricing { Offer }
 
 pub type Ledger {
@@ -16,12 +16,18 @@ pub type Ledger {
   // The position of the live line that holds each core, and each deposit.
   core_holders: Map<Code, Size> = Map(),
   deposit_holders: Map<DepositId, Size> = Map(),
-  // A refusal is of the core as it was described, so it doesn't pass to a corrected scan.
+  // A refusal is of one core, so it doesn't pass to the next one that's scanned with its tag.
   pub readonly refused_by_first: Set<Core> = Set(),
+  last_serial: Size = 0,
 }
   claim every tag, core in @cores { core.tag == tag }
   claim every id, deposit in @deposits { deposit.id == id }
   claim every at, filed in @claims { filed.number == at + 1 }
+
+  // No core on record, even a discarded one, has a serial number that's still to be given out.
+  claim every _, core in @cores { core.serial <= @last_serial }
+  claim every core in @refused_by_first { core.serial <= @last_serial }
+  claim every line in @lines { line.offer.core.serial <= @last_serial }
 
   claim every line in @lines {
     1 <= line.claim_number <= @claims.size
@@ -100,13 +106,30 @@ pub Conflict is Shown {
 
 // Returns false if this core has been scanned already. A scan that disagrees with the first is
 // refused, so that scanning a damaged core twice can't make it a sound one.
-pub fn Ledger.scan(edit self, core: Core) -> Bool {
-  if @cores.get(core.tag) is some(known) {
-    if known != core { fail Conflict.tag_in_use(known) }
+pub fn Ledger.scan(edit self, scanned: Scan) -> Bool {
+  claim if succeeds {
+    @cores.get(scanned.tag) is some(core)
+      and (core.part, core.condition) == (scanned.part, scanned.condition)
+  }
+
+  claim if (old @cores).has(scanned.tag) { identical(self, old self) }
+
+  // A new core has never been refused or rejected, whatever became of an earlier one with its tag.
+  claim if not (old @cores).has(scanned.tag) {
+    succeeds
+      and result
+      and not @refused_by_first.has(@cores[scanned.tag])
+      and every line in @lines { line.offer.core != @cores[scanned.tag] }
+  }
+
+  Scan { tag, part, condition } = scanned
+  if @cores.get(tag) is some(known) {
+    if known.as_scanned() != scanned { fail Conflict.tag_in_use(known) }
     return false
   }
 
-  @cores[core.tag] = core
+  @last_serial += 1
+  @cores[tag] = Core { tag, part, condition, serial: @last_serial }
   true
 }
 
@@ -254,10 +277,12 @@ pub fn Ledger.may_offer(self, core: Core, supplier: Supplier) -> Bool {
 }
 
 // Records that the first supplier won't take a core, which it says in a verdict or when it's asked.
+// The core may have been discarded while the supplier was being asked, and then nothing changes.
 pub fn Ledger.record_refusal(edit self, core: Core) {
   claim every other: Core {
-    @refused_by_first.has(other) == (other == core or (old @refused_by_first).has(other))
+    @refused_by_first.has(other)
+      == ((old @refused_by_first).has(other) or (other == core and @cores.get(core.tag) == core))
   }
 
-  _ = @refused_by_first.add(core)
+  if @cores.get(core.tag) == core { _ = @refused_by_first.add(core) }
 }

@@ -12,7 +12,7 @@ import ./credits
 import ./filing
 import ./imports
 import ./ledger { Ledger }
-import ./parts { Code, Core, Supplier }
+import ./parts { Code, Scan, Supplier }
 import ./reports
 import ./store { Store }
 import ./suppliers { Api }
@@ -111,29 +111,29 @@ fn code_argument(text: Str) -> Code {
 }
 
 fn scan(store: Store, tag: Str, part: Str, is_damaged: Bool) {
-  core = Core {
+  scanned = Scan {
     tag: code_argument(tag),
     part: code_argument(part),
     condition: if is_damaged { :damaged } else { :sound },
   }
 
-  is_new = store.change((edit books) => books.scan(core))
+  is_new = store.change((edit books) => books.scan(scanned))
   verb = if is_new { "Scanned" } else { "Already scanned" }
-  Console.print("{verb} {core.tag}, a {core.condition.name} {core.part}.")
+  Console.print("{verb} {scanned.tag}, a {scanned.condition.name} {scanned.part}.")
 }
 
 fn scan_batch(store: Store, file: Path) {
-  cores = imports.read_scans(io.read_text(file))
+  scans = imports.read_scans(io.read_text(file))
   added = store.change((edit books) => {
     var count = 0
-    for core in cores {
-      if books.scan(core) { count += 1 }
+    for scanned in scans {
+      if books.scan(scanned) { count += 1 }
     }
 
     count
   })
 
-  Console.print("Cores: {added} new, {cores.size - added} already scanned.")
+  Console.print("Cores: {added} new, {scans.size - added} already scanned.")
 }
 
 fn discard(store: Store, tag: Code) {

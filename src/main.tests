@@ -218,6 +218,39 @@ test "a core with no deposit at the first supplier still waits for its refusal" 
   })
 }
 
+test "a tag that's used again goes to the first supplier again" {
+  at_the_store(() => {
+    _ = buy(["first,D1,ALT,80,2027-03-10"])
+    _ = cores("scan T1 ALT")
+    Peers.reject("first T1", "core_refused")
+    expect cores("file").contains("T1 against D1: core refused")
+
+    _ = cores("discard T1")
+    _ = cores("scan T1 ALT")
+    Peers.forget("T1")
+    _ = buy(["second,D2,ALT,60,2027-03-10"])
+    _ = cores("file")
+    expect Peers.accepted == ["first T1 D1 8000"]
+  })
+}
+
+test "a refusal that's on its way doesn't land on the next core with that tag" {
+  at_the_store(() => {
+    _ = buy(["second,D1,ALT,60,2027-03-10"])
+    _ = cores("scan T1 ALT")
+    Peers.reject("first T1", "core_refused")
+    set_peer_behavior("first", Behavior { delay: 20s })
+    filer = start_command("file")
+    wait(1s)
+
+    expect Peers.refused_by_first.has("T1")
+    _ = cores("discard T1")
+    _ = cores("scan T1 ALT")
+    Peers.forget("T1")
+    expect filer.wait_for_exit(5m) == 0 and Peers.accepted.is_empty()
+  })
+}
+
 test "filing needs both suppliers' settings" {
   scenarios.run(main, autostart: false, () => {
     ran = run_command("file")

@@ -1,15 +1,15 @@
 import ./claims { Reason, Verdict }
-import ./parts { Condition }
-import ./samples { code, core, day, deposit }
+import ./parts { Condition, Scan }
+import ./samples { code, day, deposit, scan }
 
 // The first supplier takes ALT and ALT-B in place of each other.
-fn stocked(cores: [Core], deposits: [Deposit]) -> Ledger {
+fn stocked(scans: [Scan], deposits: [Deposit]) -> Ledger {
   var books = Ledger()
   books.replace_interchange(:first, Interchange {
     group_of: Map.of_pairs([("ALT", "G"), ("ALT-B", "G")]),
   })
 
-  for each_core in cores { _ = books.scan(each_core) }
+  for scanned in scans { _ = books.scan(scanned) }
   for each_deposit in deposits { _ = books.record_deposit(each_deposit) }
   books
 }
@@ -37,12 +37,12 @@ test "deposits that are about to expire go first, and expired ones last" {
     deposit("large", part: "ALT-B", days_left: 5),
     deposit("today", days_left: 0),
   ]
-  books = stocked(["A", "B", "C", "D", "E", "F", "G"].map(tag => core(tag)), deposits)
+  books = stocked(["A", "B", "C", "D", "E", "F", "G"].map(tag => scan(tag)), deposits)
   expect pairs(books) == "A:today B:large C:small D:later E:just-gone F:long-gone"
 }
 
 test "a sound core gets a scarce deposit before a damaged one does" {
-  expect pairs(stocked([core("A", condition: :damaged), core("B")], [deposit("D1")])) == "B:D1"
+  expect pairs(stocked([scan("A", condition: :damaged), scan("B")], [deposit("D1")])) == "B:D1"
 }
 
 test "each supplier goes by its own table, and the second needs the first's refusal" {
@@ -51,9 +51,9 @@ test "each supplier goes by its own table, and the second needs the first's refu
     deposit("D2", part: "ALT-B", days_left: 1, supplier: :second),
     deposit("D3", supplier: :second),
   ]
-  var books = stocked([core("A")], deposits)
+  var books = stocked([scan("A")], deposits)
   expect pairs(books, :first) == "" and pairs(books, :second) == ""
-  books.record_refusal(core("A"))
+  books.record_refusal(books.cores["A"])
   expect pairs(books, :second) == "A:D3"
 }
 
@@ -63,9 +63,9 @@ test "the first supplier is only asked about cores that would go to the second" 
     deposit("D2", supplier: :second),
     deposit("D3", part: "STR", supplier: :second),
   ]
-  var books = stocked([core("both"), core("second", "STR"), core("neither", "PUMP")], deposits)
-  expect awaiting_refusal(books, day(0)) == [core("second", "STR")]
-  books.record_refusal(core("second", "STR"))
+  var books = stocked([scan("both"), scan("second", "STR"), scan("neither", "PUMP")], deposits)
+  expect awaiting_refusal(books, day(0)) == [books.cores["SECOND"]]
+  books.record_refusal(books.cores["SECOND"])
   expect awaiting_refusal(books, day(0)).is_empty()
 }
 
@@ -81,28 +81,36 @@ test "what's rematched depends on the reason for the rejection" {
     (Reason.other, "A:D3", "A:D1"),
     (Reason.core_refused, "", ""),
   )
-  var books = stocked([core("A")], deposits)
+  var books = stocked([scan("A")], deposits)
   reject_all(edit books, reason)
   expect pairs(books) == today and pairs(books, today: 1) == tomorrow
 }
 
 test "a closed deposit gets another chance once it's corrected" {
-  var books = stocked([core("A")], [deposit("D1")])
+  var books = stocked([scan("A")], [deposit("D1")])
   reject_all(edit books, :deposit_closed)
   expect pairs(books) == ""
   _ = books.record_deposit(deposit("D1", amount: 85))
   expect pairs(books) == "A:D1"
 }
 
-test "a core with fewer choices chooses first" {
-  var books = stocked([core("B")], [deposit("D1", days_left: 9)])
-  reject_all(edit books, :wrong_part)
+test "a discarded core's rejections don't apply to the next one with its tag" {
+  var books = stocked([scan("A")], [deposit("D1")])
+  reject_all(edit books, each(Reason.core_refused, :wrong_part, :other))
+  expect pairs(books) == ""
 
-  // This puts A ahead of B on the shelf. If A chose first, it would take the only deposit that B
-  // can.
-  books.discard("B")
-  _ = books.scan(core("A"))
-  _ = books.scan(core("B"))
+  books.discard("A")
+  _ = books.scan(scan("A"))
+  expect pairs(books) == "A:D1"
+}
+
+test "a core with fewer choices chooses first" {
+  var books = stocked([scan("A"), scan("B")], [deposit("D1", days_left: 9)])
+  offer = Offer(books.cores["B"], deposit("D1", days_left: 9), day(0))
+  _ = books.open_claim("key", :first, day(0), [offer])
+  books.settle(1, :decided("", Map.of_pairs([("B", Verdict.rejected(:wrong_part))])))
+
+  // A is ahead of B on the shelf. If it chose first, it would take the only deposit that B can.
   _ = books.record_deposit(deposit("D2", part: "ALT-B", days_left: 1))
   expect pairs(books) == "B:D2 A:D1"
 }
@@ -126,7 +134,7 @@ test "no match is missed, and no deposit is passed over for a less urgent one" (
   purchases: List<(Part, DaysLeft)>,
 ) {
   var books = stocked([], [])
-  for n, (part, condition) in scans { _ = books.scan(core("T{n}", part.number, condition)) }
+  for n, (part, condition) in scans { _ = books.scan(scan("T{n}", part.number, condition)) }
   for n, (part, days) in purchases { _ = books.record_deposit(deposit("D{n}", part.number, days)) }
 
   offers = propose(books, :first, day(0))

@@ -20,8 +20,14 @@ pub fn read_code(text: Str) -> Code? { Code.of(text.trim().upper_ascii()) }
 
 pub type Condition = sound | damaged
 
-// A worn part. Its tag is the label that the store puts on this one unit.
-pub data Core is Json { tag: Code, part: Code, condition: Condition }
+// What the counter says about a worn part. The tag is the label that it puts on this one unit.
+pub data Scan { tag: Code, part: Code, condition: Condition }
+
+// A worn part on record. The serial number tells it from a discarded one that had the same tag, so
+// that what a supplier said of that one doesn't apply. It's 0 if it was saved before cores had one.
+pub data Core is Json { tag: Code, part: Code, condition: Condition, serial: Size = 0 }
+
+pub fn Core.as_scanned(self) -> Scan { Scan { tag: @tag, part: @part, condition: @condition } }
 
 pub type Money = Decimal(2)
 

@@ -1,6 +1,6 @@
 // Values for the other modules' tests.
 import time
-import ./parts { Code, Condition, Core, Deposit, DepositAmount, DepositId, Supplier }
+import ./parts { Code, Condition, Core, Deposit, DepositAmount, DepositId, Scan, Supplier }
 
 // Returns the date this many days after the one on which the tests take place.
 pub fn day(offset: Int) -> time.Date {
@@ -9,6 +9,11 @@ pub fn day(offset: Int) -> time.Date {
 
 pub fn code(text: Str) -> Code { parts.read_code(text) else panic("that's a code") }
 
+pub fn scan(tag: Str, part: Str = "ALT", condition: Condition = :sound) -> Scan {
+  Scan { tag: code(tag), part: code(part), condition }
+}
+
+// Returns a core that isn't in any ledger.
 pub fn core(tag: Str, part: Str = "ALT", condition: Condition = :sound) -> Core {
   Core { tag: code(tag), part: code(part), condition }
 }
