@@ -2,7 +2,8 @@
 
 Both suppliers speak this API, and src/suppliers.stet is the only code that knows it. Every call has
 a bearer token, and is safe to repeat. Only a 2xx response with a body as described here is an
-answer. After anything else, the program assumes that the supplier may have acted on the call.
+answer. After anything else, the program assumes that the supplier may have acted on the call. A tag
+in a response may be in any case.
 
 ## Filing a claim
 

@@ -16,7 +16,10 @@ fn is_code(text: Str) -> Bool {
 }
 
 // Reads a code as it was typed or scanned.
-pub fn read_code(text: Str) -> Code? { Code.of(text.trim().upper_ascii()) }
+pub fn read_code(text: Str) -> Code? { Code.of(normalized(text)) }
+
+// Spells a tag or a part number as the ledger does, whoever wrote it.
+pub fn normalized(text: Str) -> Text { text.trim().upper_ascii() }
 
 pub type Condition = sound | damaged
 

@@ -91,7 +91,7 @@ fn read_answer(reply: ClaimReply, offers: [Offer]) -> Answer {
   }
 
   if reply.lines.size != offers.size { fail mismatch() }
-  by_tag = Map.of(reply.lines, line => (line.core, line.to_verdict()))
+  by_tag = Map.of(reply.lines, line => (parts.normalized(line.core), line.to_verdict()))
   var verdicts = Map<Code, Verdict>()
   for offer in offers {
     verdicts[offer.core.tag] = by_tag.get(offer.core.tag) else fail mismatch()
@@ -124,7 +124,11 @@ pub fn Api.ask_refusals(self, cores: [Core]) -> List<Core> {
   described =
     cores.map(core => CoreBody { core: core.tag, part: core.part, condition: core.condition })
   body = json.encode(InquiryBody { cores: described })
-  refused = Set.of(@call<InquiryReply>("POST", "/inquiries", :json(body)).refused)
+  read_refusals(@call<InquiryReply>("POST", "/inquiries", :json(body)), cores)
+}
+
+fn read_refusals(reply: InquiryReply, cores: [Core]) -> List<Core> {
+  refused = Set.of(reply.refused.map(tag => parts.normalized(tag)))
   cores.filter(core => refused.has(core.tag))
 }
 
@@ -138,11 +142,12 @@ type MemoCents = Int where -100_000_000 <= it <= 100_000_000
 
 // Returns every credit that the supplier has given. Pages may overlap, so each memo counts once.
 pub fn Api.credits(self) -> List<Credit> {
-  var memos = Map<Text, Memo>(), cursors = Set<Text>()
+  var by_id = Map<Text, Credit>(), cursors = Set<Text>()
   var page = @call<CreditPage>("GET", "/credits")
   loop {
     for memo in page.credits {
-      if memos.get_or_insert(memo.id, memo) != memo {
+      credit = memo.to_credit()
+      if by_id.get_or_insert(memo.id, credit) != credit {
         fail NoAnswer { reason: "two of its credits have the same id" }
       }
     }
@@ -155,9 +160,9 @@ pub fn Api.credits(self) -> List<Credit> {
     page = @call<CreditPage>("GET", "/credits?after={cursor}")
   }
 
-  memos.values().map(memo => Credit {
-    claim_key: memo.claim_key,
-    tag: memo.core,
-    amount: Money.units(memo.cents),
-  })
+  by_id.values()
+}
+
+fn Memo.to_credit(self) -> Credit {
+  Credit { claim_key: @claim_key, tag: parts.normalized(@core), amount: Money.units(@cents) }
 }

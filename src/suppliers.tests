@@ -50,11 +50,18 @@ test "verdicts are read by tag, and an unknown reason isn't a refusal of the cor
   expect answer.state() == :decided("R1")
 }
 
+test "a verdict's tag may be in any case" {
+  lines = `[{"core":"t1","verdict":"accepted"},{"core":" t2 ","verdict":"rejected"}]`
+  answer = answer_to(200, `{"state":"decided","lines":` + "{lines}\}")
+  expect answer.outcome("T1") is :accepted and answer.outcome("T2") is :rejected(:other)
+}
+
 test "a reply without exactly one verdict for each line isn't an answer" {
   lines = each(
     "",
     "{accept_t1}",
     "{accept_t1},{accept_t1}",
+    "{accept_t1},{accept_t1.replace("T1", "t1")}",
     "{accept_t1},{accept_t1.replace("T1", "T9")}",
     "{accept_t1},{accept_t1.replace("T1", "T2")},{accept_t1}",
     "{accept_t1},{accept_t1.replace("T1", "T2").replace("accepted", "pending")}",
@@ -66,6 +73,21 @@ test "an error isn't an answer, and nor is a reply that contradicts itself" {
   expect answer_to(each(400, 401, 404, 409, 500), `{"state":"withdrawn"}`) fails NoAnswer { .. }
   expect answer_to(200, each("", "<html>", "\{\}")) fails NoAnswer { .. }
   expect answer_to(200, `{"state":"withdrawn","lines":[` + "{accept_t1}]\}") fails NoAnswer { .. }
+}
+
+test "an inquiry's refusals are the cores that it lists, in any case" {
+  with Http = web.FakeHttp { replies: [web.reply(200, `{"refused":["T3","t1","T9"]}`)] } {
+    expect first_supplier().ask_refusals([core("T1"), core("T2"), core("T3")])
+      == [core("T1"), core("T3")]
+  }
+}
+
+test "a credit's tag may be in any case" {
+  memo = `{"id":"M1","claim_key":"k7","core":"t1","cents":100}`
+  page = `{"credits":[` + "{memo},{memo.replace("t1", "T1")}]\}"
+  with Http = web.FakeHttp { replies: [web.reply(200, page)] } {
+    expect first_supplier().credits() == [Credit { claim_key: "k7", tag: "T1", amount: 1 }]
+  }
 }
 
 fn credit_page(memos: [(Str, Int)], next: Str? = none) -> web.SendResult {
