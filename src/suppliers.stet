@@ -85,6 +85,29 @@ fn line_body(offer: Offer) -> LineBody {
 // Only a reply with exactly one verdict for each line is an answer. A line that it leaves out may
 // have been accepted.
 fn read_answer(reply: ClaimReply, offers: [Offer]) -> Answer {
+  claim if succeeds and result is :withdrawn {
+    reply.state is :withdrawn and reply.lines.is_empty()
+  }
+
+  claim if succeeds and result is :decided(_, verdicts) {
+    reply.state is :decided and reply.lines.size == offers.size and every offer in offers {
+      any line in reply.lines {
+        parts.normalized(line.core) == offer.core.tag
+          and verdicts.get(offer.core.tag) == line.to_verdict()
+      }
+    }
+  }
+
+  // A proper reply is never turned away, which would leave its claim unanswered.
+  claim if fails {
+    match reply.state {
+      :withdrawn => not reply.lines.is_empty()
+      :decided => reply.lines.size != offers.size or any offer in offers {
+        every line in reply.lines { parts.normalized(line.core) != offer.core.tag }
+      }
+    }
+  }
+
   if reply.state is :withdrawn {
     if not reply.lines.is_empty() { fail mismatch() }
     return :withdrawn
@@ -105,6 +128,10 @@ fn mismatch() -> NoAnswer {
 }
 
 fn LineReply.to_verdict(self) -> Verdict {
+  claim (result is :accepted) == (@verdict is :accepted)
+  claim (result is :rejected(:core_refused))
+    == (@verdict is :rejected and @reason == "core_refused")
+
   match @verdict {
     :accepted => :accepted
     :rejected => :rejected(Reason.from_name(@reason else "") else :other)
@@ -128,6 +155,11 @@ pub fn Api.ask_refusals(self, cores: [Core]) -> List<Core> {
 }
 
 fn read_refusals(reply: InquiryReply, cores: [Core]) -> List<Core> {
+  claim every core: Core {
+    result.has(core)
+      == (cores.has(core) and any tag in reply.refused { parts.normalized(tag) == core.tag })
+  }
+
   refused = Set.of(reply.refused.map(tag => parts.normalized(tag)))
   cores.filter(core => refused.has(core.tag))
 }
