@@ -23,6 +23,7 @@
 5. No claim that a supplier may have received is forgotten, whatever crashes or times out.
 6. A packing slip lists exactly the cores that the supplier accepted.
 7. Every difference between the credits received and those expected is shown.
+8. Filing comes to an end, whatever the suppliers answer.
 
 ## Other rules
 - A deposit is worth its full amount up to and including its `return_by` day, in the machine's time
@@ -42,6 +43,8 @@
 - A core that the first supplier doesn't refuse when it's asked stays on the shelf, and is asked about
   again at each filing.
 - While a supplier has an unanswered claim, it gets no new one. The other supplier still does.
+- If a supplier answers a new claim by withdrawing it, the cores go back on the shelf, and that
+  supplier isn't called again until the next run. Filing ends with exit code 3.
 - A claim is priced on the day it's written. One that got no answer is never sent again on a later
   run: it's withdrawn, and if it never arrived, its cores are matched and priced afresh.
 - A claim stays unanswered until its supplier gives a proper answer. It can't be released by hand.

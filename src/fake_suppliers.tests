@@ -8,12 +8,16 @@ pub shared data Suppliers {
   // What a test sets. A rejection's key is a supplier and a tag or a reference, such as "first T1".
   rejections: Map<Text, Text> = Map(),
   terms: Map<Text, Terms> = Map(),
+  // This supplier withdraws each new claim that it's sent.
+  withdrawing: Text = "",
 
   // What has happened. `accepted` has an entry such as "first T1 D1 8000" for each line.
   accepted: List<Text> = [],
   answers: Map<Text, Text> = Map(),
   memos: Map<Text, List<Text>> = Map(),
   taken: Set<Text> = Set(),
+  // Each line that has had a verdict, as its tag, its deposit and the day.
+  decided: Set<(Text, Text, time.Date)> = Set(),
   refused_by_first: Set<Text> = Set(),
 }
 
@@ -24,10 +28,13 @@ pub fn Suppliers.add_terms(edit self, deposit: Str, terms: Terms) { @terms[depos
 
 pub fn Suppliers.reject(edit self, what: Str, reason: Str) { @rejections[what] = reason }
 
+pub fn Suppliers.withdraw_claims_at(edit self, peer: Str) { @withdrawing = peer }
+
 // The tag is now on another core, which neither supplier has seen.
 pub fn Suppliers.forget(edit self, tag: Str) {
   for name in ["first", "second"] { _ = @rejections.swap_remove("{name} {tag}") }
   _ = @refused_by_first.swap_remove(tag)
+  @decided.retain(line => line.0 != tag)
 }
 
 const withdrawn: Str = `{"state":"withdrawn"}`
@@ -57,6 +64,7 @@ fn Suppliers.decide(edit self, key: Str, request: PeerRequest) -> Text {
   }
 
   if @answers.get(key) is some(earlier) { return earlier }
+  if request.peer == @withdrawing { return @answers.get_or_insert(key, withdrawn) }
 
   var verdicts = List<Text>()
   for line in sent.lines {
@@ -75,6 +83,7 @@ fn Suppliers.decide(edit self, key: Str, request: PeerRequest) -> Text {
 fn Suppliers.decide_line(edit self, peer: Str, key: Str, line: SentLine, today: time.Date) -> Text {
   deposit = "{peer} {line.deposit}"
   expect not @taken.has(line.core) and not @taken.has(deposit)
+  expect @decided.add((line.core, deposit, today))  // A repeat could go on for ever.
 
   terms = @terms.get(deposit) else panic("the deposit was paid to this supplier")
   expect (line.cents == terms.cents) == (line.condition == "sound" and today <= terms.return_by)

@@ -21,8 +21,13 @@ pub fn file_claims(store: Store, first: Api, second: Api, local: zone.Zone) -> B
   first_answered and second_answered
 }
 
-// Each round either uses up a match or rules one out, so the rounds come to an end.
+// A claim that's decided uses up each of its matches or rules it out, so the rounds come to an end.
 fn file_with(store: Store, api: Api, local: zone.Zone) -> Bool {
+  // Another round only follows a decision.
+  claim before Api.submit(_, _, _) {
+    Api.submit never failed and not Api.submit returned :withdrawn
+  }
+
   {
     withdraw_unanswered(store, api)
     while file_next_claim(store, api, local) {}
@@ -49,7 +54,14 @@ fn withdraw_unanswered(store: Store, api: Api) {
 // Returns false if there's nothing left to claim from this supplier.
 fn file_next_claim(store: Store, api: Api, local: zone.Zone) -> Bool {
   draft = save_draft(store, api, local) else return false
-  record_answer(store, draft.filed, draft.offers, api.submit(draft.filed, draft.offers))
+  answer = api.submit(draft.filed, draft.offers)
+  record_answer(store, draft.filed, draft.offers, answer)
+
+  // This rules nothing out, so the next claim would be the same as this one.
+  if answer is :withdrawn {
+    fail suppliers.NoAnswer { reason: "it withdrew claim {draft.filed.number} without deciding it" }
+  }
+
   true
 }
 

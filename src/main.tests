@@ -340,6 +340,37 @@ test "an error or a lost reply from the first supplier sends nothing to the seco
   })
 }
 
+test "a supplier that withdraws every claim gets one in each run, and the other goes on" {
+  at_the_store(() => {
+    _ = buy(["first,D1,ALT,80,2027-03-10", "second,D2,STR,30,2027-03-20"])
+    for scanned in ["T1 ALT", "T2 STR"] { _ = cores("scan {scanned}") }
+    Peers.reject("first T2", "core_refused")
+    Peers.withdraw_claims_at("second")
+    expect run_command("file").exit_code == 3 and Peers.answers.size == 2
+
+    _ = buy(["first,D3,ALT,70,2027-03-10"])
+    _ = cores("scan T3 ALT")
+    Peers.withdraw_claims_at("first")
+    expect run_command("file") == CommandResult {
+      exit_code: 3,
+      stdout: """
+        Claim 3 to the first supplier: withdrawn.
+        Claim 4 to the second supplier: 1 of 1 accepted, for 30.00.
+
+        """,
+      stderr: """
+        cores: no answer from the first supplier: it withdrew claim 3 without deciding it
+        cores: filing isn't finished, so run `cores file` again later
+
+        """,
+    }
+
+    Peers.withdraw_claims_at("neither")
+    _ = cores("file")
+    expect Peers.accepted == ["first T1 D1 8000", "second T2 D2 3000", "first T3 D3 7000"]
+  })
+}
+
 test "a claim that never arrived is priced again after its deposit expires" {
   at_the_store(() => {
     _ = buy(["first,D1,ALT,80,2027-03-01"])
