@@ -1,5 +1,6 @@
 // Chooses which core goes back against which deposit.
 import time
+import ./claims { Line }
 import ./interchange { Family, Interchange }
 import ./ledger { Ledger }
 import ./parts { Code, Core, Deposit, Supplier }
@@ -8,6 +9,18 @@ import ./pricing { Offer }
 // Returns the lines for the next claim to this supplier. Each core in turn gets the most urgent
 // deposit that's left for it.
 pub fn propose(books: Ledger, supplier: Supplier, today: time.Date) -> List<Offer> {
+  claim every offer in result {
+    offer.date == today
+      and offer.deposit.id.supplier == supplier
+      and books.interchange(supplier).allows(offer.core.part, offer.deposit.part)
+      and (supplier is :first or books.refused_by_first.has(offer.core))
+  }
+
+  // A rejected match isn't proposed again that day, which is why rematching comes to an end.
+  claim every offer in result {
+    every line in books.lines { not (line.outcome is :rejected(_) and line.offer == offer) }
+  }
+
   var pool = Pool(books, supplier, today), offers = List<Offer>()
   cores = books.shelf().filter(core => books.may_offer(core, supplier))
 
@@ -51,8 +64,12 @@ type Rejections {
 }
 
 fn Rejections.new(books: Ledger, supplier: Supplier, today: time.Date) -> Rejections {
+  claim every line in books.lines { result.cover(line, supplier, today) }
+
   var found = Rejections {}
-  for line in books.lines {
+  for at, line in books.lines {
+    invariant every earlier in books.lines[..at] { found.cover(earlier, supplier, today) }
+
     offer = line.offer
     if offer.deposit.id.supplier != supplier { continue }
     :rejected(reason) = line.outcome else continue
@@ -68,6 +85,18 @@ fn Rejections.new(books: Ledger, supplier: Supplier, today: time.Date) -> Reject
   found
 }
 
+// If this supplier rejected the line today, its match is ruled out.
+spec fn Rejections.cover(self, line: Line, supplier: Supplier, today: time.Date) -> Bool {
+  offer = line.offer
+  if line.outcome is :rejected(_)
+      and offer.deposit.id.supplier == supplier
+      and offer.date == today {
+    @deposits.has(offer.deposit) or @rule_out(offer.core, offer.deposit.part)
+  } else {
+    true
+  }
+}
+
 fn Rejections.add_wrong_part(edit self, offer: Offer) {
   _ = @wrong_parts.get_or_insert(offer.core, Set()).add(offer.deposit.part)
 }
@@ -81,29 +110,49 @@ fn Rejections.rule_out(self, core: Core, bought: Code) -> Bool {
 // ## A supplier's open deposits
 
 type Pool {
+  supplier: Supplier,
   today: time.Date,
   interchange: Interchange,
   rejections: Rejections,
   // For each family and each part number in it, the deposits, with the most urgent in front.
   queues: Map<Family, Map<Code, Deque<Deposit>>> = Map(),
 }
+  claim every family, by_part in @queues {
+    every part, queue in by_part {
+      every deposit in queue {
+        deposit.part == part
+          and @interchange.family(part) == family
+          and deposit.id.supplier == @supplier
+          and not @rejections.deposits.has(deposit)
+      }
+    }
+  }
 
 fn Pool.new(books: Ledger, supplier: Supplier, today: time.Date) -> Pool {
+  claim result.supplier == supplier and identical(result.interchange, books.interchange(supplier))
+  claim every line in books.lines { result.rejections.cover(line, supplier, today) }
+
   rejections = Rejections(books, supplier, today)
   deposits = books.open_deposits()
     .filter(deposit => deposit.id.supplier == supplier and not rejections.deposits.has(deposit))
 
-  var pool = Pool { today, interchange: books.interchange(supplier), rejections }
-  for deposit in deposits.sorted_by(deposit => urgency(deposit, today)) {
-    family = pool.interchange.family(deposit.part)
-    pool.queues.get_or_insert(family, Map()).get_or_insert(deposit.part, Deque()).push_back(deposit)
-  }
-
+  var pool = Pool { supplier, today, interchange: books.interchange(supplier), rejections }
+  for deposit in deposits.sorted_by(deposit => urgency(deposit, today)) { pool.add(deposit) }
   pool
+}
+
+fn Pool.add(edit self, deposit: Deposit) {
+  proved require deposit.id.supplier == @supplier and not @rejections.deposits.has(deposit)
+  claim identical(self, Pool { ..old self, queues: @queues })
+
+  family = @interchange.family(deposit.part)
+  @queues.get_or_insert(family, Map()).get_or_insert(deposit.part, Deque()).push_back(deposit)
 }
 
 // Returns the part number whose queue has the most urgent deposit for this core.
 fn Pool.best_part(self, core: Core) -> Code? {
+  claim if result is some(part) { not @rejections.rule_out(core, part) }
+
   var best: (Code, (Bool, Int, Int))? = none
   for part, queue in try @queues.get(@interchange.family(core.part)) {
     rank = urgency(queue.first() else continue, @today)
@@ -115,6 +164,14 @@ fn Pool.best_part(self, core: Core) -> Code? {
 }
 
 fn Pool.take_best(edit self, core: Core) -> Deposit? {
+  claim identical(self, Pool { ..old self, queues: @queues })
+  claim if result is some(deposit) {
+    deposit.id.supplier == @supplier
+      and @interchange.allows(core.part, deposit.part)
+      and not @rejections.deposits.has(deposit)
+      and not @rejections.rule_out(core, deposit.part)
+  }
+
   part = try @best_part(core)
   @queues[@interchange.family(core.part)][part].pop_front()
 }
