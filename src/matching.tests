@@ -1,3 +1,4 @@
+import random
 import ./claims { Reason, Verdict }
 import ./parts { Condition, Scan }
 import ./samples { code, day, deposit, scan }
@@ -146,5 +147,117 @@ test "no match is missed, and no deposit is passed over for a less urgent one" (
     for offer in offers.filter(offer => kind_of(offer.core.part) == kind_of(left.part)) {
       expect day(0) <= offer.deposit.return_by <= left.return_by
     }
+  }
+}
+
+// ## Rematching, against a plain version of NOTES.md
+
+fn is_ruled_out(books: Ledger, core: Core, bought: Deposit, today: time.Date) -> Bool {
+  books.lines.any(line => {
+    :rejected(reason) = line.outcome else return false
+    earlier = line.offer
+    is_same_match = earlier.core == core and earlier.deposit.part == bought.part
+    earlier.deposit.id.supplier == bought.id.supplier and match reason {
+      :core_refused => earlier.core == core
+      :deposit_closed => earlier.deposit == bought
+      :wrong_part => is_same_match
+      :other => is_same_match and earlier.date == today
+    }
+  })
+}
+
+fn has_fewer_choices(books: Ledger, core: Core, supplier: Supplier, today: time.Date) -> Bool {
+  books.lines.any(
+    line => line.offer.core == core
+      and line.offer.deposit.id.supplier == supplier
+      and (line.outcome is :rejected(:wrong_part)
+        or (line.outcome is :rejected(:other) and line.offer.date == today))
+  )
+}
+
+// Only the first supplier has a table, as in `stocked`.
+fn choices(books: Ledger, core: Core, supplier: Supplier, today: time.Date) -> List<Deposit> {
+  books.open_deposits().filter(
+    bought => bought.id.supplier == supplier
+      and (bought.part == core.part
+        or (supplier is :first and kind_of(bought.part) == kind_of(core.part)))
+      and not is_ruled_out(books, core, bought, today)
+  )
+}
+
+fn goes_before(one: Deposit, other: Deposit, today: time.Date) -> Bool {
+  if one.return_by == other.return_by { return one.amount > other.amount }
+  if one.return_by >= today and other.return_by >= today { return one.return_by < other.return_by }
+  one.return_by > other.return_by
+}
+
+fn expect_best_matches(books: Ledger, supplier: Supplier, today: time.Date, offers: [Offer]) {
+  var used = List<Deposit>()
+  for (condition, is_limited) in [
+    (Condition.sound, true),
+    (Condition.sound, false),
+    (Condition.damaged, true),
+    (Condition.damaged, false),
+  ] {
+    for core in books.shelf() {
+      if supplier is :second and not books.refused_by_first.has(core) { continue }
+      if core.condition != condition { continue }
+      if has_fewer_choices(books, core, supplier, today) != is_limited { continue }
+
+      left = choices(books, core, supplier, today).filter(bought => not used.has(bought))
+      if left.is_empty() { continue }
+      chosen = offers[used.size]
+      expect chosen.core == core and left.has(chosen.deposit)
+      expect not left.any(bought => goes_before(bought, chosen.deposit, today))
+      used.push(chosen.deposit)
+    }
+  }
+
+  expect offers.size == used.size
+}
+
+fn expect_inquiries(books: Ledger, today: time.Date) {
+  expect awaiting_refusal(books, today) == books.shelf().filter(
+    core => not books.refused_by_first.has(core)
+      and choices(books, core, :first, today).is_empty()
+      and not choices(books, core, :second, today).is_empty()
+  )
+}
+
+// Scans a core or buys a deposit. It may take the place of one that's free.
+fn restock(edit books: Ledger, edit rng: random.Rng) {
+  tag = code("T{rng.below(8)}")
+  part = Part.all[rng.below(3)].number
+  if rng.below(3) == 0 {
+    books.discard(tag) catch _ {}
+    _ = books.scan(scan(tag, part, Condition.all[rng.below(2)])) catch _ { false }
+  } else {
+    amount: parts.DepositAmount = if rng.below(2) == 0 { 70 } else { 80 }
+    bought = deposit("D{rng.below(9)}", part, rng.below(8) - 2, amount, Supplier.all[rng.below(2)])
+    _ = books.record_deposit(bought) catch _ { false }
+  }
+}
+
+test "through rejections, corrections and new days, each core gets the best deposit left" (
+  seed: u64,
+) {
+  var rng = random.new(seed), books = stocked([], []), days = 0
+  for _ in 0..20 { restock(edit books, edit rng) }
+
+  for _ in 0..20 {
+    (supplier, today) = (Supplier.all[rng.below(2)], day(days))
+    offers = propose(books, supplier, today)
+    expect_best_matches(books, supplier, today, offers)
+    expect_inquiries(books, today)
+
+    // One line in five is accepted.
+    verdicts = Map.of(offers, offer => {
+      reason = Reason.all.get(rng.below(5)) else return (offer.core.tag, Verdict.accepted)
+      (offer.core.tag, Verdict.rejected(reason))
+    })
+
+    books.settle(books.open_claim("key", supplier, today, offers).number, :decided("", verdicts))
+    restock(edit books, edit rng)
+    if rng.below(4) == 0 { days += 1 }
   }
 }
