@@ -48,3 +48,35 @@ test "one supplier's credit doesn't pay for the other's claim" {
   expect comparison(after_one_claim(), :second, [memo("T1", 80)])
     .ends_with("k1  T1       0.00     80.00       80.00  not expected\n")
 }
+
+test "a difference of one cent is shown" {
+  received = [
+    memo("T1", 79.99),
+    memo("T2", 80.01),
+    memo("T3", 80),
+    memo("T4", 80),
+    memo("T5", 0.01),
+  ]
+  expect comparison(after_one_claim(), :first, received) == """
+    The first supplier: 320.00 expected, 320.01 received.
+    Differences: 3
+    Claim  Tag  Expected  Received  Difference  Note
+        1  T1      80.00     79.99       -0.01  short
+        1  T2      80.00     80.01        0.01  over
+        1  T5       0.00      0.01        0.01  not expected
+
+    """
+}
+
+test "nothing is expected of a claim that's unanswered or withdrawn" {
+  var books = Ledger()
+  _ = books.scan(scan("T1"))
+  _ = books.record_deposit(deposit("D1"))
+  _ = books.open_claim("k1", :first, day(0), [Offer(books.cores["T1"], deposit("D1"), day(0))])
+  if each(false, true) { books.settle(1, :withdrawn) }
+
+  expect comparison(books, :first, [])
+    == "The first supplier: 0.00 expected, 0.00 received.\nDifferences: none\n"
+  expect comparison(books, :first, [memo("T1", 80)])
+    .ends_with("1  T1       0.00     80.00       80.00  not expected\n")
+}
