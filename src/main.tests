@@ -493,6 +493,48 @@ test "a slip lists the accepted cores, and no others" {
   })
 }
 
+test "a deposit that was claimed on its last day isn't marked expired, even on a later slip" {
+  at_the_store(() => {
+    _ = buy(["first,D1,ALT,80,2027-03-01", "first,D2,ALT,80,2027-02-28"])
+    for tag in ["T1", "T2"] { _ = cores("scan {tag} ALT") }
+    _ = cores("file")
+
+    wait(each(0h, 48h))
+    expect cores("slip 1").contains("""
+      T1   ALT   sound      ALT        D1           80.00    80.00
+      T2   ALT   sound      ALT        D2           80.00    40.00  expired 2027-02-28
+
+      """)
+  })
+}
+
+test "a rematched core is only on the slip of the claim that it was accepted in" {
+  at_the_store(() => {
+    write_file("table.csv", "group,part\nG,ALT\nG,ALT-B\n")
+    _ = cores("interchange first table.csv")
+    _ = buy([
+      "first,D1,ALT,80,2027-03-10", "first,D2,ALT,80,2027-03-11", "first,D3,ALT-B,70,2027-03-12",
+    ])
+    for tag in ["T1", "T2"] { _ = cores("scan {tag} ALT") }
+    Peers.reject("first D1", "deposit_closed")
+    _ = cores("file")
+
+    expect not cores("slip 1").contains("T1")
+    expect cores("slip 2") == """
+      PACKING SLIP
+      To:     the first supplier
+      RMA:    R-2
+      Claim:  2, filed 2027-03-01
+
+      Tag  Part  Condition  Bought as  Reference  Deposit  Claimed  Note
+      T1   ALT   sound      ALT-B      D3           70.00    70.00
+
+      1 core, 70.00 claimed
+
+      """
+  })
+}
+
 test "there's no slip for a claim that's unanswered, withdrawn or rejected" {
   at_the_store(() => {
     _ = buy(["first,D1,ALT,80,2027-03-10"])

@@ -114,6 +114,20 @@ pub table NoSlip   | message: Str {
 }
 
 pub fn packing_slip(books: Ledger, number: Int) -> Text {
+  // The table has a row for each line that was accepted in this claim, and no other.
+  spec accepted = books.lines
+    .filter(line => line.claim_number == number)
+    .filter(line => line.outcome is :accepted)
+  claim before columns(_, rows, _) {
+    rows.size == accepted.size and every at, line in accepted { rows[at][0] == line.offer.core.tag }
+  }
+
+  claim if succeeds { columns returned _ }
+  claim succeeds
+    == (1 <= number <= books.claims.size
+      and books.claims[number - 1].state is :decided(_)
+      and not accepted.is_empty())
+
   if not 1 <= number <= books.claims.size { fail NoSlip.unknown }
   filed = books.claims[number - 1]
   rma = match filed.state {
@@ -142,6 +156,11 @@ pub fn packing_slip(books: Ledger, number: Int) -> Text {
 }
 
 fn slip_row(offer: Offer) -> List<Text> {
+  claim result.size == 8 and result[0] == offer.core.tag
+
+  // The note only calls a deposit expired after its last day.
+  claim result[7].is_empty() == (offer.date <= offer.deposit.return_by)
+
   [
     offer.core.tag,
     offer.core.part,
