@@ -420,6 +420,43 @@ test "two people can file at once, to unreliable suppliers" {
   })
 }
 
+test "a second run waits its turn, and doesn't withdraw a claim that the first is sending" {
+  at_the_store(() => {
+    _ = buy(["first,D1,ALT,80,2027-03-10", "second,D2,STR,30,2027-03-20"])
+    for scanned in ["T1 ALT", "T2 STR"] { _ = cores("scan {scanned}") }
+    Peers.reject("first T2", "core_refused")
+    set_peer_behavior(each("first", "second"), Behavior { delay: 20s })
+    since = checkpoint()
+    sender = start_command("file")
+    wait(1s)
+
+    expect cores("status").contains("no answer yet")
+    waited = run_command("file")
+    expect waited.exit_code == 0 and waited.stderr.starts_with("waiting for the lock")
+    expect waited.stdout == "Nothing more can be claimed. Cores on the shelf: 0.\n"
+    expect sender.wait_for_exit(5m) == 0
+    expect not since.outgoing_calls("POST").any(call => call.contains("/withdrawal"))
+    expect Peers.accepted == ["first T1 D1 8000", "second T2 D2 3000"]
+  })
+}
+
+test "a run that's killed while it sends gives up its turn, and its claim isn't forgotten" {
+  at_the_store(() => {
+    _ = buy(["first,D1,ALT,80,2027-03-10"])
+    _ = cores("scan T1 ALT")
+    set_peer_behavior("first", Behavior { delay: 20s })
+    sender = start_command("file")
+    wait(1s)
+
+    next = start_command("file")
+    wait(1s)
+    sender.signal(:kill)
+    expect next.wait_for_exit(5m) == 0
+    expect next.stdout().starts_with("Claim 1 to the first supplier: 1 of 1 accepted")
+    expect Peers.accepted == ["first T1 D1 8000"]
+  })
+}
+
 test "a core is either claimed or discarded, when both are tried at once" {
   at_the_store(() => {
     _ = buy(["first,D1,ALT,80,2027-03-10"])
