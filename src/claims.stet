@@ -39,6 +39,12 @@ pub type Answer = decided(rma: Text, verdicts: Map<Code, Verdict>) | withdrawn
 pub type Verdict = accepted | rejected(Reason)
 
 pub fn Answer.outcome(self, tag: Code) -> Outcome {
+  claim (result is :withdrawn) == (self is :withdrawn)
+  claim if self is :decided(_, verdicts) {
+    (result is :accepted and verdicts.get(tag) == :accepted)
+      or (result is :rejected(reason) and verdicts.get(tag) == :rejected(reason))
+  }
+
   :decided(_, verdicts) = self else return :withdrawn
   match verdicts.get(tag) else panic("an answer has a verdict for each line of its claim") {
     :accepted => :accepted

@@ -1,10 +1,11 @@
 // Files claims with the suppliers, and rematches the lines that they reject.
 import error
 import io
+import json
 import uuid
 import zone
 import ./calendar
-import ./claims { Answer, Claim }
+import ./claims { Answer, Claim, Line }
 import ./ledger { Ledger }
 import ./matching
 import ./parts { Core }
@@ -67,8 +68,27 @@ fn file_next_claim(store: Store, api: Api, local: zone.Zone) -> Bool {
 
 data Draft { filed: Claim, offers: List<Offer> }
 
+spec fn Draft.is_in(self, books: Ledger) -> Bool {
+  start = books.lines.size - @offers.size
+  books.claims.last() == @filed
+    and @filed.state is :unanswered
+    and start >= 0
+    and every at, offer in @offers {
+      books.lines[start + at] == Line { claim_number: @filed.number, offer }
+    }
+}
+
 fn save_draft(store: Store, api: Api, local: zone.Zone) -> Draft? {
-  claim if succeeds { io.save returned _ }
+  // The ledger that's saved has the claim that's returned, with its lines.
+  claim if succeeds {
+    any io.save(_, contents, _) returned _ {
+      if result is some(draft) {
+        any json.encode<Ledger>(books) returned encoded {
+          encoded.bytes == contents and draft.is_in(books)
+        }
+      }
+    }
+  }
 
   key = "{uuid.v4(Random.bytes(16))}"
   store.change<Draft?>((edit books) => {

@@ -43,9 +43,20 @@ pub type Ledger {
     }
   }
 
-  // Only an answer can free what a line holds.
+  // Nor is a claim.
+  claim every method {
+    (old @claims).size <= @claims.size and every at, filed in old @claims {
+      @claims[at] == Claim { ..filed, state: @claims[at].state }
+        and (filed.state is :unanswered or @claims[at].state == filed.state)
+    }
+  }
+
+  // Only an answer can free what a line holds, or close a claim.
   claim every method except [settle, settle_line] {
     every at, line in old @lines { @lines.get(at) == line }
+  }
+  claim every method except [settle] {
+    every at, filed in old @claims { @claims.get(at) == filed }
   }
 
   // A live line is the one holder of its core and its deposit, and has them as they're on record.
@@ -79,7 +90,9 @@ pub Ledger is Json { is_saved = true }
 pub fn Ledger.new() -> Ledger { Ledger {} }
 
 pub proof fn nothing_is_claimed_twice(books: Ledger, a: Size, b: Size) {
-  require a < b < books.lines.size, books.lines[a].is_live(), books.lines[b].is_live()
+  require a < b < books.lines.size
+  require books.lines[a].outcome is :unanswered | :accepted
+  require books.lines[b].outcome is :unanswered | :accepted
   claim books.lines[a].offer.core.tag != books.lines[b].offer.core.tag
   claim books.lines[a].offer.deposit.id != books.lines[b].offer.deposit.id
 }
@@ -182,9 +195,15 @@ pub fn Ledger.open_claim(
   offers: [Offer],
 ) -> Claim {
   claim result.supplier == supplier and @claims == old @claims + [result]
+  claim result.key == key and result.date == today and result.state is :unanswered
   claim @lines.size == (old @lines).size + offers.size
   claim every at, offer in offers {
     @lines[(old @lines).size + at] == Line { claim_number: result.number, offer }
+  }
+
+  claim every offer in offers {
+    offer.date == today
+      and (old self).interchange(supplier).allows(offer.core.part, offer.deposit.part)
   }
 
   opened = Claim { number: @claims.size + 1, key, supplier, date: today }
@@ -211,6 +230,11 @@ fn Ledger.add_line(edit self, opened: Claim, offer: Offer) {
 // accept.
 pub fn Ledger.settle(edit self, number: Size, answer: Answer) {
   require 1 <= number <= @claims.size, @claims[number - 1].state is :unanswered
+
+  claim @claims == (old @claims).with_item_at(number - 1, Claim {
+    ..(old @claims)[number - 1],
+    state: answer.state(),
+  })
 
   // Each of the claim's open lines gets its own verdict, and no other line changes.
   claim every at, line in old @lines {
