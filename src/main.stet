@@ -22,6 +22,19 @@ claim before Api.submit(_, filed, offers) {
   last filing.save_draft returned some(draft) and draft.filed == filed and draft.offers == offers
 }
 
+// A claim only goes to its own supplier, and only the first is asked about other cores.
+claim before Api.submit(api, filed, _) { api.supplier == filed.supplier }
+claim before Api.withdraw(api, filed, _) { api.supplier == filed.supplier }
+claim before Api.ask_refusals(api, _) { api.supplier is :first }
+
+claim never uses network except [
+  Api.submit,
+  Api.withdraw,
+  Api.ask_refusals,
+  Api.credits,
+  Api.from_env,
+]
+
 // What's recorded is the supplier's own answer, to that very claim.
 claim before filing.record_answer(_, filed, _, answer) {
   (any Api.submit(_, sent, _) returned given { sent == filed and identical(given, answer) })
@@ -34,6 +47,9 @@ claim before filing.record_refusals(_, refused) {
 
 claim never uses Ledger.settle except [filing.record_answer]
 claim never uses Ledger.record_refusal except [filing.record_refusals, Ledger.settle_line]
+
+// Nothing is written except under the ledger's lock.
+claim never uses files except [files.read, Store.change, Store.take_filing_turn]
 
 // Reclaims the deposits on worn parts (cores) that go back to their suppliers.
 data Options {
