@@ -7,6 +7,7 @@ import server/scenarios {
 }
 import ./claims
 import ./fake_suppliers { Suppliers, Terms }
+import ./samples
 
 with scenarios
 with Peers = Suppliers {}
@@ -251,6 +252,30 @@ test "a refusal that's on its way doesn't land on the next core with that tag" {
   })
 }
 
+test "a claim is priced by the store's own calendar" {
+  at_the_store(() => {
+    _ = buy(["first,D1,ALT,80,2027-02-28"])
+    _ = cores("scan T1 ALT")
+
+    // It's still February 28 at the store. The fake goes by UTC, so it's given the next day.
+    Peers.add_terms("first D1", Terms { cents: 8000, return_by: samples.day(0) })
+    _ = cores("TZ=HST10 file")
+    expect Peers.accepted == ["first T1 D1 8000"]
+  })
+}
+
+test "a core that's rematched after midnight is priced for the new day" {
+  at_the_store(() => {
+    _ = buy(["first,D1,ALT,80,2027-03-01", "first,D2,ALT,70,2027-03-01"])
+    _ = cores("scan T1 ALT")
+    Peers.reject("first D1", "deposit_closed")
+    set_peer_behavior("first", Behavior { delay: 20s })
+    wait(15h - 10s)
+    expect cores("file").contains("T1 against D1")
+    expect Peers.accepted == ["first T1 D2 3500"]
+  })
+}
+
 test "filing needs both suppliers' settings" {
   scenarios.run(main, autostart: false, () => {
     ran = run_command("file")
@@ -399,6 +424,24 @@ test "a claim that arrived in time keeps its full value, though its answer was l
   })
 }
 
+test "the second supplier's unanswered claim holds up only its own next one" {
+  at_the_store(() => {
+    stock_for_both_suppliers()
+    set_peer("second", :status(503))
+    expect run_command("file").exit_code == 3
+
+    _ = buy(["first,D5,PUMP,20,2027-03-20", "second,D6,STR,25,2027-03-20"])
+    for scanned in ["T4 PUMP", "T5 STR"] { _ = cores("scan {scanned}") }
+    Peers.reject("first T5", "core_refused")
+    expect run_command("file").exit_code == 3
+    expect Peers.accepted == ["first T2 D1 4000", "first T4 D5 2000"]
+    expect cores("status").count("no answer yet") == 1
+
+    set_peer("second", :ok)
+    expect cores("file").ends_with("Cores on the shelf: 0.\n") and Peers.accepted.size == 5
+  })
+}
+
 test "whatever fails, each core is claimed once" {
   set_time_limit(120s)
   at_the_store(() => {
@@ -498,6 +541,20 @@ test "an answer isn't recorded in a ledger that was replaced during the call" {
     write_file("data/ledger.json", replacement)
     expect filer.wait_for_exit(5m) == 2
     expect read_file("data/ledger.json") == replacement
+  })
+}
+
+test "a ledger that's restored from a backup doesn't take an old claim's answer for a new one" {
+  at_the_store(() => {
+    _ = buy(["first,D1,ALT,80,2027-03-10", "first,D2,STR,30,2027-03-10"])
+    backup = read_file("data/ledger.json") else panic("the import saved it")
+    _ = cores("scan T1 ALT")
+    _ = cores("file")
+
+    write_file("data/ledger.json", backup)
+    _ = cores("scan T2 STR")
+    _ = cores("file")
+    expect Peers.accepted == ["first T1 D1 8000", "first T2 D2 3000"]
   })
 }
 

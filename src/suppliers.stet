@@ -147,6 +147,9 @@ data InquiryReply is Json { refused: List<Text> }
 // Asks the first supplier about cores without claiming them, and returns those that it refuses.
 pub fn Api.ask_refusals(self, cores: [Core]) -> List<Core> {
   require @supplier is :first
+  claim if succeeds {
+    any read_refusals(_, asked) returned refused { asked == cores and refused == result }
+  }
 
   described =
     cores.map(core => CoreBody { core: core.tag, part: core.part, condition: core.condition })

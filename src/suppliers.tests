@@ -50,6 +50,10 @@ test "verdicts are read by tag, and an unknown reason isn't a refusal of the cor
   expect answer.state() == :decided("R1")
 }
 
+test "a line names the core's own part, and not the one that was bought" {
+  expect line_body(Offer(core("T1", "OLD"), deposit("D1", "NEW"), day(0))).part == "OLD"
+}
+
 test "a verdict's tag may be in any case" {
   lines = `[{"core":"t1","verdict":"accepted"},{"core":" t2 ","verdict":"rejected"}]`
   answer = answer_to(200, `{"state":"decided","lines":` + "{lines}\}")
@@ -82,6 +86,26 @@ test "an inquiry's refusals are the cores that it lists, in any case" {
   }
 }
 
+test "an inquiry describes each core as it was scanned" {
+  var http = web.FakeHttp { replies: [web.reply(200, `{"refused":[]}`)] }
+  with Http = edit http {
+    expect first_supplier().ask_refusals([core("T1"), core("T2", "STR", :damaged)]).is_empty()
+  }
+
+  expect http.sent[0].body.utf8_lossy()
+    == [
+      `{"cores":[{"core":"T1","part":"ALT","condition":"sound"},`,
+      `{"core":"T2","part":"STR","condition":"damaged"}]}`,
+    ].join("")
+}
+
+test "a reply that lacks its list isn't taken for an empty one" {
+  with Http = web.FakeHttp { replies: [web.reply(200, `{}`), web.reply(200, `{}`)] } {
+    expect first_supplier().ask_refusals([core("T1")]) fails NoAnswer { .. }
+    expect first_supplier().credits() fails NoAnswer { .. }
+  }
+}
+
 test "a credit's tag may be in any case" {
   memo = `{"id":"M1","claim_key":"k7","core":"t1","cents":100}`
   page = `{"credits":[` + "{memo},{memo.replace("t1", "T1")}]\}"
@@ -110,6 +134,18 @@ test "credits are read from every page, and a repeated memo counts once" {
   }
 
   expect http.sent[1].url == "https://first.example/credits?after=a%26b"
+}
+
+test "an empty page isn't the last, if it names another" {
+  pages = [
+    credit_page([], "a"),
+    credit_page([("M1", 100)], "b"),
+    credit_page([], "c"),
+    credit_page([("M2", 50)]),
+  ]
+  with Http = web.FakeHttp { replies: copy pages } {
+    expect first_supplier().credits().map(credit => credit.amount.units) == [100, 50]
+  }
 }
 
 test "a list of credits that can't be trusted isn't used at all" {
