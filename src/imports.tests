@@ -33,6 +33,11 @@ test "the two suppliers may use the same reference" {
   expect purchases_problem("first,D1,A,1,2027-03-31\nsecond,D1,A,1,2027-03-31\n") == "no problem"
 }
 
+test "references that differ only in case are two deposits" {
+  text = "supplier,reference,part,deposit,return_by\nfirst,d1,ALT,80,2027-03-31\nfirst,D1,ALT,80,2027-03-31"
+  expect read_purchases(text) == [deposit("d1"), deposit("D1")]
+}
+
 test "a scan has to say whether the core is damaged" {
   expect read_scans("tag,part,condition\nt1,alt,damaged\n")
     == [Scan { tag: "T1", part: "ALT", condition: :damaged }]

@@ -77,6 +77,20 @@ test "a wrong scan is corrected by discarding it" {
   })
 }
 
+test "a discard leaves the other cores in the order they were scanned" {
+  at_the_store(() => {
+    for tag in ["T1", "T3", "T2"] { _ = cores("scan {tag} ALT") }
+    _ = cores("discard T1")
+    expect cores("status").contains("T3   ALT   sound\nT2   ALT   sound\n")
+  })
+}
+
+test "a tag that isn't ASCII is refused" {
+  at_the_store(() => {
+    expect run_command("scan Té ALT") == refusal(parts.code_rule)
+  })
+}
+
 test "a damaged ledger is reported and left alone" {
   at_the_store(() => {
     _ = cores("scan T1 ALT-1")
@@ -130,6 +144,26 @@ test "importing purchases again adds and corrects deposits, and doubles none" {
   })
 }
 
+test "a file imports nothing if it has a bad row, or changes a deposit that's claimed" {
+  at_the_store(() => {
+    _ = buy(["first,D1,ALT,80,2027-03-31"])
+    _ = cores("scan T1 ALT")
+    _ = cores("file")
+    before = read_file("data/ledger.json")
+
+    (row, message) = each(
+      ("first,D1,ALT,90,2027-03-31", "the deposit D1 is in a live claim, so it can't change"),
+      ("first,D2,ALT,90,2027-03-31", "nothing was imported: line 3: D2 is listed twice"),
+    )
+    write_file(
+      "new.csv",
+      "supplier,reference,part,deposit,return_by\nfirst,D2,ALT,70,2027-03-31\n{row}",
+    )
+    expect run_command("purchases new.csv") == refusal(message)
+    expect read_file("data/ledger.json") == before
+  })
+}
+
 test "a deposit expires by the store's own calendar" {
   at_the_store(() => {
     _ = buy(["first,D1,ALT,80,2027-02-28"])
@@ -149,6 +183,24 @@ test "each supplier's interchange table is replaced by itself" {
     expect cores("interchange first table.csv")
       == "The first supplier's table now has 1 part number.\n"
     expect run_command("interchange third table.csv").exit_code == 2
+  })
+}
+
+test "a core is matched by the latest table of the supplier that it goes to" {
+  at_the_store(() => {
+    for (supplier, substitute) in [("first", "OLD"), ("second", "FOR-2"), ("first", "FOR-1")] {
+      write_file("table.csv", "group,part\nG,ALT\nG,{substitute}\n")
+      _ = cores("interchange {supplier} table.csv")
+    }
+
+    _ = buy([
+      "first,D1,OLD,80,2027-03-02", "first,D2,FOR-2,80,2027-03-02", "first,D3,FOR-1,80,2027-03-09",
+      "second,D4,FOR-1,80,2027-03-02", "second,D5,FOR-2,80,2027-03-09",
+    ])
+    for tag in ["T1", "T2"] { _ = cores("scan {tag} ALT") }
+    Peers.reject("first T2", "core_refused")
+    _ = cores("file")
+    expect Peers.accepted == ["first T1 D3 8000", "second T2 D5 8000"]
   })
 }
 
