@@ -51,3 +51,5 @@ supplier lists those that it won't take, and only they may go to the second.
 
 The pages hold every credit memo on the account, and the last has no `next`. A core may have several
 memos, and a negative one takes money back. No memo is for more than 1,000,000.00 either way.
+If a cursor repeats, or 1,000 pages in a row have no new memo and still name a next, the list isn't
+an answer.

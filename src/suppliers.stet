@@ -175,11 +175,15 @@ data Memo is Json { id: Text, claim_key: Text, core: Text, cents: MemoCents }
 // No deposit is larger than this, and the bound keeps totals from overflowing.
 type MemoCents = Int where -100_000_000 <= it <= 100_000_000
 
+// A server that names a next page even after its last would otherwise be asked for ever.
+const max_idle_pages = 1000
+
 // Returns every credit that the supplier has given. Pages may overlap, so each memo counts once.
 pub fn Api.credits(self) -> List<Credit> {
-  var by_id = Map<Text, Credit>(), cursors = Set<Text>()
+  var by_id = Map<Text, Credit>(), cursors = Set<Text>(), idle_pages = 0
   var page = @call<CreditPage>("GET", "/credits")
   loop {
+    known = by_id.size
     for memo in page.credits {
       credit = memo.to_credit()
       if by_id.get_or_insert(memo.id, credit) != credit {
@@ -190,6 +194,11 @@ pub fn Api.credits(self) -> List<Credit> {
     cursor = page.next else break
     if not cursors.add(cursor) {
       fail NoAnswer { reason: "its pages of credits go round in a circle" }
+    }
+
+    idle_pages = if by_id.size == known { idle_pages + 1 } else { 0 }
+    if idle_pages == max_idle_pages {
+      fail NoAnswer { reason: "its pages of credits go on with nothing new" }
     }
 
     page = @call<CreditPage>("GET", "/credits?after={cursor}")

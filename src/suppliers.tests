@@ -148,6 +148,23 @@ test "an empty page isn't the last, if it names another" {
   }
 }
 
+test "pages are given up on after 1,000 in a row with nothing new" {
+  (idle, is_read) = each((999, true), (1000, false))
+  var pages = List<web.SendResult>()
+  for id in ["M1", "M2"] {
+    for n in 0..=idle { pages.push(credit_page([(id, 100)], "{id}-{n}")) }
+  }
+
+  pages.push(credit_page([]))
+  with Http = web.FakeHttp { replies: pages } {
+    if is_read {
+      expect first_supplier().credits().size == 2
+    } else {
+      expect first_supplier().credits() fails NoAnswer { .. }
+    }
+  }
+}
+
 test "a list of credits that can't be trusted isn't used at all" {
   second_page = each(
     web.reply(500),
