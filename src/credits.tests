@@ -42,6 +42,8 @@ test "part payments and reversals are added up" {
   expect comparison(after_one_claim(), :first, received).ends_with("Differences: none\n")
   expect comparison(after_one_claim(), :first, received[..] + [memo("T2", -80)])
     .ends_with("not credited\n")
+  expect comparison(after_one_claim(), :first, received[..] + [memo("T2", -90)])
+    .ends_with("1  T2      80.00    -10.00      -90.00  short\n")
 }
 
 test "one supplier's credit doesn't pay for the other's claim" {

@@ -58,6 +58,7 @@ test "a verdict's tag may be in any case" {
   lines = `[{"core":"t1","verdict":"accepted"},{"core":" t2 ","verdict":"rejected"}]`
   answer = answer_to(200, `{"state":"decided","lines":` + "{lines}\}")
   expect answer.outcome("T1") is :accepted and answer.outcome("T2") is :rejected(:other)
+  expect answer.state() == :decided("")
 }
 
 test "a reply without exactly one verdict for each line isn't an answer" {
