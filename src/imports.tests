@@ -34,7 +34,11 @@ test "the two suppliers may use the same reference" {
 }
 
 test "references that differ only in case are two deposits" {
-  text = "supplier,reference,part,deposit,return_by\nfirst,d1,ALT,80,2027-03-31\nfirst,D1,ALT,80,2027-03-31"
+  text = """
+    supplier,reference,part,deposit,return_by
+    first,d1,ALT,80,2027-03-31
+    first,D1,ALT,80,2027-03-31
+    """
   expect read_purchases(text) == [deposit("d1"), deposit("D1")]
 }
 

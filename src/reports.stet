@@ -119,7 +119,7 @@ pub fn packing_slip(books: Ledger, number: Int) -> Text {
     .filter(line => line.claim_number == number)
     .filter(line => line.outcome is :accepted)
   claim before columns(_, rows, _) {
-    rows.size == accepted.size and every at, line in accepted { rows[at][0] == line.offer.core.tag }
+    rows.size == accepted.size and every at, line in accepted { rows[at] == slip_row(line.offer) }
   }
 
   claim if succeeds { columns returned _ }

@@ -55,6 +55,9 @@ type ReplyVerdict = accepted | rejected
 
 pub fn Api.submit(self, filed: Claim, offers: [Offer]) -> Answer {
   require filed.supplier == @supplier
+  claim if succeeds {
+    any read_answer(_, asked) returned answer { asked == offers and identical(answer, result) }
+  }
 
   body = ClaimBody { number: filed.number, date: filed.date, lines: offers.map(line_body) }
   read_answer(@call<ClaimReply>("PUT", "/claims/{filed.key}", :json(json.encode(body))), offers)
@@ -64,6 +67,9 @@ pub fn Api.submit(self, filed: Claim, offers: [Offer]) -> Answer {
 // never to accept it, even if it's still on its way.
 pub fn Api.withdraw(self, filed: Claim, offers: [Offer]) -> Answer {
   require filed.supplier == @supplier
+  claim if succeeds {
+    any read_answer(_, asked) returned answer { asked == offers and identical(answer, result) }
+  }
 
   read_answer(@call<ClaimReply>("POST", "/claims/{filed.key}/withdrawal"), offers)
 }
