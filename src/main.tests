@@ -462,6 +462,35 @@ test "a claim that never arrived is priced again after its deposit expires" {
   })
 }
 
+// Files while the first supplier is busy, and asks to be tried again in 20 s.
+fn file_while_busy() -> Int? {
+  set_peer_behavior("first", Behavior { response: :status(429), headers: [("retry-after", "20")] })
+  filer = start_command("file")
+  wait(5s)
+  set_peer("first", :ok)
+  filer.wait_for_exit(5m)
+}
+
+test "a claim is sent again in the same run if the supplier was busy" {
+  at_the_store(() => {
+    _ = buy(["first,D1,ALT,80,2027-03-01"])
+    _ = cores("scan T1 ALT")
+    expect file_while_busy() == 0 and Peers.accepted == ["first T1 D1 8000"]
+  })
+}
+
+test "a claim isn't sent again after midnight, when its deposit has expired" {
+  at_the_store(() => {
+    _ = buy(["first,D1,ALT,80,2027-03-01"])
+    _ = cores("scan T1 ALT")
+    wait(15h - 10s)
+    expect file_while_busy() == 3 and Peers.accepted.is_empty()
+
+    _ = cores("file")
+    expect Peers.accepted == ["first T1 D1 4000"]
+  })
+}
+
 test "a claim that arrived in time keeps its full value, though its answer was lost" {
   at_the_store(() => {
     _ = buy(["first,D1,ALT,80,2027-03-01"])
