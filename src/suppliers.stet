@@ -4,6 +4,7 @@ import json { Json }
 import system
 import time
 import web
+import ./calendar
 import ./claims { Answer, Claim, Reason, Verdict }
 import ./credits { Credit }
 import ./parts { Code, Condition, Core, Money, Supplier }
@@ -57,6 +58,13 @@ pub fn Api.submit(self, filed: Claim, offers: [Offer]) -> Answer {
   require filed.supplier == @supplier
   claim if succeeds {
     any read_answer(_, asked) returned answer { asked == offers and identical(answer, result) }
+  }
+
+  // A price is only good for its day, so every try follows a fresh look at the calendar.
+  claim before web.Http.send(_, _, _) {
+    last calendar.today returned day
+      and day == filed.date
+      and after web.Http.send(_, _, _) returned _ { calendar.today called }
   }
 
   body = ClaimBody { number: filed.number, date: filed.date, lines: offers.map(line_body) }
