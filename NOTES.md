@@ -45,8 +45,9 @@
 - While a supplier has an unanswered claim, it gets no new one. The other supplier still does.
 - If a supplier answers a new claim by withdrawing it, the cores go back on the shelf, and that
   supplier isn't called again until the next run. Filing ends with exit code 3.
-- A claim is priced on the day it's written. One that got no answer is never sent again on a later
-  run: it's withdrawn, and if it never arrived, its cores are matched and priced afresh.
+- A claim is priced on the day it's written, and is tried up to three times, but never after that
+  day. One that got no answer is never sent again on a later run: it's withdrawn, and if it never
+  arrived, its cores are matched and priced afresh.
 - A claim stays unanswered until its supplier gives a proper answer. It can't be released by hand.
 - A credit for anything but an accepted line is shown as not expected, even if its claim is still
   unanswered. The comparison covers every claim ever filed.

@@ -55,7 +55,7 @@ fn withdraw_unanswered(store: Store, api: Api) {
 // Returns false if there's nothing left to claim from this supplier.
 fn file_next_claim(store: Store, api: Api, local: zone.Zone) -> Bool {
   draft = save_draft(store, api, local) else return false
-  answer = api.submit(draft.filed, draft.offers)
+  answer = api.submit(draft.filed, draft.offers, local)
   record_answer(store, draft.filed, draft.offers, answer)
 
   // This rules nothing out, so the next claim would be the same as this one.

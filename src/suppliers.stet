@@ -4,6 +4,7 @@ import json { Json }
 import system
 import time
 import web
+import zone
 import ./calendar
 import ./claims { Answer, Claim, Reason, Verdict }
 import ./credits { Credit }
@@ -11,6 +12,7 @@ import ./parts { Code, Condition, Core, Money, Supplier }
 import ./pricing { Offer }
 
 pub type Api { pub readonly supplier: Supplier, client: web.Client }
+  claim @client.retry is none  // The tries are made by `exchange`.
 
 // A call got no answer that can be relied on. The supplier may still have acted on it.
 pub data NoAnswer { reason: Text }
@@ -27,19 +29,33 @@ pub fn Api.from_env(supplier: Supplier) -> Api {
     :second => web.from_env(url: "SECOND_SUPPLIER_URL", bearer: "SECOND_SUPPLIER_TOKEN")
   }
 
-  Api {
-    supplier,
-    client: web.Client { ..client, timeout: 30s, retry: web.Retry { max_attempts: 3 } },
-  }
+  Api { supplier, client }
 }
 
 // An answer that's too large to read would leave its claim unanswered for good.
 const max_reply_bytes = 1 << 30
 
-// Every call in the API is safe to repeat.
 fn Api.call<Reply: Json + Owned>(self, method: Str, path: Url, body: web.Body = :empty) -> Reply {
-  request = web.Request { method, body, effect: :repeatable, max_body: max_reply_bytes }
-  @client.request(path, request).parse_json<Reply>() catch e {
+  exchange<Reply>(method, body, request => @client.send(path, request))
+}
+
+// Every call in the API is safe to repeat. `send` makes one try.
+fn exchange<Reply: Json + Owned>(
+  method: Str,
+  body: web.Body,
+  send: fn(web.Request) -> web.SendResult,
+) -> Reply {
+  request = web.Request {
+    method,
+    body,
+    effect: :repeatable,
+    timeout: 30s,
+    max_body: max_reply_bytes,
+  }
+
+  retry = web.Retry { max_attempts: 3, keep_last_response: true }
+  sent = web.with_retries(request, retry, () => send(request))
+  sent.require_success(request).parse_json<Reply>() catch e {
     fail NoAnswer { reason: e.operator_message() }
   }
 }
@@ -54,7 +70,7 @@ type ReplyState = decided | withdrawn
 data LineReply is Json { core: Text, verdict: ReplyVerdict, reason: Text? }
 type ReplyVerdict = accepted | rejected
 
-pub fn Api.submit(self, filed: Claim, offers: [Offer]) -> Answer {
+pub fn Api.submit(self, filed: Claim, offers: [Offer], local: zone.Zone) -> Answer {
   require filed.supplier == @supplier
   claim if succeeds {
     any read_answer(_, asked) returned answer { asked == offers and identical(answer, result) }
@@ -68,7 +84,15 @@ pub fn Api.submit(self, filed: Claim, offers: [Offer]) -> Answer {
   }
 
   body = ClaimBody { number: filed.number, date: filed.date, lines: offers.map(line_body) }
-  read_answer(@call<ClaimReply>("PUT", "/claims/{filed.key}", :json(json.encode(body))), offers)
+  reply = exchange<ClaimReply>("PUT", :json(json.encode(body)), request => {
+    if calendar.today(local) != filed.date {
+      return :invalid("the claim was priced for another day")
+    }
+
+    @client.send("/claims/{filed.key}", request)
+  })
+
+  read_answer(reply, offers)
 }
 
 // Returns the supplier's decision if it has received the claim. Otherwise the supplier promises

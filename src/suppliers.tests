@@ -17,7 +17,7 @@ fn sample_claim() -> Claim {
 
 fn answer_to(status: u16, body: Str) -> Answer {
   with Http = web.FakeHttp { replies: [web.reply(status, body)] } {
-    first_supplier().submit(sample_claim(), two_offers())
+    first_supplier().submit(sample_claim(), two_offers(), zone.Zone.new_utc())
   }
 }
 
@@ -26,7 +26,7 @@ const accept_t1: Str = `{"core":"T1","verdict":"accepted"}`
 test "a claim is sent under its key, with the amounts in cents" {
   var http = web.FakeHttp { replies: [web.reply(200, `{"state":"withdrawn"}`)] }
   with Http = edit http {
-    expect first_supplier().submit(sample_claim(), two_offers()) is :withdrawn
+    expect first_supplier().submit(sample_claim(), two_offers(), zone.Zone.new_utc()) is :withdrawn
   }
 
   expect http.sent[0].method == "PUT" and http.sent[0].url == "https://first.example/claims/k7"
