@@ -271,6 +271,23 @@ test "a core with no deposit at the first supplier still waits for its refusal" 
   })
 }
 
+test "a core that was refused in an inquiry doesn't keep an urgent deposit from another" {
+  at_the_store(() => {
+    _ = buy(["second,D1,ALT,60,2027-03-20"])
+    for tag in ["T1", "T2"] {
+      _ = cores("scan {tag} ALT")
+      Peers.reject("first {tag}", "core_refused")
+    }
+
+    expect cores("file").contains("2 unmatched cores: 2 refused")
+
+    _ = buy(["first,D2,ALT,80,2027-03-01", "first,D3,ALT,80,2027-06-01"])
+    _ = cores("scan T3 ALT")
+    _ = cores("file")
+    expect Peers.accepted == ["second T1 D1 6000", "first T3 D2 8000"]
+  })
+}
+
 test "a tag that's used again goes to the first supplier again" {
   at_the_store(() => {
     _ = buy(["first,D1,ALT,80,2027-03-10"])
