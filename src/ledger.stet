@@ -206,6 +206,9 @@ pub fn Ledger.open_claim(
       and (old self).interchange(supplier).allows(offer.core.part, offer.deposit.part)
   }
 
+  // However the first supplier refused a core, it's only offered to the second from then on.
+  claim every offer in offers { (supplier is :second) == @refused_by_first.has(offer.core) }
+
   opened = Claim { number: @claims.size + 1, key, supplier, date: today }
   @claims.push(opened)
   for offer in offers { @add_line(opened, offer) }

@@ -13,7 +13,7 @@ pub fn propose(books: Ledger, supplier: Supplier, today: time.Date) -> List<Offe
     offer.date == today
       and offer.deposit.id.supplier == supplier
       and books.interchange(supplier).allows(offer.core.part, offer.deposit.part)
-      and (supplier is :first or books.refused_by_first.has(offer.core))
+      and (supplier is :second) == books.refused_by_first.has(offer.core)
   }
 
   // A rejected match isn't proposed again that day, which is why rematching comes to an end.
