@@ -38,7 +38,8 @@ to a `PUT` of the key too. That's what makes it safe to use the cores again.
     {"cores": [{"core": "T2", "part": "STR-77", "condition": "damaged"}]}
 
 This is for cores that only the second supplier has a deposit for. It claims nothing. The first
-supplier lists those that it won't take, and only they may go to the second.
+supplier lists those that it won't take, and only they may go to the second. As after `core_refused`,
+they aren't offered to the first again.
 
     {"refused": ["T2"]}
 

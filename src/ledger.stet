@@ -300,7 +300,10 @@ pub fn Ledger.offers_of(self, number: Size) -> List<Offer> {
 // ## First refusal
 
 pub fn Ledger.may_offer(self, core: Core, supplier: Supplier) -> Bool {
-  supplier is :first or @refused_by_first.has(core)
+  match supplier {
+    :first => not @refused_by_first.has(core)
+    :second => @refused_by_first.has(core)
+  }
 }
 
 // Records that the first supplier won't take a core, which it says in a verdict or when it's asked.
