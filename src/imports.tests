@@ -13,6 +13,12 @@ test "purchases are read by column name, and other columns are ignored" {
   expect read_purchases(text) == [deposit("D1", supplier: :second)]
 }
 
+test "spaces around a heading are ignored, like those around any other cell" {
+  expect read_scans("tag, part, condition \nT1, ALT, sound \n")
+    == [Scan { tag: "T1", part: "ALT", condition: :sound }]
+  expect read_scans("tag,part,condition, condition\nT1,ALT,sound,damaged\n") fails BadFile { .. }
+}
+
 test "a bad purchase is reported with its line" {
   row = each(
     "third,D2,ALT,80,2027-03-31",
