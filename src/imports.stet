@@ -69,6 +69,7 @@ pub fn read_interchange(text: Str) -> Interchange {
 fn each_row<Row: csv.Csv + Owned>(text: Str, handle: fn(Row, Int) fails BadFile) {
   {
     var reader = csv.named_reader(text, ',')
+    reader.rename_columns(name => name.trim())
 
     // Without this, any file of one line would pass for an empty table, and replace the real one.
     for name in csv.column_names<Row>() {
