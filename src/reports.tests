@@ -22,3 +22,8 @@ test "a supplier's text can't add a row to a slip or a summary" {
 test "a slip says when the supplier gave no RMA number" {
   expect packing_slip(after_answer("D1", "", :accepted), 1).contains("RMA:    none given\n")
 }
+
+test "the status doesn't count down a deposit that its supplier has closed" {
+  expect status(after_answer("D1", "", :rejected(:deposit_closed)), day(0))
+    .contains("2027-03-31  closed by the supplier\n")
+}
