@@ -1,4 +1,6 @@
 import ./claims { Verdict }
+import ./matching
+import ./parts { Supplier }
 import ./samples { day, deposit, scan }
 
 // Returns a ledger in which claim 1 offered T1 for this deposit, and got this answer.
@@ -26,4 +28,42 @@ test "a slip says when the supplier gave no RMA number" {
 test "the status doesn't count down a deposit that its supplier has closed" {
   expect status(after_answer("D1", "", :rejected(:deposit_closed)), day(0))
     .contains("2027-03-31  closed by the supplier\n")
+}
+
+// A deposit is bought or corrected, a new core comes in, and its supplier gives every line a
+// verdict.
+data Round { supplier: Supplier, reference: Few, days_left: Few, verdict: Verdict }
+type Few = Int where -1 <= it <= 1
+type Rounds = List<Round> where it.size <= 12
+
+fn add_core_for(edit books: Ledger, supplier: Supplier) {
+  scanned = scan("T{books.cores.size}")
+  _ = books.scan(scanned)
+  if supplier is :second { books.record_refusal(books.cores[scanned.tag]) }
+}
+
+test "the status marks exactly the deposits that no new core could claim" (rounds: Rounds) {
+  var books = Ledger()
+  for round in rounds {
+    supplier = round.supplier
+    bought = deposit("D{round.reference}", days_left: round.days_left, supplier: supplier)
+    _ = books.record_deposit(bought) catch _ { continue }  // It's in a live claim.
+    add_core_for(edit books, supplier)
+    offers = matching.propose(books, supplier, day(0))
+    filed = books.open_claim("key", supplier, day(0), offers)
+    books.settle(
+      filed.number,
+      :decided("", Map.of(offers, offer => (offer.core.tag, round.verdict))),
+    )
+  }
+
+  page = status(books, day(0))
+  for supplier in Supplier.all {
+    for _ in 0..books.deposits.size { add_core_for(edit books, supplier) }
+    claimable = matching.propose(books, supplier, day(0)).map(offer => offer.deposit.id.reference)
+    unmarked =
+      page.lines().filter(row => row.starts_with(supplier.name) and not row.contains("closed"))
+    expect unmarked.size == claimable.size
+    expect claimable.all(reference => unmarked.any(row => row.contains(" {reference} ")))
+  }
 }
