@@ -34,6 +34,7 @@
   when no other is left for the core, and then the most recently expired goes first.
 - A rejection is of a core or a deposit as it was recorded. Correcting the record lifts it.
   Discarding a core lifts its refusals and rejections, even if the next scan of its tag is the same.
+- A deposit that its supplier has closed stays in the status, marked as closed, until it's corrected.
 - A scan that disagrees with an earlier scan of its tag is refused. To correct one, discard it first.
 - A core or a deposit that's in a live claim can't be discarded or changed.
 - Tags and part numbers are ASCII, and their case doesn't matter. A deposit's reference is exact.

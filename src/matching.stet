@@ -47,6 +47,11 @@ pub fn awaiting_refusal(books: Ledger, today: time.Date) -> List<Core> {
   )
 }
 
+// Returns the deposits that no core will be matched to, because their supplier has closed them.
+pub fn closed_deposits(books: Ledger, today: time.Date) -> Set<Deposit> {
+  Rejections(books, :first, today).deposits.union(Rejections(books, :second, today).deposits)
+}
+
 // Lower is more urgent. Deposits that are about to expire come first, and expired ones come last,
 // the most recent of them first. On the same day, the larger one wins.
 fn urgency(deposit: Deposit, today: time.Date) -> (Bool, Int, Int) {

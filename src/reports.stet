@@ -4,7 +4,8 @@ import time
 import unicode { Align }
 import ./claims { Line }
 import ./ledger { Ledger }
-import ./parts { Core, Money }
+import ./matching
+import ./parts { Core, Deposit, Money }
 import ./pricing { Offer }
 
 // Lays out rows under their headings. Outside text can't break the layout or control the terminal.
@@ -25,21 +26,26 @@ fn shelf_section(books: Ledger) -> Text {
 }
 
 fn deposits_section(books: Ledger, today: time.Date) -> Text {
+  closed = matching.closed_deposits(books, today)
   var rows = List<List<Text>>()
   for deposit in books.open_deposits().sorted_by(deposit => deposit.return_by) {
-    days_left = time.days_between(today, deposit.return_by)
     rows.push([
       deposit.id.supplier.name,
       deposit.id.reference,
       deposit.part,
       "{deposit.amount}",
       "{deposit.return_by}",
-      if deposit.is_expired(today) { "expired" } else { "{days_left.with_noun("day")} left" },
+      if closed.has(deposit) { "closed by the supplier" } else { time_left(deposit, today) },
     ])
   }
 
   headings: List<Text> = ["Supplier", "Reference", "Part", "Deposit", "Return by", "Note"]
   section("Open deposits", headings, rows, [:left, :left, :left, :right])
+}
+
+fn time_left(deposit: Deposit, today: time.Date) -> Text {
+  if deposit.is_expired(today) { return "expired" }
+  "{time.days_between(today, deposit.return_by).with_noun("day")} left"
 }
 
 fn claims_section(books: Ledger) -> Text {
