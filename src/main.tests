@@ -573,7 +573,8 @@ test "a second run waits its turn, and doesn't withdraw a claim that the first i
 
     expect cores("status").contains("no answer yet")
     waited = run_command("file")
-    expect waited.exit_code == 0 and waited.stderr.starts_with("waiting for the lock")
+    expect waited.exit_code == 0
+    expect waited.stderr == "cores: waiting for another run to finish filing\n"
     expect waited.stdout == "Nothing more can be claimed. Cores on the shelf: 0.\n"
     expect sender.wait_for_exit(5m) == 0
     expect not since.outgoing_calls("POST").any(call => call.contains("/withdrawal"))
