@@ -27,7 +27,19 @@ pub fn Store.change<T: Owned, E>(self, action: fn(edit Ledger) -> T fails E) -> 
 // still sending. It doesn't lock the ledger, so a slow supplier never holds up the counter.
 pub fn Store.take_filing_turn(self) -> io.Lock {
   io.make_folders("{@folder}/filing")
-  io.lock("{@folder}/filing/")
+
+  // A wait with no end would log advice to end the other run, which is most likely just busy.
+  var is_told = false
+  loop {
+    return io.lock("{@folder}/filing/", wait: 10s) catch io.Error { reason: :busy, .. } {
+      if not is_told {
+        io.print_error("cores: waiting for another run to finish filing")
+      }
+
+      is_told = true
+      continue
+    }
+  }
 }
 
 fn Store.ledger_file(self) -> Path { "{@folder}/ledger.json" }
