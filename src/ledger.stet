@@ -180,6 +180,12 @@ pub fn Ledger.interchange(self, supplier: Supplier) -> Interchange {
 }
 
 pub fn Ledger.replace_interchange(edit self, supplier: Supplier, take latest: Interchange) {
+  // A supplier's table is only ever its own latest one.
+  claim identical(@interchange(supplier), latest)
+  claim every other: Supplier {
+    other == supplier or identical(@interchange(other), (old self).interchange(other))
+  }
+
   @interchanges[supplier] = latest
 }
 

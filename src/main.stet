@@ -48,6 +48,11 @@ claim before filing.record_refusals(_, refused) {
 claim never uses Ledger.settle except [filing.record_answer]
 claim never uses Ledger.record_refusal except [filing.record_refusals, Ledger.settle_line]
 
+// A supplier's credits are compared just as they were fetched.
+claim before credits.comparison(_, supplier, received) {
+  last Api.credits(api) returned given and api.supplier == supplier and given == received
+}
+
 // Nothing is written except under the ledger's lock.
 claim never uses files except [files.read, Store.change, Store.take_filing_turn]
 

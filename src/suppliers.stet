@@ -76,6 +76,17 @@ pub fn Api.submit(self, filed: Claim, offers: [Offer], local: zone.Zone) -> Answ
     any read_answer(_, asked) returned answer { asked == offers and identical(answer, result) }
   }
 
+  // What's sent asks for each offer's own amount, for its own core and deposit.
+  claim before web.Http.send(_, _, request) {
+    any json.encode<ClaimBody>(sent) returned text {
+      request.body == :json(text) and sent.lines.size == offers.size and every at, offer in offers {
+        sent.lines[at].core == offer.core.tag
+          and sent.lines[at].deposit == offer.deposit.id.reference
+          and sent.lines[at].cents == offer.amount.units
+      }
+    }
+  }
+
   // A price is only good for its day, so every try follows a fresh look at the calendar.
   claim before web.Http.send(_, _, _) {
     last calendar.today returned day
