@@ -101,6 +101,18 @@ test "a damaged ledger is reported and left alone" {
   })
 }
 
+test "a ledger that a newer version saved is left alone" {
+  at_the_store(() => {
+    _ = cores("scan T1 ALT-1")
+    saved = read_file("data/ledger.json") else panic("the scan saved it")
+    newer = saved.replace(`"serial":`, `"bin":7,"serial":`)
+    write_file("data/ledger.json", newer)
+    ran = run_command("scan T2 ALT-1")
+    expect ran.exit_code == 2 and ran.stderr.contains("a newer one may have saved it")
+    expect read_file("data/ledger.json") == newer
+  })
+}
+
 test "two counters can scan at once" {
   at_the_store(() => {
     check_concurrent("scan T1 ALT-1", each("scan T2 ALT-1", "scan T1 ALT-2"), reads: ["status"])

@@ -47,5 +47,6 @@ pub data Deposit is Json { id: DepositId, part: Code, amount: DepositAmount, ret
 pub fn Deposit.is_expired(self, today: time.Date) -> Bool { today > @return_by }
 
 expect read_code(" al-1042 ") == "AL-1042"
+expect read_code("0a 10/4.2_r") == "0A 10/4.2_R"
 expect read_code(" ") is none
 expect read_code("AL\t1042") is none

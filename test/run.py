@@ -58,9 +58,10 @@ class Suppliers(http.server.BaseHTTPRequestHandler):
         if sent["number"] > 1:
             self.reply(answers[key])
 
+    # This answer is larger than the HTTP client's usual limit of 16 MB.
     def do_POST(self):
         _, _, _, key, _ = self.path.split("/")
-        self.reply(answers.setdefault(key, {"state": "withdrawn"}))
+        self.reply(answers.setdefault(key, {"state": "withdrawn"}), padding=16 << 20)
 
     def do_GET(self):
         url = urllib.parse.urlparse(self.path)
@@ -69,8 +70,8 @@ class Suppliers(http.server.BaseHTTPRequestHandler):
         end = start + PAGE_SIZE
         self.reply({"credits": listed[start:end], "next": str(end) if end < len(listed) else None})
 
-    def reply(self, value):
-        body = json.dumps(value).encode()
+    def reply(self, value, padding=0):
+        body = json.dumps(value).encode() + b" " * padding
         self.send_response(200)
         self.send_header("Content-Length", str(len(body)))
         self.end_headers()
