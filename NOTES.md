@@ -10,6 +10,24 @@
   claims half for either and a quarter for both, rounded down to the cent.
 - **What are the suppliers' APIs?** The spec gives none, so both are taken to speak one that this
   project defines.
+- **Should a line that's rejected for no known reason try another deposit on the same part?** It
+  doesn't: the next day it tries the most urgent again, so one disputed invoice can hold a core back
+  while a good deposit expires. Trying each in turn would instead send a claim for every deposit
+  whenever the account is on hold.
+- **Should matching look for the most money?** Each core in turn takes the most urgent deposit. So a
+  sound core can take 10.00 and leave a damaged one half of 500.00, and after rejections a core can
+  stay on the shelf that a swap would have placed. The alternative is to optimize the whole claim.
+- **Are tags used again after their cores have shipped?** They're taken not to be. A new core of the
+  same part and condition under such a tag is "already scanned", and is never claimed. Counting it
+  as new would claim a core twice whenever an old batch was imported again.
+- **Do the suppliers limit a claim's size?** All of a round's lines go in one. If a supplier turns it
+  away whole, for its size or for one bad line, every run fails the same way. It could be split.
+- **Does filing have to be safe after a restore, or with a wrong supplier URL?** Either can get a core
+  claimed twice, unless the supplier notices. A backup lacks the later claims, and the wrong server
+  says "withdrawn" of a claim that it never saw. To prevent that, the API would have to list an
+  account's claims, and name the supplier in its replies.
+- **Should a missing ledger be an error?** It counts as empty, so `cores file` in the wrong folder
+  succeeds and claims nothing.
 
 ## Rules that must always hold
 1. No core is in two live claims, and no deposit is either. A claim's line is live from the moment
