@@ -6,6 +6,7 @@ import server/scenarios { FakeResponse, PeerRequest, Peers }
 
 pub shared data Suppliers {
   // What a test sets. A rejection's key is a supplier and a tag or a reference, such as "first T1".
+  // An empty reason is left out of the verdict.
   rejections: Map<Text, Text> = Map(),
   terms: Map<Text, Terms> = Map(),
   // This supplier withdraws each new claim that it's sent.
@@ -27,6 +28,8 @@ pub data Terms { cents: Int, return_by: time.Date }
 pub fn Suppliers.add_terms(edit self, deposit: Str, terms: Terms) { @terms[deposit] = terms }
 
 pub fn Suppliers.reject(edit self, what: Str, reason: Str) { @rejections[what] = reason }
+
+pub fn Suppliers.stop_rejecting(edit self) { @rejections = Map() }
 
 pub fn Suppliers.withdraw_claims_at(edit self, peer: Str) { @withdrawing = peer }
 
@@ -92,6 +95,7 @@ fn Suppliers.decide_line(edit self, peer: Str, key: Str, line: SentLine, today: 
   verdict = json.object().put("core", line.core)
   if (@rejections.get("{peer} {line.core}") else @rejections.get(deposit)) is some(reason) {
     if peer == "first" and reason == "core_refused" { _ = @refused_by_first.add(line.core) }
+    if reason.is_empty() { return verdict.put("verdict", "rejected").finish() }
     return verdict.put("verdict", "rejected").put("reason", reason).finish()
   }
 

@@ -406,6 +406,88 @@ test "whatever is rejected, filing keeps the rules and finishes in one run" (
   })
 }
 
+// ## Rejections for no known reason
+
+// Buys deposits of 80.00 from the first supplier. D1 has 5 days left, D2 has 6, and so on.
+fn buy_alternators(count: Int) {
+  for n in 1..=count { _ = buy(["first,D{n},ALT-1,80,{samples.day(4 + n)}"]) }
+}
+
+test "a core that's rejected against a disputed invoice gets the next deposit in the same run" {
+  at_the_store(() => {
+    buy_alternators(2)
+    _ = cores("scan T1 ALT-1")
+    Peers.reject("first D1", "invoice_disputed")
+    expect cores("file") == """
+      Claim 1 to the first supplier: 0 of 1 accepted, for 0.00.
+        T1 against D1: no known reason
+      Claim 2 to the first supplier: 1 of 1 accepted, for 80.00.
+      Nothing more can be claimed. Cores on the shelf: 0.
+
+      """
+    expect Peers.accepted == ["first T1 D2 8000"]
+  })
+}
+
+test "a deposit stays open to other cores after a rejection with no reason" {
+  at_the_store(() => {
+    buy_alternators(1)
+    for tag in ["T1", "T2"] { _ = cores("scan {tag} ALT-1") }
+    Peers.reject("first T1", "")
+    expect cores("file") == """
+      Claim 1 to the first supplier: 0 of 1 accepted, for 0.00.
+        T1 against D1: no known reason
+      Claim 2 to the first supplier: 1 of 1 accepted, for 80.00.
+      Nothing more can be claimed. Cores on the shelf: 1.
+
+      """
+    expect Peers.accepted == ["first T2 D1 8000"]
+    expect cores("status").contains("T1   ALT-1  sound\n")
+  })
+}
+
+// Returns what filing prints as T1 is rejected against D1 to D5, in the first five claims.
+fn five_rejections() -> Text {
+  var text = ""
+  for n in 1..=5 {
+    text.add("Claim {n} to the first supplier: 0 of 1 accepted, for 0.00.\n")
+    text.add("  T1 against D{n}: no known reason\n")
+  }
+
+  text
+}
+
+test "an account on hold gets five claims for a core in a day, and the next day starts afresh" {
+  at_the_store(() => {
+    buy_alternators(7)
+    _ = cores("scan T1 ALT-1")
+    Peers.reject("first T1", "on_hold")
+    nothing_more = "Nothing more can be claimed. Cores on the shelf: 1.\n"
+    expect cores("file") == five_rejections() + nothing_more
+    expect cores("file") == nothing_more
+
+    wait(24h)
+    Peers.stop_rejecting()
+    expect cores("file").starts_with("Claim 6 to the first supplier: 1 of 1 accepted, for 80.00.\n")
+    expect Peers.accepted == ["first T1 D1 8000"]
+  })
+}
+
+test "five rejections aren't a refusal" {
+  at_the_store(() => {
+    buy_alternators(7)
+    _ = buy(["second,E1,ALT-1,80,2027-03-31"])
+    _ = cores("scan T1 ALT-1")
+    Peers.reject("first T1", "on_hold")
+    expect cores("file") == five_rejections() + """
+      Asked the first supplier about 1 unmatched core: 0 refused.
+        T1 wasn't refused: look for its purchase from the first supplier
+      Nothing more can be claimed. Cores on the shelf: 1.
+
+      """
+  })
+}
+
 // ## Failures while filing
 
 // The first supplier will refuse T1 in a claim and T3 in an inquiry, and accept T2 at its second
