@@ -12,6 +12,7 @@ import ./credits
 import ./filing
 import ./imports
 import ./ledger { Ledger }
+import ./matching
 import ./parts { Code, Scan, Supplier }
 import ./reports
 import ./store { Store }
@@ -20,6 +21,11 @@ import ./suppliers { Api }
 // A claim is saved before it's sent, so a crash can't lose one that a supplier has received.
 claim before Api.submit(_, filed, offers) {
   last filing.save_draft returned some(draft) and draft.filed == filed and draft.offers == offers
+}
+
+// No core goes to a supplier again on a day when it has had five rejections for no known reason.
+claim before Ledger.open_claim(books, _, supplier, today, offers) {
+  every offer in offers { matching.unexplained_count(books.lines, offer.core, supplier, today) < 5 }
 }
 
 // A claim only goes to its own supplier, and only the first is asked about other cores.

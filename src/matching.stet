@@ -6,6 +6,41 @@ import ./ledger { Ledger }
 import ./parts { Code, Core, Deposit, Supplier }
 import ./pricing { Offer }
 
+// The rules allow this core to be claimed against this deposit today, if both are free.
+spec fn may_try(books: Ledger, core: Core, deposit: Deposit, today: time.Date) -> Bool {
+  supplier = deposit.id.supplier
+  (supplier is :second) == books.refused_by_first.has(core)
+    and books.interchange(supplier).allows(core.part, deposit.part)
+    and unexplained_count(books.lines, core, supplier, today) < 5
+    and every line in books.lines { not rules_out(line, core, deposit, today) }
+}
+
+spec fn rules_out(line: Line, core: Core, deposit: Deposit, today: time.Date) -> Bool {
+  :rejected(reason) = line.outcome else return false
+  offer = line.offer
+  offer.deposit.id.supplier == deposit.id.supplier and match reason {
+    :core_refused => offer.core == core
+    :deposit_closed => offer.deposit == deposit
+    :wrong_part => offer.core == core and offer.deposit.part == deposit.part
+    :other => offer.core == core and offer.deposit == deposit and offer.date == today
+  }
+}
+
+// How often this supplier has rejected the core for no known reason, in that day's claims.
+pub spec fn unexplained_count(
+  lines: [Line],
+  core: Core,
+  supplier: Supplier,
+  day: time.Date,
+) -> Int {
+  lines.count(
+    line => line.outcome is :rejected(:other)
+      and line.offer.core == core
+      and line.offer.deposit.id.supplier == supplier
+      and line.offer.date == day
+  )
+}
+
 // Returns the lines for the next claim to this supplier. Each core in turn gets the most urgent
 // deposit that's left for it.
 pub fn propose(books: Ledger, supplier: Supplier, today: time.Date) -> List<Offer> {
@@ -19,6 +54,16 @@ pub fn propose(books: Ledger, supplier: Supplier, today: time.Date) -> List<Offe
   // A rejected match isn't proposed again that day, which is why rematching comes to an end.
   claim every offer in result {
     every line in books.lines { not (line.outcome is :rejected(_) and line.offer == offer) }
+  }
+
+  // It only proposes what the rules allow, and only gives up once they allow nothing.
+  claim every offer in result { may_try(books, offer.core, offer.deposit, today) }
+  claim if result.is_empty() {
+    every core in books.shelf() {
+      every deposit in books.open_deposits() {
+        not (deposit.id.supplier == supplier and may_try(books, core, deposit, today))
+      }
+    }
   }
 
   var pool = Pool(books, supplier, today), offers = List<Offer>()

@@ -79,7 +79,7 @@ test "what's rematched depends on the reason for the rejection" {
   (reason, today, tomorrow) = each(
     (Reason.deposit_closed, "A:D2", "A:D2"),
     (Reason.wrong_part, "A:D3", "A:D3"),
-    (Reason.other, "A:D3", "A:D1"),
+    (Reason.other, "A:D2", "A:D1"),
     (Reason.core_refused, "", ""),
   )
   var books = stocked([scan("A")], deposits)
@@ -153,15 +153,20 @@ test "no match is missed, and no deposit is passed over for a less urgent one" (
 // ## Rematching, against a plain version of NOTES.md
 
 fn is_ruled_out(books: Ledger, core: Core, bought: Deposit, today: time.Date) -> Bool {
-  books.lines.any(line => {
+  lines = books.lines.filter(line => line.offer.deposit.id.supplier == bought.id.supplier)
+  unexplained = lines.count(
+    line => line.outcome is :rejected(:other)
+      and line.offer.core == core
+      and line.offer.date == today
+  )
+  unexplained >= 5 or lines.any(line => {
     :rejected(reason) = line.outcome else return false
     earlier = line.offer
-    is_same_match = earlier.core == core and earlier.deposit.part == bought.part
-    earlier.deposit.id.supplier == bought.id.supplier and match reason {
+    match reason {
       :core_refused => earlier.core == core
       :deposit_closed => earlier.deposit == bought
-      :wrong_part => is_same_match
-      :other => is_same_match and earlier.date == today
+      :wrong_part => earlier.core == core and earlier.deposit.part == bought.part
+      :other => earlier.core == core and earlier.deposit == bought and earlier.date == today
     }
   })
 }
@@ -240,9 +245,17 @@ fn restock(edit books: Ledger, edit rng: random.Rng) {
 
 test "through rejections, corrections and new days, each core gets the best deposit left" (
   seed: u64,
+  is_on_hold: Bool,
 ) {
   var rng = random.new(seed), books = stocked([], []), days = 0
   for _ in 0..20 { restock(edit books, edit rng) }
+
+  // It takes more deposits, and longer days, for a core to reach the limit of five.
+  if is_on_hold {
+    for n in 0..12 {
+      _ = books.record_deposit(deposit("H{n}", supplier: Supplier.all[n % 2]))
+    }
+  }
 
   for _ in 0..20 {
     (supplier, today) = (Supplier.all[rng.below(2)], day(days))
@@ -250,14 +263,15 @@ test "through rejections, corrections and new days, each core gets the best depo
     expect_best_matches(books, supplier, today, offers)
     expect_inquiries(books, today)
 
-    // One line in five is accepted.
+    // On hold, most lines are rejected for no known reason. One in five of the rest is accepted.
     verdicts = Map.of(offers, offer => {
+      if is_on_hold and rng.below(5) > 0 { return (offer.core.tag, Verdict.rejected(:other)) }
       reason = Reason.all.get(rng.below(5)) else return (offer.core.tag, Verdict.accepted)
       (offer.core.tag, Verdict.rejected(reason))
     })
 
     books.settle(books.open_claim("key", supplier, today, offers).number, :decided("", verdicts))
     restock(edit books, edit rng)
-    if rng.below(4) == 0 { days += 1 }
+    if rng.below(if is_on_hold { 20 } else { 4 }) == 0 { days += 1 }
   }
 }
