@@ -22,7 +22,7 @@ answer has one verdict for each line, `accepted` or `rejected`, and an RMA numbe
 | `deposit_closed` | The deposit is unknown or already refunded | Leaves that deposit, and rematches the core |
 | `wrong_part` | This core isn't taken for the part that was bought | Rematches it to a purchase of another part number |
 | `core_refused` | The supplier won't take this core at all | Doesn't offer it to that supplier again |
-| Any other | | The same as `wrong_part`, but only for that day |
+| Any other | | Rematches the core to any other deposit, and may try this one again the next day. After five of these in a day, the core waits for the next |
 
 ## Withdrawing a claim that got no answer
 

@@ -10,10 +10,6 @@
   claims half for either and a quarter for both, rounded down to the cent.
 - **What are the suppliers' APIs?** The spec gives none, so both are taken to speak one that this
   project defines.
-- **Should a line that's rejected for no known reason try another deposit on the same part?** It
-  doesn't: the next day it tries the most urgent again, so one disputed invoice can hold a core back
-  while a good deposit expires. Trying each in turn would instead send a claim for every deposit
-  whenever the account is on hold.
 - **Should matching look for the most money?** Each core in turn takes the most urgent deposit. So a
   sound core can take 10.00 and leave a damaged one half of 500.00, and after rejections a core can
   stay on the shelf that a swap would have placed. The alternative is to optimize the whole claim.
@@ -42,6 +38,8 @@
 6. A packing slip lists exactly the cores that the supplier accepted.
 7. Every difference between the credits received and those expected is shown.
 8. Filing comes to an end, whatever the suppliers answer.
+9. No core is offered to a supplier again on a day when that supplier has rejected it five times for
+   no known reason.
 
 ## Other rules
 - A deposit is worth its full amount up to and including its `return_by` day, in the machine's time
@@ -50,8 +48,12 @@
   fewer choices goes first, and then the one that was scanned first.
 - Of two deposits with the same last day, the larger is used first. An expired deposit is only used
   when no other is left for the core, and then the most recently expired goes first.
-- A rejection is of a core or a deposit as it was recorded. Correcting the record lifts it.
-  Discarding a core lifts its refusals and rejections, even if the next scan of its tag is the same.
+- A rejection is of a core or a deposit as it was recorded. Correcting the record lifts it, though
+  it still counts toward the core's five for the day. Discarding a core lifts its refusals and
+  rejections, even if the next scan of its tag is the same.
+- A rejection for no known reason counts for the day of its claim, even if it's heard of later.
+- An inquiry isn't an offer. So the first supplier is still asked about a core that it has rejected
+  five times that day, if the second has a deposit for it.
 - A deposit that its supplier has closed stays in the status, marked as closed, until it's corrected.
 - A scan that disagrees with an earlier scan of its tag is refused. To correct one, discard it first.
 - A core or a deposit that's in a live claim can't be discarded or changed.

@@ -25,7 +25,9 @@ claim before Api.submit(_, filed, offers) {
 
 // No core goes to a supplier again on a day when it has had five rejections for no known reason.
 claim before Ledger.open_claim(books, _, supplier, today, offers) {
-  every offer in offers { matching.unexplained_count(books.lines, offer.core, supplier, today) < 5 }
+  every offer in offers {
+    matching.unexplained_count(books.lines, offer.core, supplier, today) < 5
+  }
 }
 
 // A claim only goes to its own supplier, and only the first is asked about other cores.

@@ -473,6 +473,36 @@ test "an account on hold gets five claims for a core in a day, and the next day 
   })
 }
 
+test "the limit of five holds over several runs, even if a deposit is corrected between them" {
+  at_the_store(() => {
+    _ = cores("scan T1 ALT-1")
+    Peers.reject("first T1", "on_hold")
+    for n in 1..=5 {
+      buy_alternators(n)
+      expect cores("file").count("Claim ") == 1
+    }
+
+    _ = buy(["first,D1,ALT-1,85,2027-03-31", "first,D6,ALT-1,80,2027-03-31"])
+    expect cores("file") == "Nothing more can be claimed. Cores on the shelf: 1.\n"
+  })
+}
+
+test "a rejection counts for the day of its claim, and not the day that it's heard of" {
+  at_the_store(() => {
+    buy_alternators(2)
+    _ = cores("scan T1 ALT-1")
+    Peers.reject("first T1", "on_hold")
+    set_peer_behavior("first", Behavior { delay: 1m })
+    expect run_command("file").exit_code == 3
+
+    wait(24h)
+    set_peer("first", :ok)
+    Peers.stop_rejecting()
+    expect cores("file").contains("T1 against D1: no known reason")
+    expect Peers.accepted == ["first T1 D1 8000"]
+  })
+}
+
 test "five rejections aren't a refusal" {
   at_the_store(() => {
     buy_alternators(7)

@@ -6,6 +6,9 @@ import ./ledger { Ledger }
 import ./parts { Code, Core, Deposit, Supplier }
 import ./pricing { Offer }
 
+// So that an account on hold doesn't set off a claim for every deposit.
+const max_unexplained_per_day = 5
+
 // The rules allow this core to be claimed against this deposit today, if both are free.
 spec fn may_try(books: Ledger, core: Core, deposit: Deposit, today: time.Date) -> Bool {
   supplier = deposit.id.supplier
@@ -71,9 +74,13 @@ pub fn propose(books: Ledger, supplier: Supplier, today: time.Date) -> List<Offe
 
   // Sound cores choose first, since a damaged one uses up a deposit for part of its value. Then
   // come those that a rejection has left with fewer choices, and then the longest on the shelf.
-  for core in cores.sorted_by(
-    core => (core.condition is :damaged, not pool.rejections.limit(core))
-  ) {
+  in_turn = cores.sorted_by(core => (core.condition is :damaged, not pool.rejections.limit(core)))
+  spec full = pool
+  for at, core in in_turn {
+    invariant if offers.is_empty() {
+      identical(pool, full) and every passed in in_turn[..at] { full.has_none_for(passed) }
+    }
+
     if pool.take_best(core) is some(deposit) { offers.push(Offer(core, deposit, today)) }
   }
 
@@ -87,8 +94,8 @@ pub fn awaiting_refusal(books: Ledger, today: time.Date) -> List<Core> {
   second = Pool(books, :second, today)
   books.shelf().filter(
     core => not books.may_offer(core, :second)
-      and first.best_part(core) is none
-      and second.best_part(core) is not none
+      and first.find_best(core) is none
+      and second.find_best(core) is not none
   )
 }
 
@@ -111,14 +118,16 @@ type Rejections {
   cores: Set<Core> = Set(),
   deposits: Set<Deposit> = Set(),
   wrong_parts: Map<Core, Set<Code>> = Map(),
+  // The deposits that each core was rejected against today, for no known reason.
+  unexplained: Map<Core, List<Deposit>> = Map(),
 }
 
 fn Rejections.new(books: Ledger, supplier: Supplier, today: time.Date) -> Rejections {
-  claim every line in books.lines { result.cover(line, supplier, today) }
+  claim result.summarize(books.lines, supplier, today)
 
   var found = Rejections {}
   for at, line in books.lines {
-    invariant every earlier in books.lines[..at] { found.cover(earlier, supplier, today) }
+    invariant found.summarize(books.lines[..at], supplier, today)
 
     offer = line.offer
     if offer.deposit.id.supplier != supplier { continue }
@@ -126,35 +135,45 @@ fn Rejections.new(books: Ledger, supplier: Supplier, today: time.Date) -> Reject
     match reason {
       :core_refused => _ = found.cores.add(offer.core)
       :deposit_closed => _ = found.deposits.add(offer.deposit)
-      :wrong_part => found.add_wrong_part(offer)
+      :wrong_part => _ = found.wrong_parts.get_or_insert(offer.core, Set()).add(offer.deposit.part)
       // An unexplained rejection may be a passing one, such as an account that's on hold.
-      :other => if offer.date == today { found.add_wrong_part(offer) }
+      :other => if offer.date == today {
+        found.unexplained.get_or_insert(offer.core, []).push(offer.deposit)
+      }
     }
   }
 
   found
 }
 
-// If this supplier rejected the line today, its match is ruled out.
-spec fn Rejections.cover(self, line: Line, supplier: Supplier, today: time.Date) -> Bool {
-  offer = line.offer
-  if line.outcome is :rejected(_)
-      and offer.deposit.id.supplier == supplier
-      and offer.date == today {
-    @deposits.has(offer.deposit) or @rule_out(offer.core, offer.deposit.part)
-  } else {
-    true
-  }
+// They count and rule out just what these lines do.
+spec fn Rejections.summarize(self, lines: [Line], supplier: Supplier, today: time.Date) -> Bool {
+  (every core: Core {
+    @tried(core).size == unexplained_count(lines, core, supplier, today)
+  })
+    and every core: Core {
+      every deposit: Deposit {
+        if deposit.id.supplier == supplier {
+          @rule_out(core, deposit) == any line in lines { rules_out(line, core, deposit, today) }
+        }
+      }
+    }
 }
 
-fn Rejections.add_wrong_part(edit self, offer: Offer) {
-  _ = @wrong_parts.get_or_insert(offer.core, Set()).add(offer.deposit.part)
+spec fn Rejections.rule_out(self, core: Core, deposit: Deposit) -> Bool {
+  @cores.has(core)
+    or @deposits.has(deposit)
+    or (@wrong_parts.get(core) is some(wrong) and wrong.has(deposit.part))
+    or @tried(core).has(deposit)
 }
 
-fn Rejections.limit(self, core: Core) -> Bool { @wrong_parts.has(core) }
+fn Rejections.tried(self, core: Core) -> [Deposit] { @unexplained.get(core) else [] }
 
-fn Rejections.rule_out(self, core: Core, bought: Code) -> Bool {
-  @cores.has(core) or (@wrong_parts.get(core) is some(wrong) and wrong.has(bought))
+fn Rejections.limit(self, core: Core) -> Bool { @wrong_parts.has(core) or @unexplained.has(core) }
+
+// The core isn't to be offered to this supplier today, against any deposit.
+fn Rejections.stop(self, core: Core) -> Bool {
+  @cores.has(core) or @tried(core).size >= max_unexplained_per_day
 }
 
 // ## A supplier's open deposits
@@ -178,9 +197,31 @@ type Pool {
     }
   }
 
+spec fn Pool.holds(self, deposit: Deposit) -> Bool {
+  @queues.get(@interchange.family(deposit.part)) is some(by_part)
+    and by_part.get(deposit.part) is some(queue)
+    and queue.has(deposit)
+}
+
+spec fn Pool.suits(self, core: Core, deposit: Deposit) -> Bool {
+  deposit.id.supplier == @supplier
+    and @interchange.allows(core.part, deposit.part)
+    and not @rejections.stop(core)
+    and not @rejections.rule_out(core, deposit)
+}
+
+spec fn Pool.has_none_for(self, core: Core) -> Bool {
+  every deposit: Deposit { not (@holds(deposit) and @suits(core, deposit)) }
+}
+
 fn Pool.new(books: Ledger, supplier: Supplier, today: time.Date) -> Pool {
   claim result.supplier == supplier and identical(result.interchange, books.interchange(supplier))
-  claim every line in books.lines { result.rejections.cover(line, supplier, today) }
+  claim result.rejections.summarize(books.lines, supplier, today)
+  claim every deposit in books.open_deposits() {
+    if deposit.id.supplier == supplier {
+      result.holds(deposit) or result.rejections.deposits.has(deposit)
+    }
+  }
 
   rejections = Rejections(books, supplier, today)
   deposits = books.open_deposits()
@@ -194,34 +235,71 @@ fn Pool.new(books: Ledger, supplier: Supplier, today: time.Date) -> Pool {
 fn Pool.add(edit self, deposit: Deposit) {
   proved require deposit.id.supplier == @supplier and not @rejections.deposits.has(deposit)
   claim identical(self, Pool { ..old self, queues: @queues })
+  claim @holds(deposit) and every other: Deposit {
+    if (old self).holds(other) { @holds(other) }
+  }
 
   family = @interchange.family(deposit.part)
   @queues.get_or_insert(family, Map()).get_or_insert(deposit.part, Deque()).push_back(deposit)
 }
 
-// Returns the part number whose queue has the most urgent deposit for this core.
-fn Pool.best_part(self, core: Core) -> Code? {
-  claim if result is some(part) { not @rejections.rule_out(core, part) }
+// Finds the most urgent deposit for this core, and returns its part number and place in the queue.
+fn Pool.find_best(self, core: Core) -> (Code, Size)? {
+  claim if result is some((part, at)) {
+    @suits(core, @queues[@interchange.family(core.part)][part][at])
+  } else {
+    @has_none_for(core)
+  }
 
-  var best: (Code, (Bool, Int, Int))? = none
-  for part, queue in try @queues.get(@interchange.family(core.part)) {
-    rank = urgency(queue.first() else continue, @today)
+  if @rejections.stop(core) { return none }
+  by_part = try @queues.get(@interchange.family(core.part))
+  wrong_parts = @rejections.wrong_parts.get(core)
+  tried = @rejections.tried(core)
+
+  var best: ((Code, Size), (Bool, Int, Int))? = none
+  for part, queue in by_part {
+    invariant if best is some(((best_part, best_at), _)) {
+      by_part.get(best_part) is some(best_queue)
+        and best_at < best_queue.size
+        and @suits(core, best_queue[best_at])
+    } else {
+      every passed, passed_queue in by_part {
+        _rest.has(passed) or every deposit in passed_queue { not @suits(core, deposit) }
+      }
+    }
+
+    at = find_untried(queue, tried) else continue
+    rank = urgency(queue[at], @today)
     if best is some((_, best_rank)) and best_rank <= rank { continue }
-    if not @rejections.rule_out(core, part) { best = (part, rank) }
+    if wrong_parts is some(wrong) and wrong.has(part) { continue }
+    best = ((part, at), rank)
   }
 
   (try best).0
 }
 
+fn find_untried(queue: Deque<Deposit>, tried: [Deposit]) -> Size? {
+  claim if result is some(at) {
+    at < queue.size and not tried.has(queue[at])
+  } else {
+    every deposit in queue { tried.has(deposit) }
+  }
+
+  for at, deposit in queue {
+    if not tried.has(deposit) { return at }
+  }
+
+  none
+}
+
 fn Pool.take_best(edit self, core: Core) -> Deposit? {
   claim identical(self, Pool { ..old self, queues: @queues })
   claim if result is some(deposit) {
-    deposit.id.supplier == @supplier
-      and @interchange.allows(core.part, deposit.part)
-      and not @rejections.deposits.has(deposit)
-      and not @rejections.rule_out(core, deposit.part)
+    @suits(core, deposit)
+  } else {
+    identical(self, old self) and @has_none_for(core)
   }
 
-  part = try @best_part(core)
-  @queues[@interchange.family(core.part)][part].pop_front()
+  (part, at) = try @find_best(core)
+  @queues[@interchange.family(core.part)][part].remove(at)
 }
