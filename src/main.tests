@@ -4,6 +4,7 @@ import time
 import server/scenarios {
   Behavior, checkpoint, set_peer, set_peer_behavior, start_command, wait, CommandResult, Peers,
   peer_address, check_all_or_nothing, check_concurrent, read_file, run_command, write_file,
+  HostProcess,
 }
 import ./claims
 import ./fake_suppliers { Suppliers, Terms }
@@ -515,6 +516,56 @@ test "five rejections aren't a refusal" {
       Nothing more can be claimed. Cores on the shelf: 1.
 
       """
+  })
+}
+
+// ## Changes while filing
+
+// Starts a run that has finished with the first supplier, and waits 20 s for the second.
+fn start_filing_with_second() -> HostProcess {
+  _ = buy(["second,E1,STR,30,2027-03-20"])
+  _ = cores("scan S1 STR")
+  Peers.reject("first S1", "core_refused")
+  set_peer_behavior("second", Behavior { delay: 20s })
+  filer = start_command("file")
+  wait(5s)
+  expect Peers.accepted == ["second S1 E1 3000"]
+  filer
+}
+
+test "a core that's scanned while the second supplier is slow is claimed in that run" {
+  at_the_store(() => {
+    buy_alternators(1)
+    filer = start_filing_with_second()
+    _ = cores("scan T1 ALT-1")
+    expect filer.wait_for_exit(5m) == 0 and Peers.accepted.has("first T1 D1 8000")
+  })
+}
+
+test "a run that passes midnight gives the first supplier's rejected cores their fresh start" {
+  at_the_store(() => {
+    buy_alternators(1)
+    _ = cores("scan T1 ALT-1")
+    Peers.reject("first T1", "on_hold")
+    wait(15h - 10s)
+    filer = start_filing_with_second()
+    Peers.stop_rejecting()
+    expect filer.wait_for_exit(5m) == 0 and Peers.accepted.has("first T1 D1 8000")
+  })
+}
+
+test "a deposit that the second supplier's late answer frees is claimed in that run" {
+  at_the_store(() => {
+    _ = buy(["second,E1,STR,30,2027-03-01", "second,E2,PUMP,20,2027-03-20"])
+    _ = cores("scan T1 STR")
+    for what in ["first T1", "first T2", "second T1"] { Peers.reject(what, "core_refused") }
+    set_peer_behavior("second", Behavior { delay: 1m })
+    expect run_command("file").exit_code == 3
+
+    for scanned in ["T2 STR", "T3 PUMP"] { _ = cores("scan {scanned}") }
+    set_peer("second", :ok)
+    expect cores("file").count("T3 wasn't refused") == 1
+    expect Peers.accepted == ["second T2 E1 3000"]
   })
 }
 
