@@ -173,6 +173,11 @@ pub fn Ledger.open_deposits(self) -> List<Deposit> {
   @deposits.values().filter(deposit => not @deposit_holders.has(deposit.id))
 }
 
+// No live line holds this core or this deposit.
+pub spec fn Ledger.are_free(self, tag: Code, id: DepositId) -> Bool {
+  not @core_holders.has(tag) and not @deposit_holders.has(id)
+}
+
 // ## Interchange tables
 
 pub fn Ledger.interchange(self, supplier: Supplier) -> Interchange {

@@ -192,6 +192,13 @@ fn import_interchange(store: Store, supplier: Supplier, file: Path) {
 }
 
 fn file_claims(store: Store) {
+  // Filing only succeeds if, at its last look at the ledger and the calendar, nothing was left.
+  claim if succeeds {
+    last Store.load returned books
+      and last calendar.today returned today
+      and every supplier: Supplier { matching.is_nothing_left(books, supplier, today) }
+  }
+
   (first, second) = (Api.from_env(:first), Api.from_env(:second))
   if not filing.file_claims(store, first, second, calendar.local_zone()) {
     fail Unfinished { message: "filing isn't finished, so run `cores file` again later" }

@@ -44,6 +44,17 @@ pub spec fn unexplained_count(
   )
 }
 
+// No core on the shelf may try any of this supplier's open deposits.
+pub spec fn is_nothing_left(books: Ledger, supplier: Supplier, today: time.Date) -> Bool {
+  every tag, core in books.cores {
+    every id, deposit in books.deposits {
+      not (id.supplier == supplier
+        and books.are_free(tag, id)
+        and may_try(books, core, deposit, today))
+    }
+  }
+}
+
 // Returns the lines for the next claim to this supplier. Each core in turn gets the most urgent
 // deposit that's left for it.
 pub fn propose(books: Ledger, supplier: Supplier, today: time.Date) -> List<Offer> {
@@ -61,13 +72,7 @@ pub fn propose(books: Ledger, supplier: Supplier, today: time.Date) -> List<Offe
 
   // It only proposes what the rules allow, and only gives up once they allow nothing.
   claim every offer in result { may_try(books, offer.core, offer.deposit, today) }
-  claim if result.is_empty() {
-    every core in books.shelf() {
-      every deposit in books.open_deposits() {
-        not (deposit.id.supplier == supplier and may_try(books, core, deposit, today))
-      }
-    }
-  }
+  claim if result.is_empty() { is_nothing_left(books, supplier, today) }
 
   var pool = Pool(books, supplier, today), offers = List<Offer>()
   cores = books.shelf().filter(core => books.may_offer(core, supplier))
@@ -82,6 +87,20 @@ pub fn propose(books: Ledger, supplier: Supplier, today: time.Date) -> List<Offe
     }
 
     if pool.take_best(core) is some(deposit) { offers.push(Offer(core, deposit, today)) }
+  }
+
+  prove if offers.is_empty() {
+    every core in books.shelf() {
+      every deposit in books.open_deposits() {
+        not (deposit.id.supplier == supplier and may_try(books, core, deposit, today))
+      }
+    }
+  }
+
+  prove every tag, core in books.cores {
+    every id, deposit in books.deposits {
+      if books.are_free(tag, id) { books.shelf().has(core) and books.open_deposits().has(deposit) }
+    }
   }
 
   offers
