@@ -40,6 +40,8 @@
 8. Filing comes to an end, whatever the suppliers answer.
 9. No core is offered to a supplier again on a day when that supplier has rejected it five times for
    no known reason.
+10. When filing succeeds, no core is left on the shelf with an open deposit that the rules allow it
+    to try.
 
 ## Other rules
 - A deposit is worth its full amount up to and including its `return_by` day, in the machine's time
@@ -62,7 +64,9 @@
 - A file with a bad row imports nothing. A reference that's listed twice for one supplier is a bad
   row, and so is a part number in a second group.
 - A core that the first supplier doesn't refuse when it's asked stays on the shelf, and is asked about
-  again at each filing.
+  once in each filing.
+- Filing goes back to the first supplier if a scan, an import, midnight or the second supplier's
+  answers have made a new match during the run.
 - While a supplier has an unanswered claim, it gets no new one. The other supplier still does.
 - If a supplier answers a new claim by withdrawing it, the cores go back on the shelf, and that
   supplier isn't called again until the next run. Filing ends with exit code 3.

@@ -2,6 +2,7 @@
 import error
 import io
 import json
+import time
 import uuid
 import zone
 import ./calendar
@@ -14,25 +15,57 @@ import ./reports
 import ./store { Store }
 import ./suppliers { Api }
 
-// Claims all that can be claimed. Returns false if a supplier didn't answer.
-pub fn file_claims(store: Store, first: Api, second: Api, local: zone.Zone) -> Bool {
+// Claims all that can be claimed, and returns the number of cores that are left on the shelf.
+// Returns none if a supplier didn't answer.
+pub fn file_claims(store: Store, first: Api, second: Api, local: zone.Zone) -> Int? {
+  require first.supplier is :first, second.supplier is :second
+
+  // A supplier that didn't answer isn't called again.
+  claim before file_with(_, api, _, _) {
+    every file_with(_, earlier, _, _) returned answered {
+      answered or earlier.supplier != api.supplier
+    }
+  }
+
   _turn = store.take_filing_turn()
-  first_answered = file_with(store, first, local)
-  second_answered = file_with(store, second, local)
-  first_answered and second_answered
+  var asked = Set<Core>()
+  loop {
+    first_answered = file_with(store, first, local, edit asked)
+    second_answered = file_with(store, second, local, edit asked)
+    if not (first_answered and second_answered) { return none }
+
+    // A scan, an import, midnight or the second supplier's answers may have made new matches.
+    books = store.load()
+    if is_finished(books, calendar.today(local), asked) { return books.shelf().size }
+  }
+}
+
+fn is_finished(books: Ledger, today: time.Date, asked: Set<Core>) -> Bool {
+  matching.propose(books, :first, today).is_empty()
+    and matching.propose(books, :second, today).is_empty()
+    and still_to_ask(books, today, asked).is_empty()
+}
+
+// The first supplier is asked about a core once in a run.
+fn still_to_ask(books: Ledger, today: time.Date, asked: Set<Core>) -> List<Core> {
+  matching.awaiting_refusal(books, today).filter(core => not asked.has(core))
 }
 
 // A claim that's decided uses up each of its matches or rules it out, so the rounds come to an end.
-fn file_with(store: Store, api: Api, local: zone.Zone) -> Bool {
+fn file_with(store: Store, api: Api, local: zone.Zone, edit asked: Set<Core>) -> Bool {
   // Another round only follows a decision.
   claim before Api.submit(_, _, _) {
+    Api.submit never failed and not Api.submit returned :withdrawn
+  }
+
+  claim if succeeds and result {
     Api.submit never failed and not Api.submit returned :withdrawn
   }
 
   {
     withdraw_unanswered(store, api)
     while file_next_claim(store, api, local) {}
-    if api.supplier is :first { collect_refusals(store, api, local) }
+    if api.supplier is :first { collect_refusals(store, api, local, edit asked) }
   } catch suppliers.NoAnswer(trouble) {
     trouble.warn(api.supplier)
     return false
@@ -119,13 +152,14 @@ fn record_answer(store: Store, filed: Claim, offers: [Offer], answer: Answer) {
 
 // Having no deposit with the first supplier isn't a refusal, since it may hold one that the store
 // hasn't imported. So it's asked.
-fn collect_refusals(store: Store, first: Api, local: zone.Zone) {
-  asked = matching.awaiting_refusal(store.load(), calendar.today(local))
-  if asked.is_empty() { return }
+fn collect_refusals(store: Store, first: Api, local: zone.Zone, edit asked: Set<Core>) {
+  cores = still_to_ask(store.load(), calendar.today(local), asked)
+  if cores.is_empty() { return }
 
-  refused = first.ask_refusals(asked)
+  refused = first.ask_refusals(cores)
   record_refusals(store, refused)
-  io.write_stdout(reports.inquiry_summary(asked, refused))
+  asked.extend(cores)
+  io.write_stdout(reports.inquiry_summary(cores, refused))
 }
 
 fn record_refusals(store: Store, refused: [Core]) {

@@ -200,11 +200,10 @@ fn file_claims(store: Store) {
   }
 
   (first, second) = (Api.from_env(:first), Api.from_env(:second))
-  if not filing.file_claims(store, first, second, calendar.local_zone()) {
-    fail Unfinished { message: "filing isn't finished, so run `cores file` again later" }
-  }
+  left = filing.file_claims(store, first, second, calendar.local_zone())
+    else fail Unfinished { message: "filing isn't finished, so run `cores file` again later" }
 
-  Console.print("Nothing more can be claimed. Cores on the shelf: {store.load().shelf().size}.")
+  Console.print("Nothing more can be claimed. Cores on the shelf: {left}.")
 }
 
 fn compare_credits(store: Store) {

@@ -99,7 +99,9 @@ pub fn propose(books: Ledger, supplier: Supplier, today: time.Date) -> List<Offe
 
   prove every tag, core in books.cores {
     every id, deposit in books.deposits {
-      if books.are_free(tag, id) { books.shelf().has(core) and books.open_deposits().has(deposit) }
+      if books.are_free(tag, id) {
+        books.shelf().has(core) and books.open_deposits().has(deposit)
+      }
     }
   }
 
