@@ -139,6 +139,40 @@ test "a batch is scanned whole or not at all" {
   })
 }
 
+// ## Tags that are in a claim
+
+// T1 is accepted in claim 1, and T2 stays on the shelf.
+fn ship_one_of_two() {
+  buy_alternators(2)
+  for scanned in ["T1 ALT-1", "T2 STR-7"] { _ = cores("scan {scanned}") }
+  _ = cores("file")
+}
+
+test "a scan that repeats a claimed core is refused" {
+  at_the_store(() => {
+    ship_one_of_two()
+    expect run_command("scan t1 alt-1")
+      == refusal("T1 is in claim 1: if this is another core, give it a new tag")
+    expect cores("scan T2 STR-7") == "Already scanned T2, a sound STR-7.\n"
+    expect run_command("scan T1 STR-7") == refusal("T1 is already the tag of a sound ALT-1")
+  })
+}
+
+test "a batch that repeats a claimed core succeeds, and names it once" {
+  at_the_store(() => {
+    ship_one_of_two()
+    write_file(
+      "s.csv",
+      "tag,part,condition\nt1,ALT-1,sound\nT2,STR-7,sound\nT3,ALT-1,sound\nT1,ALT-1,sound\n",
+    )
+    expect cores("scan-batch s.csv") == """
+      Cores: 1 new, 3 already scanned.
+        T1 is in claim 1: if this is another core, give it a new tag
+
+      """
+  })
+}
+
 // ## Purchases
 
 test "importing purchases again adds and corrects deposits, and doubles none" {
