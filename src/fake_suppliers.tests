@@ -14,6 +14,8 @@ pub shared data Suppliers {
 
   // What has happened. `accepted` has an entry such as "first T1 D1 8000" for each line.
   accepted: List<Text> = [],
+  // The number of the claim that each core was accepted in.
+  accepted_in: Map<Text, Int> = Map(),
   answers: Map<Text, Text> = Map(),
   memos: Map<Text, List<Text>> = Map(),
   taken: Set<Text> = Set(),
@@ -72,6 +74,7 @@ fn Suppliers.decide(edit self, key: Str, request: PeerRequest) -> Text {
   var verdicts = List<Text>()
   for line in sent.lines {
     verdicts.push(@decide_line(request.peer, key, line, time.date(request.at)))
+    if @taken.has(line.core) { @accepted_in[line.core] = sent.number }
   }
 
   answer = json.object()

@@ -4,6 +4,7 @@
 import cli
 import error
 import io
+import json
 import settings
 import system
 import zone
@@ -140,6 +141,16 @@ fn code_argument(text: Str) -> Code {
 }
 
 fn scan(store: Store, tag: Str, part: Str, is_damaged: Bool) {
+  // A scan only succeeds if the ledger that's saved has that core, and it's free to be claimed.
+  claim if succeeds {
+    last json.encode<Ledger>(books) returned _
+      and books.cores.has(parts.normalized(tag))
+      and every line in books.lines {
+        not (line.outcome is :unanswered | :accepted
+          and line.offer.core.tag == parts.normalized(tag))
+      }
+  }
+
   scanned = Scan {
     tag: code_argument(tag),
     part: code_argument(part),

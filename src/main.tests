@@ -173,6 +173,55 @@ test "a batch that repeats a claimed core succeeds, and names it once" {
   })
 }
 
+type Fate = accepted | rematched | rejected | withdrawn | unanswered
+type Fates = List<Fate> where 1 <= it.size <= 4
+type Repeats = List<u8> where it.size <= 6
+
+// Scans a core of a part of its own, and files it.
+fn file_one(tag: Str, fate: Fate) {
+  _ = buy(["first,{tag}-A,P-{tag},80,2027-03-10", "first,{tag}-B,P-{tag},80,2027-03-20"])
+  _ = cores("scan {tag} P-{tag}")
+  match fate {
+    :accepted => {}
+    :rematched => Peers.reject("first {tag}-A", "invoice_disputed")
+    :rejected => Peers.reject("first {tag}", "wrong_part")
+    :withdrawn => Peers.withdraw_claims_at("first")
+    :unanswered => set_peer_behavior("first", Behavior { delay: 1m })
+  }
+
+  expect run_command("file").exit_code == if fate is :withdrawn | :unanswered { 3 } else { 0 }
+  Peers.withdraw_claims_at("neither")
+  set_peer("first", :ok)
+}
+
+test "a repeated scan names a claim exactly if the supplier has the core in that claim" (
+  fates: Fates,
+  repeats: Repeats,
+) {
+  at_the_store(() => {
+    for n, fate in fates { file_one("T{n}", fate) }
+    before = read_file("data/ledger.json")
+
+    var batch = "tag,part,condition\n", notices = List<Text>()
+    for n in repeats {
+      tag = "T{Int(n) % fates.size}"
+      batch.add("{tag},P-{tag},sound\n")
+      if Peers.accepted_in.get(tag) is some(number) {
+        notice = "{tag} is in claim {number}: if this is another core, give it a new tag"
+        expect run_command("scan {tag} P-{tag}") == refusal(notice)
+        _ = notices.push_unique("  {notice}\n")
+      } else {
+        expect cores("scan {tag} P-{tag}") == "Already scanned {tag}, a sound P-{tag}.\n"
+      }
+    }
+
+    write_file("batch.csv", batch)
+    expect cores("scan-batch batch.csv")
+      == "Cores: 0 new, {repeats.size} already scanned.\n{notices.join("")}"
+    expect read_file("data/ledger.json") == before
+  })
+}
+
 // ## Purchases
 
 test "importing purchases again adds and corrects deposits, and doubles none" {
