@@ -13,9 +13,6 @@
 - **Should matching look for the most money?** Each core in turn takes the most urgent deposit. So a
   sound core can take 10.00 and leave a damaged one half of 500.00, and after rejections a core can
   stay on the shelf that a swap would have placed. The alternative is to optimize the whole claim.
-- **Are tags used again after their cores have shipped?** They're taken not to be. A new core of the
-  same part and condition under such a tag is "already scanned", and is never claimed. Counting it
-  as new would claim a core twice whenever an old batch was imported again.
 - **Do the suppliers limit a claim's size?** All of a round's lines go in one. If a supplier turns it
   away whole, for its size or for one bad line, every run fails the same way. It could be split.
 - **Does filing have to be safe after a restore, or with a wrong supplier URL?** Either can get a core

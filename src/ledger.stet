@@ -100,6 +100,7 @@ pub proof fn nothing_is_claimed_twice(books: Ledger, a: Size, b: Size) {
 // Why a change was refused.
 pub type Conflict =
   | tag_in_use(Core)
+  | tag_in_claim(Code, claim_number: Size)
   | unknown_tag(Code)
   | core_claimed(Code)
   | deposit_claimed(DepositId)
@@ -108,6 +109,8 @@ pub Conflict is Shown {
   fn text(self) -> Text {
     match self {
       :tag_in_use(core) => "{core.tag} is already the tag of a {core.condition.name} {core.part}"
+      :tag_in_claim(tag, number) =>
+        "{tag} is in claim {number}: if this is another core, give it a new tag"
       :unknown_tag(tag) => "no core has the tag {tag}"
       :core_claimed(tag) => "{tag} is in a live claim"
       :deposit_claimed(id) => "the deposit {id.reference} is in a live claim, so it can't change"
@@ -144,6 +147,23 @@ pub fn Ledger.scan(edit self, scanned: Scan) -> Bool {
   @last_serial += 1
   @cores[tag] = Core { tag, part, condition, serial: @last_serial }
   true
+}
+
+// A claimed core may have shipped, so a scan of its tag may be of another core, which would never
+// be claimed. Returns what the clerk has to be told, or none if the tag isn't in a live claim.
+pub fn Ledger.tag_conflict(self, tag: Code) -> Conflict? {
+  claim if result is some(conflict) {
+    any line in @lines {
+      line.is_live()
+        and line.offer.core.tag == tag
+        and conflict == :tag_in_claim(tag, line.claim_number)
+    }
+  } else {
+    every line in @lines { not (line.is_live() and line.offer.core.tag == tag) }
+  }
+
+  at = try @core_holders.get(tag)
+  :tag_in_claim(tag, @lines[at].claim_number)
 }
 
 // Forgets a core that was scrapped, or scanned by mistake.

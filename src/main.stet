@@ -157,23 +157,31 @@ fn scan(store: Store, tag: Str, part: Str, is_damaged: Bool) {
     condition: if is_damaged { :damaged } else { :sound },
   }
 
-  is_new = store.change((edit books) => books.scan(scanned))
+  is_new = store.change((edit books) => {
+    is_added = books.scan(scanned)
+    if books.tag_conflict(scanned.tag) is some(conflict) { fail conflict }
+    is_added
+  })
+
   verb = if is_new { "Scanned" } else { "Already scanned" }
   Console.print("{verb} {scanned.tag}, a {scanned.condition.name} {scanned.part}.")
 }
 
 fn scan_batch(store: Store, file: Path) {
   scans = imports.read_scans(io.read_text(file))
-  added = store.change((edit books) => {
+  (added, conflicts) = store.change((edit books) => {
     var count = 0
     for scanned in scans {
       if books.scan(scanned) { count += 1 }
     }
 
-    count
+    tags = Set.of(scans.map(scanned => scanned.tag)).keys()
+    (count, tags.filter_map(tag => books.tag_conflict(tag)))
   })
 
+  // A claimed tag doesn't fail the batch, so that importing an old one again is harmless.
   Console.print("Cores: {added} new, {scans.size - added} already scanned.")
+  for conflict in conflicts { Console.print("  {conflict}") }
 }
 
 fn discard(store: Store, tag: Code) {
