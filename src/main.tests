@@ -48,6 +48,31 @@ fn refusal(message: Str) -> CommandResult {
   CommandResult { exit_code: 1, stderr: "cores: {message}\n" }
 }
 
+// ## The ledger's folder
+
+const no_ledger = CommandResult { exit_code: 2, stderr: "cores: there's no ledger in dta\n" }
+
+test "a misspelled folder is an error, until a scan starts a ledger there" {
+  at_the_store(() => {
+    ship_one_of_two()
+    for command in ["file", "discard T2", "status"] {
+      expect run_command("--data dta {command}") == no_ledger
+    }
+
+    expect cores("--data dta scan T9 ALT-1") == "Scanned T9, a sound ALT-1.\n"
+    expect cores("--data dta status") == """
+      Cores on the shelf: 1
+      Tag  Part   Condition
+      T9   ALT-1  sound
+
+      Open deposits: none
+
+      Claims: none
+
+      """
+  })
+}
+
 // ## Scanning
 
 test "scanned cores wait on the shelf" {
