@@ -123,6 +123,11 @@ fn report(exit_code: u8, message: Str) -> u8 {
 }
 
 fn run(store: Store, command: Command) {
+  // Any other command has to have read a saved ledger, in order to succeed or to save one.
+  spec may_start = command is :scan(_, _, _) | :scan_batch(_) | :purchases(_) | :interchange(_, _)
+  claim if succeeds { may_start or json.decode_saved<Ledger> returned _ }
+  claim before io.save(_, _, _) { may_start or json.decode_saved<Ledger> returned _ }
+
   match command {
     :scan(tag, part, options) => scan(store, tag, part, options.damaged)
     :scan_batch(file) => scan_batch(store, file.path())

@@ -4,7 +4,7 @@ import time
 import server/scenarios {
   Behavior, checkpoint, set_peer, set_peer_behavior, start_command, wait, CommandResult, Peers,
   peer_address, check_all_or_nothing, check_concurrent, read_file, run_command, write_file,
-  HostProcess,
+  HostProcess, main_host, remove_file,
 }
 import ./claims
 import ./fake_suppliers { Suppliers, Terms }
@@ -70,6 +70,49 @@ test "a misspelled folder is an error, until a scan starts a ledger there" {
       Claims: none
 
       """
+  })
+}
+
+test "without a ledger, a command that needs one says so first, and creates nothing" {
+  // The suppliers have no settings here.
+  scenarios.run(main, autostart: false, () => {
+    other_file = each("notes.txt", "dta/notes.txt", "dta")
+    write_file(other_file, "not a ledger")
+    before = main_host().edit_disk(disk => (disk.files.keys(), disk.is_folder("dta")))
+    for command in ["file", "credits", "status", "slip 1", "discard T1", "discard Té"] {
+      expect run_command("--data dta {command}") == no_ledger
+      expect run_command(command).stderr == "cores: there's no ledger in data\n"
+    }
+
+    expect main_host().edit_disk(disk => (disk.files.keys(), disk.is_folder("dta"))) == before
+    expect not main_host().edit_disk(disk => disk.is_folder("dta/filing") or disk.is_folder("data"))
+  })
+}
+
+test "a scan or an import starts a ledger" {
+  at_the_store(() => {
+    (command, contents) = each(
+      ("scan T1 ALT", ""),
+      ("scan-batch in.csv", "tag,part,condition\nT1,ALT,sound"),
+      ("purchases in.csv", "supplier,reference,part,deposit,return_by\nfirst,D1,ALT,80,2027-03-31"),
+      ("interchange first in.csv", "group,part\nG,ALT"),
+    )
+    write_file("in.csv", contents)
+    _ = cores("--data new {command}")
+    expect cores("--data new file").starts_with("Nothing more can be claimed.")
+  })
+}
+
+test "a run whose ledger is removed while it waits for a supplier doesn't succeed or start another" {
+  at_the_store(() => {
+    _ = buy(["second,E1,ALT,80,2027-03-10"])
+    _ = cores("scan T1 ALT")
+    set_peer_behavior("first", Behavior { delay: 20s })
+    waiting = start_command(each("file", "credits"))
+    wait(1s)
+
+    remove_file("data/ledger.json")
+    expect waiting.wait_for_exit(5m) == 2 and read_file("data/ledger.json") is none
   })
 }
 
