@@ -19,8 +19,6 @@
   claimed twice, unless the supplier notices. A backup lacks the later claims, and the wrong server
   says "withdrawn" of a claim that it never saw. To prevent that, the API would have to list an
   account's claims, and name the supplier in its replies.
-- **Should a missing ledger be an error?** It counts as empty, so `cores file` in the wrong folder
-  succeeds and claims nothing.
 
 ## Rules that must always hold
 1. No core is in two live claims, and no deposit is either. A claim's line is live from the moment
@@ -39,6 +37,7 @@
    no known reason.
 10. When filing succeeds, no core is left on the shelf with an open deposit that the rules allow it
     to try.
+11. A command that needs a ledger never succeeds without one.
 
 ## Other rules
 - A deposit is worth its full amount up to and including its `return_by` day, in the machine's time

@@ -16,7 +16,7 @@ import ./ledger { Ledger }
 import ./matching
 import ./parts { Code, Scan, Supplier }
 import ./reports
-import ./store { Store }
+import ./store { NoLedger, Store }
 import ./suppliers { Api }
 
 // A claim is saved before it's sent, so a crash can't lose one that a supplier has received.
@@ -100,14 +100,14 @@ const exit_no_answer: u8 = 3
 
 fn main() -> u8 {
   options = cli.read<Options>("cores") catch e { return cli.report(e) }
-  store = Store(options.folder?.path() else "data")
-  run(store, options.command) catch failure {
+  run(options.folder?.path() else "data", options.command) catch failure {
     return match failure {
       Refused(refused) => report(exit_refused, refused.message)
       imports.BadFile(bad) => report(exit_refused, "nothing was imported: {bad.message}")
       ledger.Conflict(conflict) => report(exit_refused, "{conflict}")
       reports.NoSlip(why) => report(exit_refused, why.message)
       Unfinished(unfinished) => report(exit_no_answer, unfinished.message)
+      NoLedger(missing) => report(exit_cannot_run, "there's no ledger in {missing.folder}")
       settings.Invalid(e) => report(exit_cannot_run, "{e}")
       zone.UnknownZone(e) => report(exit_cannot_run, "{e}")
       io.Error(e) => report(exit_cannot_run, "{e}")
@@ -122,22 +122,23 @@ fn report(exit_code: u8, message: Str) -> u8 {
   io.report(exit_code, "cores: {system.unquoted_line(message)}")
 }
 
-fn run(store: Store, command: Command) {
+fn run(folder: Path, command: Command) {
   // Any other command has to have read a saved ledger, in order to succeed or to save one.
   spec may_start = command is :scan(_, _, _) | :scan_batch(_) | :purchases(_) | :interchange(_, _)
   claim if succeeds { may_start or json.decode_saved<Ledger> returned _ }
   claim before io.save(_, _, _) { may_start or json.decode_saved<Ledger> returned _ }
 
   match command {
-    :scan(tag, part, options) => scan(store, tag, part, options.damaged)
-    :scan_batch(file) => scan_batch(store, file.path())
-    :discard(tag) => discard(store, code_argument(tag))
-    :purchases(file) => import_purchases(store, file.path())
-    :interchange(supplier, file) => import_interchange(store, supplier, file.path())
-    :file => file_claims(store)
-    :slip(number) => io.write_stdout(reports.packing_slip(store.load(), number))
-    :credits => compare_credits(store)
-    :status => io.write_stdout(reports.status(store.load(), calendar.today(calendar.local_zone())))
+    :scan(tag, part, options) => scan(Store.open_or_start(folder), tag, part, options.damaged)
+    :scan_batch(file) => scan_batch(Store.open_or_start(folder), file.path())
+    :discard(tag) => discard(Store.open(folder), code_argument(tag))
+    :purchases(file) => import_purchases(Store.open_or_start(folder), file.path())
+    :interchange(supplier, file) =>
+      import_interchange(Store.open_or_start(folder), supplier, file.path())
+    :file => file_claims(Store.open(folder))
+    :slip(number) => io.write_stdout(reports.packing_slip(Store.open(folder).load(), number))
+    :credits => compare_credits(Store.open(folder))
+    :status => print_status(Store.open(folder))
   }
 }
 
@@ -243,4 +244,8 @@ fn compare_credits(store: Store) {
   }
 
   if not is_complete { fail Unfinished { message: "the comparison is incomplete" } }
+}
+
+fn print_status(store: Store) {
+  io.write_stdout(reports.status(store.load(), calendar.today(calendar.local_zone())))
 }

@@ -85,7 +85,7 @@ test "without a ledger, a command that needs one says so first, and creates noth
     }
 
     expect main_host().edit_disk(disk => (disk.files.keys(), disk.is_folder("dta"))) == before
-    expect not main_host().edit_disk(disk => disk.is_folder("dta/filing") or disk.is_folder("data"))
+    expect not main_host().edit_disk(disk => disk.is_folder("dta/filing"))
   })
 }
 
@@ -120,10 +120,12 @@ test "a run whose ledger is removed while it waits for a supplier doesn't succee
 
 test "scanned cores wait on the shelf" {
   at_the_store(() => {
+    _ = buy([])
     expect cores("status").contains("Cores on the shelf: none")
     expect cores("scan t1 alt-1") == "Scanned T1, a sound ALT-1.\n"
     expect cores("scan T2 STR-7 --damaged") == "Scanned T2, a damaged STR-7.\n"
     expect cores("status").contains("T1   ALT-1  sound\nT2   STR-7  damaged\n")
+    _ = cores("--data elsewhere purchases purchases.csv")
     expect cores("--data elsewhere status").contains("Cores on the shelf: none")
   })
 }
@@ -511,6 +513,7 @@ test "a core that's rematched after midnight is priced for the new day" {
 
 test "filing needs both suppliers' settings" {
   scenarios.run(main, autostart: false, () => {
+    _ = cores("scan T1 ALT")
     ran = run_command("file")
     expect ran.exit_code == 2 and ran.stderr.contains("FIRST_SUPPLIER_URL")
   })
@@ -538,6 +541,7 @@ test "whatever is rejected, filing keeps the rules and finishes in one run" (
   purchases: Purchases,
 ) {
   at_the_store(() => {
+    _ = buy([])  // This starts the ledger, even if nothing is drawn.
     for n, bought in purchases {
       _ = buy(["{bought.supplier.name},D{n},{bought.stock.part},80,{bought.due.date}"])
       if bought.is_closed {

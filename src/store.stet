@@ -4,18 +4,32 @@ import io
 import json
 import ./ledger { Ledger }
 
-pub type Store { folder: Path }
+pub type Store { folder: Path, may_start: Bool }
 
-pub fn Store.new(folder: Path) -> Store { Store { folder } }
+pub data NoLedger { folder: Text }
+
+// Fails unless there's a ledger, so that the wrong folder can't pass for one with nothing to do.
+pub fn Store.open(folder: Path) -> Store {
+  store = Store { folder, may_start: false }
+  if io.stat(store.ledger_file()) is none { fail store.no_ledger() }
+  store
+}
+
+// If there's no ledger, the first change starts one.
+pub fn Store.open_or_start(folder: Path) -> Store { Store { folder, may_start: true } }
 
 pub fn Store.load(self) -> Ledger {
-  saved = io.read(@ledger_file()) catch io.Error { reason: :missing, .. } { return Ledger() }
+  saved = io.read(@ledger_file()) catch io.Error { reason: :missing, .. } {
+    if not @may_start { fail @no_ledger() }
+    return Ledger()
+  }
+
   decode(saved)
 }
 
 // Applies `action` to the ledger and saves it, while other runs wait. Nothing is saved if it fails.
 pub fn Store.change<T: Owned, E>(self, action: fn(edit Ledger) -> T fails E) -> T {
-  io.make_folders(@folder)
+  if @may_start { io.make_folders(@folder) }
   _lock = io.lock("{@folder}/")
   var books = @load()
   outcome = action(edit books)
@@ -43,6 +57,8 @@ pub fn Store.take_filing_turn(self) -> io.Lock {
 }
 
 fn Store.ledger_file(self) -> Path { "{@folder}/ledger.json" }
+
+fn Store.no_ledger(self) -> NoLedger { NoLedger { folder: @folder.display() } }
 
 fn decode(saved: [u8]) -> Ledger {
   json.decode_saved<Ledger>(saved) catch e { fail error.other("the ledger is damaged: {e}") }

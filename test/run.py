@@ -113,6 +113,9 @@ table = [f"G{n},{age}-{n}" for n in range(PARTS) for age in ["OLD", "NEW"]]
 purchases = [purchase("first", n) for n in range(2 * CORES)] + [purchase("second", n) for n in range(0, CORES, 10)]
 scans = [f"T{n},OLD-{n % PARTS},{'damaged' if n % 9 == 0 else 'sound'}" for n in range(CORES)]
 
+cores("file", exit_code=2)
+assert not os.path.exists("data"), "filing without a ledger made its folder"
+
 for name in ["first", "second"]:
     cores("interchange", name, write_csv("table.csv", "group,part", table))
 cores("purchases", write_csv("purchases.csv", "supplier,reference,part,deposit,return_by", purchases))
