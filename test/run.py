@@ -135,6 +135,8 @@ slip_rows = cores("slip", "1").splitlines()[6:-2]
 assert [row.split()[0] for row in slip_rows] == accepted
 
 assert cores("credits").count("Differences: none") == 2
+assert cores("scan-batch", "scans.csv").count(" is in claim ") == CORES
+cores("scan", "T1", "OLD-1", exit_code=1)
 cores("scan", "ONE-MORE", "OLD-1")
 assert "Cores on the shelf: 1\n" in cores("status")
 cores("discard", "ONE-MORE")
