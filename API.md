@@ -12,7 +12,8 @@ in a response may be in any case.
       {"core": "T1", "part": "ALT-1042", "condition": "sound", "deposit": "INV-501/1", "cents": 8000}]}
 
 The supplier decides a claim once, and gives the same answer whenever it gets that key again. The
-answer has one verdict for each line, `accepted` or `rejected`, and an RMA number for the return.
+answer has one verdict for each line, `accepted` or `rejected`, and an RMA number for the return. A
+supplier takes a claim of any size, and rejects a bad line by itself, so claims aren't split.
 
     {"state": "decided", "rma": "R-88", "lines": [
       {"core": "T1", "verdict": "rejected", "reason": "wrong_part"}]}
@@ -37,9 +38,9 @@ to a `PUT` of the key too. That's what makes it safe to use the cores again.
     POST /inquiries
     {"cores": [{"core": "T2", "part": "STR-77", "condition": "damaged"}]}
 
-This is for cores that only the second supplier has a deposit for. It claims nothing. The first
-supplier lists those that it won't take, and only they may go to the second. As after `core_refused`,
-they aren't offered to the first again.
+This is for cores that have a deposit to try at the second supplier, and none today at the first. It
+claims nothing. The first supplier lists those that it won't take, and only they may go to the second.
+As after `core_refused`, they aren't offered to the first again.
 
     {"refused": ["T2"]}
 

@@ -1,24 +1,7 @@
 # Notes
 
 ## Open questions
-- **Which supplier is "the first"?** It could be a fixed one, or whichever a core went to first. The
-  program takes the stricter reading, a fixed one. So a deposit at the second supplier can expire
-  while a core goes to the first, even at a reduced value.
-- **What if the first supplier holds no deposit for a core?** Having no match isn't a refusal, so the
-  program asks the first supplier, and waits for its "no" before it goes to the second.
-- **What is a damaged or expired match worth?** The spec only says less than full value. The program
-  claims half for either and a quarter for both, rounded down to the cent.
-- **What are the suppliers' APIs?** The spec gives none, so both are taken to speak one that this
-  project defines.
-- **Should matching look for the most money?** Each core in turn takes the most urgent deposit. So a
-  sound core can take 10.00 and leave a damaged one half of 500.00, and after rejections a core can
-  stay on the shelf that a swap would have placed. The alternative is to optimize the whole claim.
-- **Do the suppliers limit a claim's size?** All of a round's lines go in one. If a supplier turns it
-  away whole, for its size or for one bad line, every run fails the same way. It could be split.
-- **Does filing have to be safe after a restore, or with a wrong supplier URL?** Either can get a core
-  claimed twice, unless the supplier notices. A backup lacks the later claims, and the wrong server
-  says "withdrawn" of a claim that it never saw. To prevent that, the API would have to list an
-  account's claims, and name the supplier in its replies.
+None.
 
 ## Rules that must always hold
 1. No core is in two live claims, and no deposit is either. A claim's line is live from the moment
@@ -40,6 +23,14 @@
 11. A command that needs a ledger never succeeds without one.
 
 ## Other rules
+- The first supplier is a fixed one. So a deposit at the second can expire while a core goes to the
+  first, even at a reduced value.
+- Having no match at the first supplier isn't a refusal. It's asked before the core goes to the second.
+- Half and quarter values are rounded down to the cent.
+- Both suppliers speak the API in API.md.
+- Claims aren't split: all of a round's lines go in one.
+- Each core in turn takes the most urgent deposit. Matches aren't swapped to get more money, or to
+  place one more core.
 - A deposit is worth its full amount up to and including its `return_by` day, in the machine's time
   zone.
 - Sound cores are matched before damaged ones. Within each, a core that a rejection has left with
@@ -72,3 +63,5 @@
 - A claim stays unanswered until its supplier gives a proper answer. It can't be released by hand.
 - A credit for anything but an accepted line is shown as not expected, even if its claim is still
   unanswered. The comparison covers every claim ever filed.
+- Filing doesn't detect a restored backup or a wrong supplier URL, so rule 1 is about one ledger and
+  the right suppliers. README.md warns of both.
