@@ -89,6 +89,7 @@ pub fn propose(books: Ledger, supplier: Supplier, today: time.Date) -> List<Offe
     if pool.take_best(core) is some(deposit) { offers.push(Offer(core, deposit, today)) }
   }
 
+  // If nothing was taken, no listed core may try a listed deposit, and the lists leave out none.
   prove if offers.is_empty() {
     every core in books.shelf() {
       every deposit in books.open_deposits() {
@@ -108,8 +109,8 @@ pub fn propose(books: Ledger, supplier: Supplier, today: time.Date) -> List<Offe
   offers
 }
 
-// Returns the cores that only the second supplier has a deposit for, and that the first has yet to
-// refuse.
+// Returns the cores that only have a deposit to try at the second supplier today, and that the
+// first has yet to refuse.
 pub fn awaiting_refusal(books: Ledger, today: time.Date) -> List<Core> {
   first = Pool(books, :first, today)
   second = Pool(books, :second, today)
