@@ -1,11 +1,12 @@
 # Notes
 
 ## Open questions
-None.
+- What should happen if a supplier will never confirm a pull, say because it has closed the claim? For
+  now the pull stays unconfirmed, and can't be released by hand, so that supplier gets no new claims.
 
 ## Rules that must always hold
 1. No core is in two live claims, and no deposit is either. A claim's line is live from the moment
-   it's written until the supplier rejects or withdraws it.
+   it's written until the supplier rejects or withdraws it, or confirms that it's pulled.
 2. The second supplier never hears of a core until the first has said that it won't take it. Silence,
    a timeout or an error isn't a refusal.
 3. A damaged core or an expired deposit is never claimed at full value, and a sound core on time is
@@ -13,7 +14,7 @@ None.
 4. A core is only matched to a deposit on the same part or an interchangeable one, and the deposit
    that's about to expire goes first.
 5. No claim that a supplier may have received is forgotten, whatever crashes or times out.
-6. A packing slip lists exactly the cores that the supplier accepted.
+6. A packing slip lists exactly the cores that the supplier accepted and that weren't pulled.
 7. Every difference between the credits received and those expected is shown.
 8. Filing comes to an end, whatever the suppliers answer.
 9. No core is offered to a supplier again on a day when that supplier has rejected it five times for
@@ -21,6 +22,10 @@ None.
 10. When filing succeeds, no core is left on the shelf with an open deposit that the rules allow it
     to try.
 11. A command that needs a ledger never succeeds without one.
+12. A pulled core and its deposit are never claimed again until the supplier has confirmed, and no
+    pull is forgotten, whatever crashes or times out.
+13. Once a claim has shipped, its slip never changes.
+14. A write-off hides only its own amount: anything paid or taken back later still shows.
 
 ## Other rules
 - The first supplier is a fixed one. So a deposit at the second can expire while a core goes to the
@@ -61,7 +66,20 @@ None.
   day. One that got no answer is never sent again on a later run: it's withdrawn, and if it never
   arrived, its cores are matched and priced afresh.
 - A claim stays unanswered until its supplier gives a proper answer. It can't be released by hand.
-- A credit for anything but an accepted line is shown as not expected, even if its claim is still
-  unanswered. The comparison covers every claim ever filed.
+- A shipping date is from the claim's date to today, in the machine's time zone. It can be corrected,
+  but a claim can't be made unshipped again.
+- A pull can't be undone. Until it's confirmed, its tag can't be scanned or discarded, and its
+  deposit can't be changed.
+- A pull goes by the tag. So once a damaged core has been pulled and claimed again, pulling that tag
+  takes it out of the new claim.
+- If two runs follow up one pull at once, it takes effect once, and both print the reason that stood.
+- Filing follows up a supplier's unanswered claim first, and then its unconfirmed pulls, including
+  any that are made during the run. It doesn't succeed while one is unconfirmed.
+- A credit for anything but a core on a slip is shown as not expected, even if its claim is still
+  unanswered or its pull is unconfirmed. So is one for a core that's written off in full. The
+  comparison covers every claim ever filed.
+- A core whose credits add up to 0.00 counts as unpaid, so it's not shipped, due or overdue. One
+  that's partly paid is short, even before it ships.
+- A negative write-off is refused. An amount with a fraction of a cent is a wrong command line.
 - Filing doesn't detect a restored backup or a wrong supplier URL, so rule 1 is about one ledger and
   the right suppliers. README.md warns of both.
