@@ -12,6 +12,7 @@ pub data Claim is Json {
   supplier: Supplier,
   date: time.Date,
   state: State = :unanswered,
+  shipped: time.Date? = none,
 }
 
 // The supplier may or may not have received an unanswered claim. `rma` is its number for the return
@@ -32,6 +33,8 @@ pub table Reason | description: Str {
 
 // A live line holds its core and its deposit, so that no other line can use them.
 pub fn Line.is_live(self) -> Bool { @outcome is :unanswered | :accepted }
+
+pub fn Line.is_on_slip(self) -> Bool { @outcome is :accepted }
 
 // A supplier's final word on a claim. The verdicts are by the cores' tags.
 pub type Answer = decided(rma: Text, verdicts: Map<Code, Verdict>) | withdrawn

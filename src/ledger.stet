@@ -104,6 +104,8 @@ pub type Conflict =
   | unknown_tag(Code)
   | core_claimed(Code)
   | deposit_claimed(DepositId)
+  | shipped_before_claim(filed: time.Date)
+  | shipped_after_today(time.Date)
 
 pub Conflict is Shown {
   fn text(self) -> Text {
@@ -114,6 +116,9 @@ pub Conflict is Shown {
       :unknown_tag(tag) => "no core has the tag {tag}"
       :core_claimed(tag) => "{tag} is in a live claim"
       :deposit_claimed(id) => "the deposit {id.reference} is in a live claim, so it can't change"
+      :shipped_before_claim(filed) =>
+        "that claim can't have shipped before it was filed, on {filed}"
+      :shipped_after_today(date) => "{date} is after today"
     }
   }
 }
@@ -326,6 +331,43 @@ pub fn Ledger.lines_of(self, number: Size) -> List<Line> {
 
 pub fn Ledger.offers_of(self, number: Size) -> List<Offer> {
   @lines_of(number).map(line => line.offer)
+}
+
+// ## Shipping
+
+// Why a claim has no packing slip.
+pub table NoSlip   | message: Str {
+  unknown          | "there's no such claim"
+  unanswered       | "the supplier hasn't answered that claim, so don't ship it yet"
+  nothing_accepted | "the supplier accepted no core in that claim"
+}
+
+// Returns the lines on a claim's packing slip, and fails if it has none.
+pub fn Ledger.slip_lines(self, number: Int) -> List<Line> {
+  if not 1 <= number <= @claims.size { fail NoSlip.unknown }
+  match @claims[number - 1].state {
+    :unanswered => fail NoSlip.unanswered
+    :withdrawn => fail NoSlip.nothing_accepted
+    :decided(_) => {}
+  }
+
+  packed = @lines_of(number).filter(line => line.is_on_slip())
+  if packed.is_empty() { fail NoSlip.nothing_accepted }
+  packed
+}
+
+// Records the day that a claim left, and returns it. If none is given, a claim that has shipped
+// keeps its date, and any other leaves today.
+pub fn Ledger.ship(edit self, number: Int, given: time.Date?, today: time.Date) -> time.Date {
+  _ = @slip_lines(number)
+  edit filed = @claims[number - 1]
+  if given is none and filed.shipped is some(kept) { return kept }
+
+  date = given else today
+  if date < filed.date { fail Conflict.shipped_before_claim(filed.date) }
+  if date > today { fail Conflict.shipped_after_today(date) }
+  filed.shipped = date
+  date
 }
 
 // ## First refusal

@@ -7,6 +7,7 @@ import io
 import json
 import settings
 import system
+import time
 import zone
 import ./calendar
 import ./credits
@@ -81,12 +82,19 @@ type Command =
   | interchange(supplier: Supplier, file: cli.File)  // replace a supplier's interchange table
   | file  // match the cores, and claim their deposits
   | slip(number: Int)  // print a claim's packing slip
+  | ship(number: Int, ShipOptions)  // record that a claim has left
   | credits  // compare the credits received with those expected
   | status  // list what's on record
 
 data ScanOptions is cli.Cli {
   damaged: Bool,  // the core is cracked, seized or incomplete
 }
+
+data ShipOptions {
+  on: time.Date?,  // the day that it left (default: today)
+}
+
+ShipOptions is cli.Cli { on as "--on DATE" }
 
 // The user asked for something that can't be done.
 data Refused { message: Text }
@@ -105,7 +113,7 @@ fn main() -> u8 {
       Refused(refused) => report(exit_refused, refused.message)
       imports.BadFile(bad) => report(exit_refused, "nothing was imported: {bad.message}")
       ledger.Conflict(conflict) => report(exit_refused, "{conflict}")
-      reports.NoSlip(why) => report(exit_refused, why.message)
+      ledger.NoSlip(why) => report(exit_refused, why.message)
       Unfinished(unfinished) => report(exit_no_answer, unfinished.message)
       NoLedger(missing) => report(exit_cannot_run, "there's no ledger in {missing.folder}")
       settings.Invalid(e) => report(exit_cannot_run, "{e}")
@@ -137,6 +145,7 @@ fn run(folder: Path, command: Command) {
       import_interchange(Store.open_or_start(folder), supplier, file.path())
     :file => file_claims(Store.open(folder))
     :slip(number) => io.write_stdout(reports.packing_slip(Store.open(folder).load(), number))
+    :ship(number, options) => ship(Store.open(folder), number, options.on)
     :credits => compare_credits(Store.open(folder))
     :status => print_status(Store.open(folder))
   }
@@ -229,6 +238,16 @@ fn file_claims(store: Store) {
     else fail Unfinished { message: "filing isn't finished, so run `cores file` again later" }
 
   Console.print("Nothing more can be claimed. Cores on the shelf: {left}.")
+}
+
+fn ship(store: Store, number: Int, given: time.Date?) {
+  local = calendar.local_zone()
+  (date, figures) = store.change((edit books) => {
+    shipped = books.ship(number, given, calendar.today(local))
+    (shipped, reports.slip_figures(books.slip_lines(number)))
+  })
+
+  Console.print("Claim {number} shipped on {date}: {figures}.")
 }
 
 fn compare_credits(store: Store) {

@@ -79,7 +79,7 @@ test "without a ledger, a command that needs one says so first, and creates noth
     other_file = each("notes.txt", "dta/notes.txt", "dta")
     write_file(other_file, "not a ledger")
     before = main_host().edit_disk(disk => (disk.files.keys(), disk.is_folder("dta")))
-    for command in ["file", "credits", "status", "slip 1", "discard T1", "discard Té"] {
+    for command in ["file", "credits", "status", "slip 1", "discard T1", "discard Té", "ship 1"] {
       expect run_command("--data dta {command}") == no_ledger
       expect run_command(command).stderr == "cores: there's no ledger in data\n"
     }
@@ -1011,7 +1011,8 @@ test "a slip lists the accepted cores, and no others" {
       2 cores, 91.37 claimed
 
       """
-    expect cores("status").ends_with("    1  first     2027-03-01  2 of 3 accepted, for 91.37\n")
+    expect cores("status")
+      .ends_with("    1  first     2027-03-01  2 of 3 accepted, for 91.37  not yet\n")
     expect run_command("slip {each(-1, 0, 2)}") == refusal("there's no such claim")
   })
 }
@@ -1065,13 +1066,100 @@ test "there's no slip for a claim that's unanswered, withdrawn or rejected" {
     Peers.reject("first T1", "wrong_part")
     set_peer("first", :status(503))
     expect run_command("file").exit_code == 3
-    expect run_command("slip 1") == refusal(reports.NoSlip.unanswered.message)
+    expect run_command("slip 1") == refusal(ledger.NoSlip.unanswered.message)
+    expect run_command("ship 1") == refusal(ledger.NoSlip.unanswered.message)
 
     set_peer("first", :ok)
     _ = cores("file")
     for number in 1..=2 {
-      expect run_command("slip {number}") == refusal(reports.NoSlip.nothing_accepted.message)
+      expect run_command("slip {number}") == refusal(ledger.NoSlip.nothing_accepted.message)
+      expect run_command("ship {number}") == refusal(ledger.NoSlip.nothing_accepted.message)
     }
+
+    expect not cores("status").contains("not yet")
+  })
+}
+
+// ## Shipping
+
+// Claim 1 has T1 for 80.00 and T2 for 40.00. T3 was rejected in claim 2, and accepted in claim 3.
+const ledger_before_shipping: [u8] = embed "../test/ledger_before_shipping.json"
+
+// The first supplier accepts T1 and T2 in claim 1, against D1 and D2.
+fn accept_two() {
+  _ = buy(["first,D1,ALT-1,80,2027-06-01", "first,D2,ALT-1,80,2027-06-02"])
+  for tag in ["T1", "T2"] { _ = cores("scan {tag} ALT-1") }
+  _ = cores("file")
+}
+
+fn expect_refused(command: Str, message: Str) {
+  before = read_file("data/ledger.json")
+  expect run_command(command) == refusal(message)
+  expect read_file("data/ledger.json") == before
+}
+
+test "a claim ships today, and keeps that date unless it's corrected" {
+  at_the_store(() => {
+    accept_two()
+    wait(48h)
+    expect cores("ship 1") == "Claim 1 shipped on 2027-03-03: 2 cores, 160.00.\n"
+
+    wait(24h)
+    expect cores("ship 1") == "Claim 1 shipped on 2027-03-03: 2 cores, 160.00.\n"
+    for date in ["2027-03-01", "2027-03-04"] {
+      expect cores("ship 1 --on {date}") == "Claim 1 shipped on {date}: 2 cores, 160.00.\n"
+      expect cores("status").ends_with("2 of 2 accepted, for 160.00  {date}\n")
+    }
+  })
+}
+
+test "a claim can't ship before it was filed, or after today at the store" {
+  at_the_store(() => {
+    accept_two()
+    if each(false, true) { _ = cores("ship 1") }
+    too_early = "that claim can't have shipped before it was filed, on 2027-03-01"
+    expect_refused("ship 1 --on 2027-02-28", too_early)
+    expect_refused("ship 1 --on 2027-03-02", "2027-03-02 is after today")
+    expect_refused("TZ=HST10 ship 1 --on 2027-03-01", "2027-03-01 is after today")
+    for number in [-1, 0, 2] { expect_refused("ship {number}", "there's no such claim") }
+    expect run_command("ship 1 --on 2027-02-30").exit_code == 2
+  })
+}
+
+test "shipping changes no price, even after the deposits have expired" {
+  at_the_store(() => {
+    accept_two()
+    slip = cores("slip 1")
+    wait(24h * 100)
+    expect cores("ship 1") == "Claim 1 shipped on 2027-06-09: 2 cores, 160.00.\n"
+    expect cores("slip 1") == slip
+  })
+}
+
+test "the claims in an older ledger start unshipped" {
+  // The suppliers have no settings here.
+  scenarios.run(main, autostart: false, () => {
+    write_file("data/ledger.json", ledger_before_shipping)
+    expect cores("ship 1 --on 2026-11-03") == "Claim 1 shipped on 2026-11-03: 2 cores, 120.00.\n"
+    expect cores("ship 1") == "Claim 1 shipped on 2026-11-03: 2 cores, 120.00.\n"
+    expect_refused(
+      "ship 3 --on 2026-11-08",
+      "that claim can't have shipped before it was filed, on 2026-11-09",
+    )
+    expect cores("status") == """
+      Cores on the shelf: none
+
+      Open deposits: 1
+      Supplier  Reference  Part   Deposit  Return by   Note
+      first     D3         ALT-1    80.00  2026-12-03  expired
+
+      Claims: 3
+      Claim  Supplier  Date        Outcome                      Shipped
+          1  first     2026-11-02  2 of 2 accepted, for 120.00  2026-11-03
+          2  first     2026-11-09  0 of 1 accepted, for 0.00
+          3  first     2026-11-09  1 of 1 accepted, for 80.00   not yet
+
+      """
   })
 }
 

@@ -2,7 +2,7 @@
 import printf
 import time
 import unicode { Align }
-import ./claims { Line }
+import ./claims { Claim, Line }
 import ./ledger { Ledger }
 import ./matching
 import ./parts { Core, Deposit, Money }
@@ -49,14 +49,25 @@ fn time_left(deposit: Deposit, today: time.Date) -> Text {
 }
 
 fn claims_section(books: Ledger) -> Text {
-  lines = books.lines.group_by(line => line.claim_number)
+  by_claim = books.lines.group_by(line => line.claim_number)
   var rows = List<List<Text>>()
   for filed in books.claims {
-    state = outcome(filed.state, lines.get(filed.number) else [])
-    rows.push(["{filed.number}", filed.supplier.name, "{filed.date}", state])
+    lines = by_claim.get(filed.number) else []
+    rows.push([
+      "{filed.number}",
+      filed.supplier.name,
+      "{filed.date}",
+      outcome(filed.state, lines),
+      shipping(filed, lines),
+    ])
   }
 
-  section("Claims", ["Claim", "Supplier", "Date", "Outcome"], rows, [:right])
+  section("Claims", ["Claim", "Supplier", "Date", "Outcome", "Shipped"], rows, [:right])
+}
+
+fn shipping(filed: Claim, lines: [Line]) -> Text {
+  if filed.shipped is some(date) { return "{date}" }
+  if lines.any(line => line.is_on_slip()) { "not yet" } else { "" }
 }
 
 pub fn section(
@@ -112,13 +123,6 @@ fn total(lines: [Line]) -> Money { lines.sum(line => line.offer.amount) }
 
 // ## Packing slips
 
-// Why a claim has no packing slip.
-pub table NoSlip   | message: Str {
-  unknown          | "there's no such claim"
-  unanswered       | "the supplier hasn't answered that claim, so don't ship it yet"
-  nothing_accepted | "the supplier accepted no core in that claim"
-}
-
 pub fn packing_slip(books: Ledger, number: Int) -> Text {
   // The table has a row for each line that was accepted in this claim, and no other.
   spec accepted = books.lines
@@ -134,16 +138,13 @@ pub fn packing_slip(books: Ledger, number: Int) -> Text {
       and books.claims[number - 1].state is :decided(_)
       and not accepted.is_empty())
 
-  if not 1 <= number <= books.claims.size { fail NoSlip.unknown }
+  packed = books.slip_lines(number)
   filed = books.claims[number - 1]
-  rma = match filed.state {
-    :unanswered => fail NoSlip.unanswered
-    :withdrawn => fail NoSlip.nothing_accepted
-    :decided(given) => if given.is_empty() { "none given" } else { given }
+  rma: Str = if filed.state is :decided(given) and not given.is_empty() {
+    given
+  } else {
+    "none given"
   }
-
-  packed = books.lines_of(filed.number).filter(line => line.outcome is :accepted)
-  if packed.is_empty() { fail NoSlip.nothing_accepted }
 
   heading = unicode.format_table(
     [
@@ -158,8 +159,10 @@ pub fn packing_slip(books: Ledger, number: Int) -> Text {
     packed.map(line => slip_row(line.offer)),
     [:left, :left, :left, :left, :left, :right, :right],
   )
-  "PACKING SLIP\n{heading}\n{contents}\n{packed.size.with_noun("core")}, {total(packed)} claimed\n"
+  "PACKING SLIP\n{heading}\n{contents}\n{slip_figures(packed)} claimed\n"
 }
+
+pub fn slip_figures(packed: [Line]) -> Text { "{packed.size.with_noun("core")}, {total(packed)}" }
 
 fn slip_row(offer: Offer) -> List<Text> {
   claim result.size == 8 and result[0] == offer.core.tag
