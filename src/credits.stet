@@ -1,7 +1,12 @@
 // Compares the credits that a supplier has given with those that its accepted lines call for.
+import time
+import ./claims { Claim }
 import ./ledger { Ledger }
 import ./parts { Money, Supplier }
 import ./reports
+
+// A credit is due through this many days after its claim ships.
+const days_to_pay = 30
 
 // A memo may name any claim and tag, even ones that the store doesn't know. It's negative if the
 // supplier takes money back.
@@ -116,7 +121,7 @@ fn credits_due(books: Ledger, supplier: Supplier) -> List<Credit> {
 }
 
 // Gives the totals, and then each core that differs, so that an overpayment can't hide a shortfall.
-pub fn comparison(books: Ledger, supplier: Supplier, received: [Credit]) -> Text {
+pub fn comparison(books: Ledger, supplier: Supplier, received: [Credit], today: time.Date) -> Text {
   // The table has a row for each difference between what's due and what was received.
   claim before reports.section(_, _, rows, _) {
     any reconcile(due, paid) returned found {
@@ -131,29 +136,33 @@ pub fn comparison(books: Ledger, supplier: Supplier, received: [Credit]) -> Text
   found = reconcile(credits_due(books, supplier), received)
   totals = "The {supplier.name} supplier: {found.expected} expected, {found.received} received.\n"
 
-  numbers = Map.of(
-    books.claims.filter(filed => filed.supplier == supplier),
-    filed => (filed.key, filed.number),
-  )
-  rows = found.differences.map(balance => balance.row(numbers))
+  by_key =
+    Map.of(books.claims.filter(filed => filed.supplier == supplier), filed => (filed.key, filed))
+  rows = found.differences.map(balance => balance.row(by_key.get(balance.claim_key), today))
   headings: List<Text> = ["Claim", "Tag", "Expected", "Received", "Difference", "Note"]
   totals + reports.section("Differences", headings, rows, [:right, :left, :right, :right, :right])
 }
 
-// `numbers` has each claim's number by its key.
-fn Balance.row(self, numbers: Map<Text, Size>) -> List<Text> {
+// `filed` is none if a memo names a claim that the store doesn't know.
+fn Balance.row(self, filed: Claim?, today: time.Date) -> List<Text> {
   [
-    if numbers.get(@claim_key) is some(number) { "{number}" } else { @claim_key },
+    if filed is some(known) { "{known.number}" } else { @claim_key },
     @tag,
     "{@expected}",
     "{@received}",
     "{@received - @expected}",
-    @note(),
+    @note(filed?.shipped, today),
   ]
 }
 
-fn Balance.note(self) -> Str {
+fn Balance.note(self, shipped: time.Date?, today: time.Date) -> Text {
   if @expected == 0 { return "not expected" }
-  if @received == 0 { return "not credited" }
+  if @received == 0 { return unpaid_note(shipped, today) }
   if @received < @expected { "short" } else { "over" }
+}
+
+fn unpaid_note(shipped: time.Date?, today: time.Date) -> Text {
+  date = shipped else return "not shipped"
+  due = date.plus_days(days_to_pay) else panic("a claim doesn't ship in the calendar's last month")
+  if today <= due { "due by {due}" } else { "overdue" }
 }

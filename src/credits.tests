@@ -24,13 +24,13 @@ fn memo(tag: Str, amount: Money, claim_key: Str = "k1") -> Credit {
 
 test "each kind of difference is shown, even when the totals agree" {
   received = [memo("T1", 80), memo("T2", 60), memo("T3", 90), memo("T5", 80), memo("T4", 10, "k9")]
-  expect comparison(after_one_claim(), :first, received) == """
+  expect comparison(after_one_claim(), :first, received, day(0)) == """
     The first supplier: 320.00 expected, 320.00 received.
     Differences: 5
     Claim  Tag  Expected  Received  Difference  Note
         1  T2      80.00     60.00      -20.00  short
         1  T3      80.00     90.00       10.00  over
-        1  T4      80.00      0.00      -80.00  not credited
+        1  T4      80.00      0.00      -80.00  not shipped
         1  T5       0.00     80.00       80.00  not expected
        k9  T4       0.00     10.00       10.00  not expected
 
@@ -39,15 +39,15 @@ test "each kind of difference is shown, even when the totals agree" {
 
 test "part payments and reversals are added up" {
   received = [memo("T1", 50), memo("T2", 80), memo("T1", 30), memo("T3", 80), memo("T4", 80)]
-  expect comparison(after_one_claim(), :first, received).ends_with("Differences: none\n")
-  expect comparison(after_one_claim(), :first, received[..] + [memo("T2", -80)])
-    .ends_with("not credited\n")
-  expect comparison(after_one_claim(), :first, received[..] + [memo("T2", -90)])
+  expect comparison(after_one_claim(), :first, received, day(0)).ends_with("Differences: none\n")
+  expect comparison(after_one_claim(), :first, received[..] + [memo("T2", -80)], day(0))
+    .ends_with("not shipped\n")
+  expect comparison(after_one_claim(), :first, received[..] + [memo("T2", -90)], day(0))
     .ends_with("1  T2      80.00    -10.00      -90.00  short\n")
 }
 
 test "one supplier's credit doesn't pay for the other's claim" {
-  expect comparison(after_one_claim(), :second, [memo("T1", 80)])
+  expect comparison(after_one_claim(), :second, [memo("T1", 80)], day(0))
     .ends_with("k1  T1       0.00     80.00       80.00  not expected\n")
 }
 
@@ -59,7 +59,7 @@ test "a difference of one cent is shown" {
     memo("T4", 80),
     memo("T5", 0.01),
   ]
-  expect comparison(after_one_claim(), :first, received) == """
+  expect comparison(after_one_claim(), :first, received, day(0)) == """
     The first supplier: 320.00 expected, 320.01 received.
     Differences: 3
     Claim  Tag  Expected  Received  Difference  Note
@@ -77,8 +77,26 @@ test "nothing is expected of a claim that's unanswered or withdrawn" {
   _ = books.open_claim("k1", :first, day(0), [Offer(books.cores["T1"], deposit("D1"), day(0))])
   if each(false, true) { books.settle(1, :withdrawn) }
 
-  expect comparison(books, :first, [])
+  expect comparison(books, :first, [], day(0))
     == "The first supplier: 0.00 expected, 0.00 received.\nDifferences: none\n"
-  expect comparison(books, :first, [memo("T1", 80)])
+  expect comparison(books, :first, [memo("T1", 80)], day(0))
     .ends_with("1  T1       0.00     80.00       80.00  not expected\n")
+}
+
+test "only a core with no credit is marked as due or overdue" {
+  var books = after_one_claim()
+  _ = books.ship(1, day(2), day(5))
+  (today, unpaid) = each((5, "due by 2027-04-02"), (32, "due by 2027-04-02"), (33, "overdue"))
+  received = [memo("T1", 60), memo("T2", 90), memo("T3", 80), memo("T3", -80), memo("T5", 80)]
+  expect comparison(books, :first, received, day(today)) == """
+    The first supplier: 320.00 expected, 230.00 received.
+    Differences: 5
+    Claim  Tag  Expected  Received  Difference  Note
+        1  T1      80.00     60.00      -20.00  short
+        1  T2      80.00     90.00       10.00  over
+        1  T3      80.00      0.00      -80.00  {unpaid}
+        1  T4      80.00      0.00      -80.00  {unpaid}
+        1  T5       0.00     80.00       80.00  not expected
+
+    """
 }

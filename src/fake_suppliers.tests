@@ -11,6 +11,7 @@ pub shared data Suppliers {
   terms: Map<Text, Terms> = Map(),
   // This supplier withdraws each new claim that it's sent.
   withdrawing: Text = "",
+  pays_on_acceptance: Bool = true,
 
   // What has happened. `accepted` has an entry such as "first T1 D1 8000" for each line.
   accepted: List<Text> = [],
@@ -34,6 +35,8 @@ pub fn Suppliers.reject(edit self, what: Str, reason: Str) { @rejections[what] =
 pub fn Suppliers.stop_rejecting(edit self) { @rejections = Map() }
 
 pub fn Suppliers.withdraw_claims_at(edit self, peer: Str) { @withdrawing = peer }
+
+pub fn Suppliers.hold_payments(edit self) { @pays_on_acceptance = false }
 
 // The tag is now on another core, which neither supplier has seen.
 pub fn Suppliers.forget(edit self, tag: Str) {
@@ -104,7 +107,7 @@ fn Suppliers.decide_line(edit self, peer: Str, key: Str, line: SentLine, today: 
 
   @taken.extend([line.core, deposit])
   @accepted.push("{peer} {line.core} {line.deposit} {line.cents}")
-  @give_credit(peer, key, line)
+  if @pays_on_acceptance { @give_credit(peer, key, line) }
   verdict.put("verdict", "accepted").finish()
 }
 

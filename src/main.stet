@@ -59,7 +59,7 @@ claim never uses Ledger.settle except [filing.record_answer]
 claim never uses Ledger.record_refusal except [filing.record_refusals, Ledger.settle_line]
 
 // A supplier's credits are compared just as they were fetched.
-claim before credits.comparison(_, supplier, received) {
+claim before credits.comparison(_, supplier, received, _) {
   last Api.credits(api) returned given and api.supplier == supplier and given == received
 }
 
@@ -251,6 +251,7 @@ fn ship(store: Store, number: Int, given: time.Date?) {
 }
 
 fn compare_credits(store: Store) {
+  local = calendar.local_zone()
   var is_complete = true
   for api in [Api.from_env(:first), Api.from_env(:second)] {
     received = api.credits() catch trouble {
@@ -259,7 +260,7 @@ fn compare_credits(store: Store) {
       continue
     }
 
-    Console.print(credits.comparison(store.load(), api.supplier, received))
+    Console.print(credits.comparison(store.load(), api.supplier, received, calendar.today(local)))
   }
 
   if not is_complete { fail Unfinished { message: "the comparison is incomplete" } }

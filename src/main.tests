@@ -1187,3 +1187,34 @@ test "each supplier's credits are compared, even if the other is down" {
     expect ran.stderr.contains("no answer from the first supplier")
   })
 }
+
+test "an unpaid core is not shipped, then due for 30 days, and then overdue" {
+  at_the_store(() => {
+    Peers.hold_payments()
+    accept_two()
+    expect cores("credits").count("-80.00  not shipped\n") == 2
+
+    _ = cores("ship 1")
+    wait(24h * 30)
+    expect cores("credits").count("-80.00  due by 2027-03-31\n") == 2
+
+    wait(24h)
+    expect cores("credits").count("-80.00  overdue\n") == 2
+    expect cores("TZ=HST10 credits").count("-80.00  due by 2027-03-31\n") == 2
+  })
+}
+
+test "each claim is due by its own shipping date" {
+  at_the_store(() => {
+    Peers.hold_payments()
+    for tag in ["T1", "T2", "T3"] { file_one(tag, :accepted) }
+    wait(24h * 31)
+    for shipment in ["1 --on 2027-03-02", "3 --on 2027-03-01"] { _ = cores("ship {shipment}") }
+    expect cores("credits").contains("""
+          1  T1      80.00      0.00      -80.00  due by 2027-04-01
+          2  T2      80.00      0.00      -80.00  not shipped
+          3  T3      80.00      0.00      -80.00  overdue
+
+      """)
+  })
+}
