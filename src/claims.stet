@@ -19,7 +19,13 @@ pub data Claim is Json {
 // of the cores that it accepted.
 pub type State = unanswered | decided(rma: Text) | withdrawn
 
-pub data Line is Json { claim_number: Size, offer: Offer, outcome: Outcome = :unanswered }
+// The outcome is what the supplier decided, and stays so even if the core is pulled.
+pub data Line is Json {
+  claim_number: Size,
+  offer: Offer,
+  outcome: Outcome = :unanswered,
+  pull: Pull? = none,
+}
 
 pub type Outcome = unanswered | accepted | rejected(Reason) | withdrawn
 
@@ -31,10 +37,23 @@ pub table Reason | description: Str {
   other          | "no known reason"
 }
 
-// A live line holds its core and its deposit, so that no other line can use them.
-pub fn Line.is_live(self) -> Bool { @outcome is :unanswered | :accepted }
+// The store has taken an accepted core out of its claim.
+pub data Pull is Json { reason: PullReason, is_confirmed: Bool }
 
-pub fn Line.is_on_slip(self) -> Bool { @outcome is :accepted }
+pub type PullReason = lost | damaged
+
+// What a supplier is asked in order to confirm a pull. `at` is the line's position in the ledger.
+pub data Cancellation { at: Size, supplier: Supplier, claim_key: Text, tag: Code }
+
+// A live line holds its core and its deposit, so that no other line can use them.
+pub fn Line.is_live(self) -> Bool {
+  @outcome is :unanswered or @is_on_slip() or @is_unconfirmed()
+}
+
+pub fn Line.is_on_slip(self) -> Bool { @outcome is :accepted and @pull is none }
+
+// The core has been pulled, but the supplier may still have it in the claim.
+pub fn Line.is_unconfirmed(self) -> Bool { @pull is some(pull) and not pull.is_confirmed }
 
 // A supplier's final word on a claim. The verdicts are by the cores' tags.
 pub type Answer = decided(rma: Text, verdicts: Map<Code, Verdict>) | withdrawn

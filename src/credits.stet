@@ -1,4 +1,4 @@
-// Compares the credits that a supplier has given with those that its accepted lines call for.
+// Compares the credits that a supplier has given with those that its packing slips call for.
 import time
 import ./claims { Claim }
 import ./ledger { Ledger }
@@ -112,7 +112,7 @@ fn credits_due(books: Ledger, supplier: Supplier) -> List<Credit> {
   }
 
   books.lines
-    .filter(line => line.outcome is :accepted and line.offer.deposit.id.supplier == supplier)
+    .filter(line => line.is_on_slip() and line.offer.deposit.id.supplier == supplier)
     .map(line => Credit {
       claim_key: books.claims[line.claim_number - 1].key,
       tag: line.offer.core.tag,

@@ -100,3 +100,15 @@ test "only a core with no credit is marked as due or overdue" {
 
     """
 }
+
+test "nothing is expected for a pulled core, even before its supplier confirms" {
+  var books = after_one_claim()
+  at = books.pull("T4", :lost).at
+  if each(false, true) { _ = books.confirm_pull(at) }
+
+  received = [memo("T1", 80), memo("T2", 80), memo("T3", 80)]
+  expect comparison(books, :first, received, day(0))
+    == "The first supplier: 240.00 expected, 240.00 received.\nDifferences: none\n"
+  expect comparison(books, :first, received[..] + [memo("T4", 80)], day(0))
+    .ends_with("1  T4       0.00     80.00       80.00  not expected\n")
+}

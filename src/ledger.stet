@@ -1,7 +1,7 @@
 // Everything that the store has on record. The fields can only be changed in this module.
 import json { Json }
 import time
-import ./claims { Answer, Claim, Line, Outcome }
+import ./claims { Answer, Cancellation, Claim, Line, Outcome, Pull, PullReason }
 import ./interchange { Interchange }
 import ./parts { Code, Core, Deposit, DepositId, Scan, Supplier }
 import ./pricing { Offer }
@@ -69,7 +69,7 @@ pub type Ledger {
     }
   }
 
-  // Nothing stays held once its line has been rejected or withdrawn.
+  // Nothing stays held once its line has been rejected or withdrawn, or its pull confirmed.
   claim every tag, at in @core_holders {
     at < @lines.size and @lines[at].is_live() and @lines[at].offer.core.tag == tag
   }
@@ -106,6 +106,8 @@ pub type Conflict =
   | deposit_claimed(DepositId)
   | shipped_before_claim(filed: time.Date)
   | shipped_after_today(time.Date)
+  | not_accepted(Code)
+  | core_shipped(Code, claim_number: Size)
 
 pub Conflict is Shown {
   fn text(self) -> Text {
@@ -119,6 +121,8 @@ pub Conflict is Shown {
       :shipped_before_claim(filed) =>
         "that claim can't have shipped before it was filed, on {filed}"
       :shipped_after_today(date) => "{date} is after today"
+      :not_accepted(tag) => "no supplier has accepted {tag}"
+      :core_shipped(tag, number) => "{tag} has shipped in claim {number}"
     }
   }
 }
@@ -340,6 +344,7 @@ pub table NoSlip   | message: Str {
   unknown          | "there's no such claim"
   unanswered       | "the supplier hasn't answered that claim, so don't ship it yet"
   nothing_accepted | "the supplier accepted no core in that claim"
+  all_pulled       | "every accepted core in that claim was pulled"
 }
 
 // Returns the lines on a claim's packing slip, and fails if it has none.
@@ -351,8 +356,10 @@ pub fn Ledger.slip_lines(self, number: Int) -> List<Line> {
     :decided(_) => {}
   }
 
-  packed = @lines_of(number).filter(line => line.is_on_slip())
-  if packed.is_empty() { fail NoSlip.nothing_accepted }
+  lines = @lines_of(number)
+  if not lines.any(line => line.outcome is :accepted) { fail NoSlip.nothing_accepted }
+  packed = lines.filter(line => line.is_on_slip())
+  if packed.is_empty() { fail NoSlip.all_pulled }
   packed
 }
 
@@ -368,6 +375,50 @@ pub fn Ledger.ship(edit self, number: Int, given: time.Date?, today: time.Date) 
   if date > today { fail Conflict.shipped_after_today(date) }
   filed.shipped = date
   date
+}
+
+// ## Pulling
+
+// Takes an accepted core off its slip, or replaces the reason for a pull that's unconfirmed. The
+// line stays live.
+pub fn Ledger.pull(edit self, tag: Code, reason: PullReason) -> Cancellation {
+  if not @cores.has(tag) { fail Conflict.unknown_tag(tag) }
+  at = @core_holders.get(tag) else fail Conflict.not_accepted(tag)
+  line = @lines[at]
+  if line.outcome is not :accepted { fail Conflict.not_accepted(tag) }
+  if line.is_on_slip() and @claims[line.claim_number - 1].shipped is not none {
+    fail Conflict.core_shipped(tag, line.claim_number)
+  }
+
+  @lines[at].pull = Pull { reason, is_confirmed: false }
+  @cancellation(at) else panic("that line has just been pulled")
+}
+
+// Returns none unless there's a pulled line at this position.
+pub fn Ledger.cancellation(self, at: Size) -> Cancellation? {
+  line = try @lines.get(at)
+  if line.pull is none { return none }
+  filed = @claims[line.claim_number - 1]
+  Cancellation { at, supplier: filed.supplier, claim_key: filed.key, tag: line.offer.core.tag }
+}
+
+// Records that the supplier has cancelled a pulled line, and returns the reason that stands.
+pub fn Ledger.confirm_pull(edit self, at: Size) -> PullReason {
+  pull = @lines[at].pull else panic("only a pulled line is cancelled")
+
+  // Another run got its answer first, and by now the tag and the deposit may be in a new claim.
+  if pull.is_confirmed { return pull.reason }
+
+  offer = @lines[at].offer
+  @lines[at].pull = Pull { ..pull, is_confirmed: true }
+  _ = @core_holders.swap_remove(offer.core.tag)
+  _ = @deposit_holders.swap_remove(offer.deposit.id)
+  @discard(offer.core.tag)
+  if pull.reason is :damaged {
+    _ = @scan(Scan { ..offer.core.as_scanned(), condition: :damaged })
+  }
+
+  pull.reason
 }
 
 // ## First refusal

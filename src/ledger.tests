@@ -85,3 +85,61 @@ test "a ledger from before serial numbers keeps its refusals, but not for a new 
   books.discard("T1")
   expect books.scan(scan("T1")) and not books.may_offer(books.cores["T1"], :second)
 }
+
+// ## Pulling
+
+fn with_two_accepted() -> Ledger {
+  var books = with_one_claim()
+  books.settle(1, decision(:accepted, :accepted))
+  books
+}
+
+test "a pulled core is off the slip at once, and is held with its deposit until it's confirmed" {
+  var books = with_two_accepted()
+  expect books.pull("T1", each(PullReason.all))
+    == Cancellation { at: 0, supplier: :first, claim_key: "key", tag: "T1" }
+  expect books.slip_lines(1).map(line => line.offer.core.tag) == ["T2"]
+  expect books.shelf().is_empty() and books.open_deposits().is_empty()
+  expect books.discard("T1") fails :core_claimed("T1")
+  expect books.record_deposit(deposit("D1", amount: 99)) fails :deposit_claimed(_)
+  expect json.try_decode<Ledger>(json.encode(books)) == books
+}
+
+test "a confirmed pull opens the deposit, and goes by the latest reason" {
+  var books = with_two_accepted()
+  latest = each(PullReason.all)
+  _ = books.pull("T1", each(PullReason.all))
+  expect books.confirm_pull(books.pull("T1", latest).at) == latest
+  expect books.open_deposits() == [deposit("D1")]
+  expect books.shelf().map(core => core.as_scanned())
+    == if latest is :damaged { [scan("T1", condition: :damaged)] } else { [] }
+  expect json.try_decode<Ledger>(json.encode(books)) == books
+}
+
+test "a second confirmation leaves the core's next claim alone" {
+  var books = with_two_accepted()
+  at = books.pull("T1", :damaged).at
+  _ = books.confirm_pull(at)
+  _ = books.open_claim("next", :first, day(0), [Offer(books.cores["T1"], deposit("D1"), day(0))])
+  before = copy books
+  expect books.confirm_pull(at) == :damaged and books == before
+}
+
+test "only an accepted core that hasn't shipped can be pulled" {
+  var books = with_one_claim()
+  expect books.pull("T9", :lost) fails :unknown_tag("T9")
+  expect books.pull("T1", :lost) fails :not_accepted("T1")
+
+  books.settle(1, decision(:accepted, :rejected(:other)))
+  expect books.pull("T2", :lost) fails :not_accepted("T2")
+
+  _ = books.ship(1, none, day(0))
+  expect books.pull("T1", :lost) fails :core_shipped("T1", 1)
+}
+
+test "a claim with every accepted core pulled has no slip, and can't ship" {
+  var books = with_two_accepted()
+  for tag in ["T1", "T2"] { _ = books.pull(code(tag), :lost) }
+  expect books.slip_lines(1) fails :all_pulled
+  expect books.ship(1, none, day(0)) fails NoSlip.all_pulled
+}

@@ -115,8 +115,17 @@ fn outcome(state: claims.State, lines: [Line]) -> Text {
   match state {
     :unanswered => "no answer yet"
     :withdrawn => "withdrawn"
-    :decided(_) => "{accepted.size} of {lines.size} accepted, for {total(accepted)}"
+    :decided(_) => "{accepted.size} of {lines.size} accepted, for {total(accepted)}{pulls(lines)}"
   }
+}
+
+fn pulls(lines: [Line]) -> Text {
+  pulled = lines.count(line => line.pull is not none)
+  unconfirmed = lines.count(line => line.is_unconfirmed())
+  var text = ""
+  if pulled > 0 { text.add(", {pulled} pulled") }
+  if unconfirmed > 0 { text.add(", {unconfirmed} unconfirmed") }
+  text
 }
 
 fn total(lines: [Line]) -> Money { lines.sum(line => line.offer.amount) }

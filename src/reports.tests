@@ -30,6 +30,14 @@ test "the status doesn't count down a deposit that its supplier has closed" {
     .contains("2027-03-31  closed by the supplier\n")
 }
 
+test "the status gives what the supplier decided, and then the pulls" {
+  var books = after_answer("D1", "", :accepted)
+  at = books.pull("T1", :lost).at
+  expect status(books, day(0)).ends_with("1 of 1 accepted, for 80.00, 1 pulled, 1 unconfirmed\n")
+  _ = books.confirm_pull(at)
+  expect status(books, day(0)).ends_with("1 of 1 accepted, for 80.00, 1 pulled\n")
+}
+
 // A deposit is bought or corrected, a new core comes in, and its supplier gives every line a
 // verdict.
 data Round { supplier: Supplier, reference: Few, days_left: Few, verdict: Verdict }
