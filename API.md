@@ -33,6 +33,16 @@ If the supplier has decided the claim, the decision stands, and is the answer. O
 `{"state": "withdrawn"}`, even for a key that it has never seen, and from then on gives that answer
 to a `PUT` of the key too. That's what makes it safe to use the cores again.
 
+## Cancelling a core that was pulled
+
+    POST /claims/KEY/cancellation
+    {"core": "T1"}
+
+This takes one accepted core out of a claim, and opens its deposit again. The only answer names that
+core, and it's the same however often the call is made.
+
+    {"cancelled": "T1"}
+
 ## Asking the first supplier about a core
 
     POST /inquiries

@@ -17,6 +17,10 @@ pub shared data Suppliers {
   accepted: List<Text> = [],
   // The number of the claim that each core was accepted in.
   accepted_in: Map<Text, Int> = Map(),
+  // Each claim's key by its number, and the deposit of each accepted line by its key and tag.
+  keys: Map<Int, Text> = Map(),
+  deposit_of: Map<(Text, Text), Text> = Map(),
+  cancelled: Set<(Text, Text)> = Set(),
   answers: Map<Text, Text> = Map(),
   memos: Map<Text, List<Text>> = Map(),
   taken: Set<Text> = Set(),
@@ -53,6 +57,7 @@ pub Suppliers is Peers {
     body = match request.route {
       ["PUT", "claims", key] => @decide(key, request)
       ["POST", "claims", key, "withdrawal"] => copy @answers.get_or_insert(key, withdrawn)
+      ["POST", "claims", key, "cancellation"] => @cancel(key, request)
       ["POST", "inquiries"] if request.peer == "first" => @answer_inquiry(request)
       ["GET", "credits"] => @list_credits(request.peer)
       else => return FakeResponse { status: 404 }
@@ -74,6 +79,7 @@ fn Suppliers.decide(edit self, key: Str, request: PeerRequest) -> Text {
   if @answers.get(key) is some(earlier) { return earlier }
   if request.peer == @withdrawing { return @answers.get_or_insert(key, withdrawn) }
 
+  @keys[sent.number] = key
   var verdicts = List<Text>()
   for line in sent.lines {
     verdicts.push(@decide_line(request.peer, key, line, time.date(request.at)))
@@ -106,9 +112,25 @@ fn Suppliers.decide_line(edit self, peer: Str, key: Str, line: SentLine, today: 
   }
 
   @taken.extend([line.core, deposit])
+  @deposit_of[(key, line.core)] = deposit
   @accepted.push("{peer} {line.core} {line.deposit} {line.cents}")
   if @pays_on_acceptance { @give_credit(peer, key, line) }
   verdict.put("verdict", "accepted").finish()
+}
+
+// If the tag comes back, it's on a core that was scanned afresh.
+fn Suppliers.cancel(edit self, key: Str, request: PeerRequest) -> Text {
+  tag = request.text_at("core")
+  deposit = @deposit_of.get((key, tag)) else panic("only an accepted core is pulled")
+  expect deposit.starts_with("{request.peer} ")
+
+  if @cancelled.add((key, tag)) {
+    for freed in [tag, deposit] { _ = @taken.swap_remove(freed) }
+    _ = @refused_by_first.swap_remove(tag)
+    @decided.retain(line => line.0 != tag)
+  }
+
+  json.object().put("cancelled", tag).finish()
 }
 
 data SentInquiry is json.Json { cores: List<SentCore> }
@@ -125,8 +147,18 @@ fn Suppliers.answer_inquiry(edit self, request: PeerRequest) -> Text {
 // The first supplier pays what's claimed, and the second always pays a dollar less.
 fn Suppliers.give_credit(edit self, peer: Str, key: Str, line: SentLine) {
   cents = if peer == "first" { line.cents } else { line.cents - 100 }
-  memo = json.object().put("id", "M-{line.core}").put("claim_key", key).put("core", line.core)
-  @memos.get_or_insert(peer, []).push(memo.put("cents", cents).finish())
+  @add_memo(peer, key, line.core, cents)
+}
+
+// The first supplier gives a credit for a core in the claim with this number.
+pub fn Suppliers.pay(edit self, number: Int, tag: Str, cents: Int) {
+  @add_memo("first", @keys[number], tag, cents)
+}
+
+fn Suppliers.add_memo(edit self, peer: Str, key: Str, tag: Str, cents: Int) {
+  edit listed = @memos.get_or_insert(peer, [])
+  memo = json.object().put("id", "M-{listed.size}").put("claim_key", key).put("core", tag)
+  listed.push(memo.put("cents", cents).finish())
 }
 
 fn Suppliers.list_credits(self, peer: Str) -> Text {

@@ -1,4 +1,5 @@
-// Files claims with the suppliers, and rematches the lines that they reject.
+// Files claims with the suppliers, rematches the lines that they reject, and has them confirm
+// pulls.
 import error
 import io
 import json
@@ -6,7 +7,7 @@ import time
 import uuid
 import zone
 import ./calendar
-import ./claims { Answer, Claim, Line }
+import ./claims { Answer, Cancellation, Claim, Line }
 import ./ledger { Ledger }
 import ./matching
 import ./parts { Core }
@@ -145,6 +146,22 @@ fn record_answer(store: Store, filed: Claim, offers: [Offer], answer: Answer) {
 
     books.settle(filed.number, answer)
     reports.claim_summary(books, filed.number)
+  })
+
+  io.write_stdout(summary)
+}
+
+// Asks the supplier to confirm a pull that has been saved. It needs no filing turn, since two runs
+// can both do this safely.
+pub fn confirm_pull(store: Store, api: Api, pulled: Cancellation) {
+  api.cancel(pulled)
+  summary = store.change((edit books) => {
+    if books.cancellation(pulled.at) != pulled {
+      fail error.other("the ledger was replaced while {pulled.tag} was being pulled")
+    }
+
+    reason = books.confirm_pull(pulled.at)
+    "Pulled {pulled.tag} from claim {books.lines[pulled.at].claim_number} as {reason.name}.\n"
   })
 
   io.write_stdout(summary)

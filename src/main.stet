@@ -10,6 +10,7 @@ import system
 import time
 import zone
 import ./calendar
+import ./claims { PullReason }
 import ./credits
 import ./filing
 import ./imports
@@ -35,11 +36,13 @@ claim before Ledger.open_claim(books, _, supplier, today, offers) {
 // A claim only goes to its own supplier, and only the first is asked about other cores.
 claim before Api.submit(api, filed, _) { api.supplier == filed.supplier }
 claim before Api.withdraw(api, filed, _) { api.supplier == filed.supplier }
+claim before Api.cancel(api, pulled) { api.supplier == pulled.supplier }
 claim before Api.ask_refusals(api, _) { api.supplier is :first }
 
 claim never uses network except [
   Api.submit,
   Api.withdraw,
+  Api.cancel,
   Api.ask_refusals,
   Api.credits,
   Api.from_env,
@@ -82,6 +85,7 @@ type Command =
   | interchange(supplier: Supplier, file: cli.File)  // replace a supplier's interchange table
   | file  // match the cores, and claim their deposits
   | slip(number: Int)  // print a claim's packing slip
+  | pull(tag: Text, reason: PullReason)  // take a lost or damaged core out of its claim
   | ship(number: Int, ShipOptions)  // record that a claim has left
   | credits  // compare the credits received with those expected
   | status  // list what's on record
@@ -145,6 +149,7 @@ fn run(folder: Path, command: Command) {
       import_interchange(Store.open_or_start(folder), supplier, file.path())
     :file => file_claims(Store.open(folder))
     :slip(number) => io.write_stdout(reports.packing_slip(Store.open(folder).load(), number))
+    :pull(tag, reason) => pull(Store.open(folder), code_argument(tag), reason)
     :ship(number, options) => ship(Store.open(folder), number, options.on)
     :credits => compare_credits(Store.open(folder))
     :status => print_status(Store.open(folder))
@@ -238,6 +243,19 @@ fn file_claims(store: Store) {
     else fail Unfinished { message: "filing isn't finished, so run `cores file` again later" }
 
   Console.print("Nothing more can be claimed. Cores on the shelf: {left}.")
+}
+
+fn pull(store: Store, tag: Code, reason: PullReason) {
+  // Without the supplier's settings, the change fails and the pull isn't saved.
+  (pulled, api) = store.change((edit books) => {
+    cancellation = books.pull(tag, reason)
+    (cancellation, Api.from_env(cancellation.supplier))
+  })
+
+  filing.confirm_pull(store, api, pulled) catch suppliers.NoAnswer(trouble) {
+    trouble.warn(api.supplier)
+    fail Unfinished { message: "{tag} is off the slip but unconfirmed, so pull it again later" }
+  }
 }
 
 fn ship(store: Store, number: Int, given: time.Date?) {

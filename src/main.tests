@@ -79,7 +79,9 @@ test "without a ledger, a command that needs one says so first, and creates noth
     other_file = each("notes.txt", "dta/notes.txt", "dta")
     write_file(other_file, "not a ledger")
     before = main_host().edit_disk(disk => (disk.files.keys(), disk.is_folder("dta")))
-    for command in ["file", "credits", "status", "slip 1", "discard T1", "discard Té", "ship 1"] {
+    for command in [
+      "file", "credits", "status", "slip 1", "discard T1", "discard Té", "ship 1", "pull T1 lost",
+    ] {
       expect run_command("--data dta {command}") == no_ledger
       expect run_command(command).stderr == "cores: there's no ledger in data\n"
     }
@@ -1141,6 +1143,7 @@ test "the claims in an older ledger start unshipped" {
   scenarios.run(main, autostart: false, () => {
     write_file("data/ledger.json", ledger_before_shipping)
     expect cores("ship 1 --on 2026-11-03") == "Claim 1 shipped on 2026-11-03: 2 cores, 120.00.\n"
+    expect_refused("pull t1 lost", "T1 has shipped in claim 1")
     expect cores("ship 1") == "Claim 1 shipped on 2026-11-03: 2 cores, 120.00.\n"
     expect_refused(
       "ship 3 --on 2026-11-08",
@@ -1160,6 +1163,116 @@ test "the claims in an older ledger start unshipped" {
           3  first     2026-11-09  1 of 1 accepted, for 80.00   not yet
 
       """
+  })
+}
+
+// ## Pulling
+
+// Pulls T1 while the first supplier gives no answer, and leaves it silent.
+fn pull_unanswered(reason: Str) {
+  set_peer("first", :status(503))
+  ran = run_command("pull T1 {reason}")
+  expect ran.exit_code == 3 and ran.stdout == ""
+  expect ran.stderr.ends_with("cores: T1 is off the slip but unconfirmed, so pull it again later\n")
+}
+
+fn expect_t2_alone_on_slip() {
+  expect cores("slip 1").ends_with("""
+    Note
+    T2   ALT-1  sound      ALT-1      D2           80.00    80.00
+
+    1 core, 80.00 claimed
+
+    """)
+}
+
+test "a core that's pulled as damaged is claimed again at half value" {
+  at_the_store(() => {
+    Peers.hold_payments()
+    accept_two()
+    expect cores("pull t1 damaged") == "Pulled T1 from claim 1 as damaged.\n"
+    expect_t2_alone_on_slip()
+    expect cores("status").ends_with("  2 of 2 accepted, for 160.00, 1 pulled  not yet\n")
+
+    expect cores("file").starts_with("Claim 2 to the first supplier: 1 of 1 accepted, for 40.00.\n")
+    expect Peers.accepted.last() == "first T1 D1 4000"
+
+    Peers.pay(1, "T1", 8000)
+    expect cores("credits").starts_with("""
+      The first supplier: 120.00 expected, 80.00 received.
+      Differences: 3
+      Claim  Tag  Expected  Received  Difference  Note
+          1  T2      80.00      0.00      -80.00  not shipped
+          2  T1      40.00      0.00      -40.00  not shipped
+          1  T1       0.00     80.00       80.00  not expected
+      """)
+  })
+}
+
+test "a core that's pulled as lost is forgotten, and its tag is free" {
+  at_the_store(() => {
+    accept_two()
+    expect cores("pull T1 lost") == "Pulled T1 from claim 1 as lost.\n"
+    expect cores("status").starts_with("Cores on the shelf: none\n\nOpen deposits: 1\n")
+    expect_refused("pull T1 lost", "no core has the tag T1")
+    expect cores("scan T1 STR") == "Scanned T1, a sound STR.\n"
+    expect_refused("pull T1 lost", "no supplier has accepted T1")
+  })
+}
+
+test "an unanswered pull is tried again even after the rest has shipped, for the latest reason" {
+  at_the_store(() => {
+    accept_two()
+    (earlier, latest, shelf) = each(("lost", "damaged", "1"), ("damaged", "lost", "none"))
+    pull_unanswered(earlier)
+    expect_refused("scan T1 ALT-1", "T1 is in claim 1: if this is another core, give it a new tag")
+    expect cores("ship 1") == "Claim 1 shipped on 2027-03-01: 1 core, 80.00.\n"
+    expect_refused("pull T2 lost", "T2 has shipped in claim 1")
+
+    set_peer("first", :ok)
+    expect cores("pull T1 {latest}") == "Pulled T1 from claim 1 as {latest}.\n"
+    expect cores("status").starts_with("Cores on the shelf: {shelf}\n")
+    expect_t2_alone_on_slip()
+  })
+}
+
+// The first supplier refuses T1 when it's asked, and the second accepts it in claim 1, against E1.
+fn accept_at_second() {
+  _ = buy(["second,E1,ALT-1,80,2027-06-01"])
+  _ = cores("scan T1 ALT-1")
+  Peers.reject("first T1", "core_refused")
+  _ = cores("file")
+}
+
+test "a core that's pulled from the second supplier as damaged waits for a new refusal" {
+  at_the_store(() => {
+    accept_at_second()
+    since = checkpoint()
+    expect cores("pull T1 damaged") == "Pulled T1 from claim 1 as damaged.\n"
+    expect since.outgoing_calls("POST").size == 1 and Peers.cancelled.size == 1
+    for command in ["slip 1", "ship 1"] {
+      expect_refused(command, "every accepted core in that claim was pulled")
+    }
+
+    expect cores("file") == """
+      Asked the first supplier about 1 unmatched core: 1 refused.
+      Claim 2 to the second supplier: 1 of 1 accepted, for 40.00.
+      Nothing more can be claimed. Cores on the shelf: 0.
+
+      """
+    expect Peers.accepted == ["second T1 E1 8000", "second T1 E1 4000"]
+  })
+}
+
+test "a pull needs only its own supplier's settings, and without them changes nothing" {
+  at_the_store(() => {
+    accept_at_second()
+    before = read_file("data/ledger.json")
+    setting = each("URL", "TOKEN")
+    ran = run_command("SECOND_SUPPLIER_{setting}= pull T1 lost")
+    expect ran.exit_code == 2 and ran.stderr.contains("SECOND_SUPPLIER_{setting}")
+    expect read_file("data/ledger.json") == before
+    expect cores("FIRST_SUPPLIER_{setting}= pull T1 lost") == "Pulled T1 from claim 1 as lost.\n"
   })
 }
 

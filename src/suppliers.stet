@@ -6,7 +6,7 @@ import time
 import web
 import zone
 import ./calendar
-import ./claims { Answer, Claim, Reason, Verdict }
+import ./claims { Answer, Cancellation, Claim, Reason, Verdict }
 import ./credits { Credit }
 import ./parts { Code, Condition, Core, Money, Supplier }
 import ./pricing { Offer }
@@ -184,6 +184,22 @@ fn LineReply.to_verdict(self) -> Verdict {
   match @verdict {
     :accepted => :accepted
     :rejected => :rejected(Reason.from_name(@reason else "") else :other)
+  }
+}
+
+// ## Cancellations
+
+data CancellationBody is Json { core: Text }
+data CancellationReply is Json { cancelled: Text }
+
+// Fails unless the supplier confirms that it has taken this core out of its claim.
+pub fn Api.cancel(self, pulled: Cancellation) {
+  require pulled.supplier == @supplier
+
+  body = json.encode(CancellationBody { core: pulled.tag })
+  reply = @call<CancellationReply>("POST", "/claims/{pulled.claim_key}/cancellation", :json(body))
+  if parts.normalized(reply.cancelled) != pulled.tag {
+    fail NoAnswer { reason: "its reply doesn't name the core that was pulled" }
   }
 }
 

@@ -80,6 +80,30 @@ test "an error isn't an answer, and nor is a reply that contradicts itself" {
   expect answer_to(200, `{"state":"withdrawn","lines":[` + "{accept_t1}]\}") fails NoAnswer { .. }
 }
 
+fn cancel_t1() {
+  first_supplier().cancel(Cancellation { at: 0, supplier: :first, claim_key: "k7", tag: "T1" })
+}
+
+test "a cancellation is sent under its claim's key, and its answer's tag may be in any case" {
+  var http = web.FakeHttp { replies: [web.reply(200, `{"cancelled":"t1"}`)] }
+  with Http = edit http { cancel_t1() }
+
+  expect http.sent[0].method == "POST"
+  expect http.sent[0].url == "https://first.example/claims/k7/cancellation"
+  expect http.sent[0].body.utf8_lossy() == `{"core":"T1"}`
+}
+
+test "only a reply that names the core confirms a pull" {
+  reply = each(
+    web.reply(200, `{"cancelled":"T2"}`),
+    web.reply(200, `{"cancelled":true}`),
+    web.reply(200, `{"state":"withdrawn"}`),
+    web.reply(204),
+    web.reply(404, `{"cancelled":"T1"}`),
+  )
+  with Http = web.FakeHttp { replies: [reply] } { expect cancel_t1() fails NoAnswer { .. } }
+}
+
 test "an inquiry's refusals are the cores that it lists, in any case" {
   with Http = web.FakeHttp { replies: [web.reply(200, `{"refused":["T3","t1","T9"]}`)] } {
     expect first_supplier().ask_refusals([core("T1"), core("T2"), core("T3")])
