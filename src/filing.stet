@@ -1,5 +1,4 @@
-// Files claims with the suppliers, rematches the lines that they reject, and has them confirm
-// pulls.
+// Files claims with the suppliers, rematches the lines that they reject, and follows up pulls.
 import error
 import io
 import json
@@ -35,14 +34,16 @@ pub fn file_claims(store: Store, first: Api, second: Api, local: zone.Zone) -> I
     second_answered = file_with(store, second, local, edit asked)
     if not (first_answered and second_answered) { return none }
 
-    // A scan, an import, midnight or the second supplier's answers may have made new matches.
+    // A scan, an import, midnight or the second supplier's answers may have made new matches,
+    // and a core may have been pulled.
     books = store.load()
     if is_finished(books, calendar.today(local), asked) { return books.shelf().size }
   }
 }
 
 fn is_finished(books: Ledger, today: time.Date, asked: Set<Core>) -> Bool {
-  matching.propose(books, :first, today).is_empty()
+  not books.lines.any(line => line.is_unconfirmed())
+    and matching.propose(books, :first, today).is_empty()
     and matching.propose(books, :second, today).is_empty()
     and still_to_ask(books, today, asked).is_empty()
 }
@@ -52,7 +53,8 @@ fn still_to_ask(books: Ledger, today: time.Date, asked: Set<Core>) -> List<Core>
   matching.awaiting_refusal(books, today).filter(core => not asked.has(core))
 }
 
-// A claim that's decided uses up each of its matches or rules it out, so the rounds come to an end.
+// A claim that's decided uses up each of its matches or rules it out, and a pull is only confirmed
+// once, so the rounds come to an end.
 fn file_with(store: Store, api: Api, local: zone.Zone, edit asked: Set<Core>) -> Bool {
   // Another round only follows a decision.
   claim before Api.submit(_, _, _) {
@@ -65,7 +67,14 @@ fn file_with(store: Store, api: Api, local: zone.Zone, edit asked: Set<Core>) ->
 
   {
     withdraw_unanswered(store, api)
-    while file_next_claim(store, api, local) {}
+    loop {
+      match save_next_step(store, api, local) {
+        :follow_up(pulls) => for pulled in pulls { confirm_pull(store, api, pulled) }
+        :submit(draft) => submit(store, api, draft, local)
+        :stop => break
+      }
+    }
+
     if api.supplier is :first { collect_refusals(store, api, local, edit asked) }
   } catch suppliers.NoAnswer(trouble) {
     trouble.warn(api.supplier)
@@ -86,9 +95,7 @@ fn withdraw_unanswered(store: Store, api: Api) {
   }
 }
 
-// Returns false if there's nothing left to claim from this supplier.
-fn file_next_claim(store: Store, api: Api, local: zone.Zone) -> Bool {
-  draft = save_draft(store, api, local) else return false
+fn submit(store: Store, api: Api, draft: Draft, local: zone.Zone) {
   answer = api.submit(draft.filed, draft.offers, local)
   record_answer(store, draft.filed, draft.offers, answer)
 
@@ -96,9 +103,9 @@ fn file_next_claim(store: Store, api: Api, local: zone.Zone) -> Bool {
   if answer is :withdrawn {
     fail suppliers.NoAnswer { reason: "it withdrew claim {draft.filed.number} without deciding it" }
   }
-
-  true
 }
+
+type Step = follow_up(List<Cancellation>) | submit(Draft) | stop
 
 data Draft { filed: Claim, offers: List<Offer> }
 
@@ -112,11 +119,13 @@ spec fn Draft.is_in(self, books: Ledger) -> Bool {
     }
 }
 
-fn save_draft(store: Store, api: Api, local: zone.Zone) -> Draft? {
+// Pulls are looked for under the same lock as a claim is written, so that even one that's made
+// during the run comes before the next claim.
+fn save_next_step(store: Store, api: Api, local: zone.Zone) -> Step {
   // The ledger that's saved has the claim that's returned, with its lines.
   claim if succeeds {
     any io.save(_, contents, _) returned _ {
-      if result is some(draft) {
+      if result is :submit(draft) {
         any json.encode<Ledger>(books) returned encoded {
           encoded.bytes == contents and draft.is_in(books)
         }
@@ -125,11 +134,14 @@ fn save_draft(store: Store, api: Api, local: zone.Zone) -> Draft? {
   }
 
   key = "{uuid.v4(Random.bytes(16))}"
-  store.change<Draft?>((edit books) => {
+  store.change<Step>((edit books) => {
+    pulls = books.unconfirmed_pulls(api.supplier)
+    if not pulls.is_empty() { return :follow_up(pulls) }
+
     today = calendar.today(local)
     offers = matching.propose(books, api.supplier, today)
-    if offers.is_empty() { return none }
-    Draft { filed: books.open_claim(key, api.supplier, today, offers), offers }
+    if offers.is_empty() { return :stop }
+    :submit(Draft { filed: books.open_claim(key, api.supplier, today, offers), offers })
   })
 }
 

@@ -402,6 +402,17 @@ pub fn Ledger.cancellation(self, at: Size) -> Cancellation? {
   Cancellation { at, supplier: filed.supplier, claim_key: filed.key, tag: line.offer.core.tag }
 }
 
+pub fn Ledger.unconfirmed_pulls(self, supplier: Supplier) -> List<Cancellation> {
+  var found = List<Cancellation>()
+  for at, line in @lines {
+    if line.is_unconfirmed() and line.offer.deposit.id.supplier == supplier {
+      found.push(@cancellation(at) else panic("that line was pulled"))
+    }
+  }
+
+  found
+}
+
 // Records that the supplier has cancelled a pulled line, and returns the reason that stands.
 pub fn Ledger.confirm_pull(edit self, at: Size) -> PullReason {
   pull = @lines[at].pull else panic("only a pulled line is cancelled")

@@ -23,7 +23,9 @@ import ./suppliers { Api }
 
 // A claim is saved before it's sent, so a crash can't lose one that a supplier has received.
 claim before Api.submit(_, filed, offers) {
-  last filing.save_draft returned some(draft) and draft.filed == filed and draft.offers == offers
+  last filing.save_next_step returned :submit(draft)
+    and draft.filed == filed
+    and draft.offers == offers
 }
 
 // No core goes to a supplier again on a day when it has had five rejections for no known reason.
@@ -254,7 +256,7 @@ fn pull(store: Store, tag: Code, reason: PullReason) {
 
   filing.confirm_pull(store, api, pulled) catch suppliers.NoAnswer(trouble) {
     trouble.warn(api.supplier)
-    fail Unfinished { message: "{tag} is off the slip but unconfirmed, so pull it again later" }
+    fail Unfinished { message: "{tag} is off the slip but unconfirmed, so run `cores file` later" }
   }
 }
 

@@ -684,9 +684,10 @@ fn start_filing_with_second() -> HostProcess {
   _ = cores("scan S1 STR")
   Peers.reject("first S1", "core_refused")
   set_peer_behavior("second", Behavior { delay: 20s })
+  earlier = copy Peers.accepted
   filer = start_command("file")
   wait(5s)
-  expect Peers.accepted == ["second S1 E1 3000"]
+  expect Peers.accepted == earlier + ["second S1 E1 3000"]
   filer
 }
 
@@ -1173,7 +1174,9 @@ fn pull_unanswered(reason: Str) {
   set_peer("first", :status(503))
   ran = run_command("pull T1 {reason}")
   expect ran.exit_code == 3 and ran.stdout == ""
-  expect ran.stderr.ends_with("cores: T1 is off the slip but unconfirmed, so pull it again later\n")
+  expect ran.stderr.ends_with(
+    "cores: T1 is off the slip but unconfirmed, so run `cores file` later\n"
+  )
 }
 
 fn expect_t2_alone_on_slip() {
@@ -1273,6 +1276,100 @@ test "a pull needs only its own supplier's settings, and without them changes no
     expect ran.exit_code == 2 and ran.stderr.contains("SECOND_SUPPLIER_{setting}")
     expect read_file("data/ledger.json") == before
     expect cores("FIRST_SUPPLIER_{setting}= pull T1 lost") == "Pulled T1 from claim 1 as lost.\n"
+  })
+}
+
+// ## Following up pulls
+
+test "filing follows up an unconfirmed pull before it makes a new claim" {
+  at_the_store(() => {
+    accept_two()
+    pull_unanswered("lost")
+    expect_t2_alone_on_slip()
+    expect cores("status").contains("Open deposits: none")
+    expect cores("status").ends_with("for 160.00, 1 pulled, 1 unconfirmed  not yet\n")
+    expect cores("ship 1").ends_with(": 1 core, 80.00.\n")
+
+    _ = cores("scan T3 ALT-1")
+    since = checkpoint()
+    expect run_command("file").exit_code == 3 and since.outgoing_calls("PUT").is_empty()
+
+    set_peer("first", :ok)
+    expect cores("file") == """
+      Pulled T1 from claim 1 as lost.
+      Claim 2 to the first supplier: 1 of 1 accepted, for 80.00.
+      Nothing more can be claimed. Cores on the shelf: 0.
+
+      """
+    expect Peers.accepted.last() == "first T3 D1 8000"
+  })
+}
+
+test "a supplier that doesn't confirm a pull isn't called again in that run, and the other is" {
+  at_the_store(() => {
+    _ = buy(["first,D9,PUMP,30,2027-06-01", "second,E1,STR,30,2027-06-01"])
+    _ = cores("scan S1 PUMP")
+    Peers.reject("first S1", "core_refused")
+    accept_two()
+    pull_unanswered("lost")
+    expect run_command("pull T2 lost").exit_code == 3
+
+    // There's now a claim to make to each supplier, and a core to ask the first about.
+    _ = buy(["second,E2,PUMP,20,2027-06-01"])
+    for scanned in ["S2 PUMP", "S3 STR"] { _ = cores("scan {scanned}") }
+    set_peer("first", :status(404))
+    since = checkpoint()
+    expect run_command("file").exit_code == 3
+    expect since.outgoing_calls("POST").size == 1 and since.outgoing_calls("PUT").size == 1
+    expect Peers.accepted.last() == "second S1 E2 2000"
+
+    set_peer("first", :ok)
+    expect cores("file")
+      .starts_with("Pulled T1 from claim 1 as lost.\nPulled T2 from claim 1 as lost.\nClaim ")
+  })
+}
+
+test "a damaged core that the second supplier releases goes back to the first in that run" {
+  at_the_store(() => {
+    accept_at_second()
+    set_peer("second", :status(503))
+    expect run_command("pull T1 damaged").exit_code == 3
+
+    set_peer("second", :ok)
+    expect cores("file") == """
+      Pulled T1 from claim 1 as damaged.
+      Asked the first supplier about 1 unmatched core: 1 refused.
+      Claim 2 to the second supplier: 1 of 1 accepted, for 40.00.
+      Nothing more can be claimed. Cores on the shelf: 0.
+
+      """
+  })
+}
+
+test "a pull that's made while filing waits for a supplier is followed up before the next claim" {
+  at_the_store(() => {
+    accept_two()
+    _ = buy(["first,D3,ALT-1,80,2027-07-01", "first,D4,ALT-1,80,2027-07-02"])
+    _ = cores("scan T3 ALT-1")
+    Peers.reject("first D3", "deposit_closed")
+    set_peer_behavior("first", Behavior { delay: 20s })
+    filer = start_command("file")
+    wait(1s)
+
+    set_peer("first", :status(404))
+    expect run_command("pull T1 lost").exit_code == 3
+    set_peer("first", :ok)
+    expect filer.wait_for_exit(5m) == 0 and Peers.accepted.last() == "first T3 D1 8000"
+  })
+}
+
+test "filing doesn't succeed with a pull that was made after it left that supplier" {
+  at_the_store(() => {
+    accept_two()
+    filer = start_filing_with_second()
+    set_peer("first", :status(404))
+    expect run_command("pull T1 lost").exit_code == 3
+    expect filer.wait_for_exit(5m) == 3
   })
 }
 
