@@ -1373,6 +1373,123 @@ test "filing doesn't succeed with a pull that was made after it left that suppli
   })
 }
 
+// ## Failures while pulling
+
+// Files again, and checks that the store and the supplier agree on whether T1 was pulled.
+fn is_claimed_again_as_damaged() -> Bool {
+  expect cores("file").ends_with("Cores on the shelf: 0.\n")
+  is_pulled = not cores("slip 1").contains("T1")
+  expect Peers.cancelled.size == if is_pulled { 1 } else { 0 }
+  expect Peers.accepted[2..].join(", ") == if is_pulled { "first T1 D1 4000" } else { "" }
+  is_pulled
+}
+
+test "whatever fails, a pull that was reported or sent isn't forgotten" {
+  set_time_limit(120s)
+  at_the_store(() => {
+    accept_two()
+    ran = simulate(() => run_command("pull T1 damaged"))
+    expect is_claimed_again_as_damaged() or ran.exit_code is not 0 | 3
+  })
+}
+
+test "whatever fails while filing follows up a pull, the core is claimed again once" {
+  set_time_limit(120s)
+  at_the_store(() => {
+    accept_two()
+    pull_unanswered("damaged")
+    set_peer("first", :ok)
+    _ = simulate(() => run_command("file"))
+    expect is_claimed_again_as_damaged()
+  })
+}
+
+test "one person can pull while another files, with an unreliable supplier" {
+  set_time_limit(120s)
+  at_the_store(() => {
+    accept_two()
+    set_peer("first", :flaky(30), optional: true)
+    commands: [Str] = ["pull T1 damaged", "file"]
+    runs = simulate(only: [], () => tasks.map_index(2, at => run_command(commands[at])))
+    expect runs.all(ran => ran.exit_code is 0 | 3)
+
+    set_peer("first", :ok, optional: true)
+    expect is_claimed_again_as_damaged()
+  })
+}
+
+test "a core either ships or is pulled, when both are tried at once" {
+  at_the_store(() => {
+    accept_two()
+    commands: [Str] = ["ship 1", "pull T1 lost"]
+    runs = simulate(only: [], () => tasks.map_index(2, at => run_command(commands[at])))
+    (figures, exit_code): (Str, Int) = if Peers.cancelled.is_empty() {
+      ("2 cores, 160.00", 1)
+    } else {
+      ("1 core, 80.00", 0)
+    }
+
+    expect runs[0].stdout.ends_with(": {figures}.\n") and runs[1].exit_code == exit_code
+    expect cores("slip 1").ends_with("{figures} claimed\n")
+  })
+}
+
+// Starts a pull whose answer takes 20 s. Later calls are answered at once.
+fn start_slow_pull(reason: Str) -> HostProcess {
+  set_peer_behavior("first", Behavior { delay: 20s })
+  puller = start_command("pull T1 {reason}")
+  wait(1s)
+  set_peer("first", :ok)
+  puller
+}
+
+test "a late confirmation doesn't touch the core's next claim" {
+  at_the_store(() => {
+    accept_two()
+    puller = start_slow_pull("damaged")
+    expect cores("file").starts_with("Pulled T1 from claim 1 as damaged.\nClaim 2 ")
+    expect puller.wait_for_exit(5m) == 0
+    expect puller.stdout() == "Pulled T1 from claim 1 as damaged.\n"
+    expect is_claimed_again_as_damaged() and cores("slip 2").contains("T1")
+  })
+}
+
+test "a reason that's given while the answer is on its way is the one that stands" {
+  at_the_store(() => {
+    accept_two()
+    puller = start_slow_pull("lost")
+    pull_unanswered("damaged")
+    expect puller.wait_for_exit(5m) == 0
+    expect puller.stdout() == "Pulled T1 from claim 1 as damaged.\n"
+    expect cores("status").contains("T1   ALT-1  damaged\n")
+  })
+}
+
+test "the rest of a claim can ship while a pull waits for its answer" {
+  at_the_store(() => {
+    accept_two()
+    puller = start_slow_pull("lost")
+    expect cores("ship 1").ends_with(": 1 core, 80.00.\n")
+    expect cores("status").contains("1 unconfirmed")
+    expect puller.wait_for_exit(5m) == 0
+    expect cores("status").ends_with("1 pulled  2027-03-01\n")
+  })
+}
+
+test "a confirmation isn't recorded in a ledger that was replaced during the call" {
+  at_the_store(() => {
+    accept_two()
+    backup = read_file("data/ledger.json") else panic("filing saved it")
+    puller = start_slow_pull("lost")
+
+    sent = read_file("data/ledger.json") else panic("the pull was saved")
+    replacement = each(backup, sent.replace("T1", "T9"), sent.replace(`"key":"`, `"key":"other-`))
+    write_file("data/ledger.json", replacement)
+    expect puller.wait_for_exit(5m) == 2
+    expect read_file("data/ledger.json") == replacement
+  })
+}
+
 // ## Credits
 
 test "each supplier's credits are compared, even if the other is down" {
