@@ -1,7 +1,7 @@
 // A claim asks one supplier to refund some deposits. It has a line for each core.
 import json { Json }
 import time
-import ./parts { Code, Supplier }
+import ./parts { Code, Money, Supplier }
 import ./pricing { Offer }
 
 // The store knows a claim by its number, and the supplier by its key. The key is random, so that a
@@ -25,6 +25,8 @@ pub data Line is Json {
   offer: Offer,
   outcome: Outcome = :unanswered,
   pull: Pull? = none,
+  // The part of the offer's amount that the store has given up.
+  written_off: Money = 0,
 }
 
 pub type Outcome = unanswered | accepted | rejected(Reason) | withdrawn

@@ -116,8 +116,16 @@ fn credits_due(books: Ledger, supplier: Supplier) -> List<Credit> {
     .map(line => Credit {
       claim_key: books.claims[line.claim_number - 1].key,
       tag: line.offer.core.tag,
-      amount: line.offer.amount,
+      amount: line.offer.amount - line.written_off,
     })
+}
+
+fn total_written_off(books: Ledger, supplier: Supplier) -> Money {
+  books.lines.sum(line => if line.offer.deposit.id.supplier == supplier {
+    line.written_off
+  } else {
+    0
+  })
 }
 
 // Gives the totals, and then each core that differs, so that an overpayment can't hide a shortfall.
@@ -134,7 +142,10 @@ pub fn comparison(books: Ledger, supplier: Supplier, received: [Credit], today: 
   claim reports.section returned _
 
   found = reconcile(credits_due(books, supplier), received)
-  totals = "The {supplier.name} supplier: {found.expected} expected, {found.received} received.\n"
+  written_off = total_written_off(books, supplier)
+  var totals = "The {supplier.name} supplier: {found.expected} expected, {found.received} received"
+  if written_off > 0 { totals.add(", {written_off} written off") }
+  totals.add(".\n")
 
   by_key =
     Map.of(books.claims.filter(filed => filed.supplier == supplier), filed => (filed.key, filed))

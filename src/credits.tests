@@ -112,3 +112,22 @@ test "nothing is expected for a pulled core, even before its supplier confirms" 
   expect comparison(books, :first, received[..] + [memo("T4", 80)], day(0))
     .ends_with("1  T4       0.00     80.00       80.00  not expected\n")
 }
+
+test "a write-off replaces the last, and doesn't hide money that's paid or taken back" {
+  var books = after_one_claim()
+  _ = books.ship(1, none, day(0))
+  _ = books.write_off(1, "T1", 70)
+  for tag in ["T1", "T2"] { _ = books.write_off(1, code(tag), 30) }
+  for tag in ["T3", "T4"] { _ = books.write_off(1, code(tag), 80) }
+
+  received = [memo("T1", 50), memo("T1", -0.01), memo("T3", 5)]
+  expect comparison(books, :first, received, day(31)) == """
+    The first supplier: 100.00 expected, 54.99 received, 220.00 written off.
+    Differences: 3
+    Claim  Tag  Expected  Received  Difference  Note
+        1  T1      50.00     49.99       -0.01  short
+        1  T2      50.00      0.00      -50.00  overdue
+        1  T3       0.00      5.00        5.00  not expected
+
+    """
+}

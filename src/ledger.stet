@@ -3,7 +3,7 @@ import json { Json }
 import time
 import ./claims { Answer, Cancellation, Claim, Line, Outcome, Pull, PullReason }
 import ./interchange { Interchange }
-import ./parts { Code, Core, Deposit, DepositId, Scan, Supplier }
+import ./parts { Code, Core, Deposit, DepositId, Money, Scan, Supplier }
 import ./pricing { Offer }
 
 pub type Ledger {
@@ -108,6 +108,9 @@ pub type Conflict =
   | shipped_after_today(time.Date)
   | not_accepted(Code)
   | core_shipped(Code, claim_number: Size)
+  | not_on_slip(Code, claim_number: Size)
+  | not_shipped(claim_number: Size)
+  | bad_write_off(claimed: Money)
 
 pub Conflict is Shown {
   fn text(self) -> Text {
@@ -123,6 +126,9 @@ pub Conflict is Shown {
       :shipped_after_today(date) => "{date} is after today"
       :not_accepted(tag) => "no supplier has accepted {tag}"
       :core_shipped(tag, number) => "{tag} has shipped in claim {number}"
+      :not_on_slip(tag, number) => "{tag} isn't on the slip of claim {number}"
+      :not_shipped(number) => "claim {number} hasn't shipped"
+      :bad_write_off(claimed) => "a write-off has to be from 0.00 to the {claimed} that was claimed"
     }
   }
 }
@@ -430,6 +436,23 @@ pub fn Ledger.confirm_pull(edit self, at: Size) -> PullReason {
   }
 
   pull.reason
+}
+
+// ## Writing off
+
+// Gives up this much of a shipped core's credit, in place of any earlier write-off. Returns the
+// amount that was claimed for it.
+pub fn Ledger.write_off(edit self, number: Int, tag: Code, amount: Money) -> Money {
+  if not 1 <= number <= @claims.size { fail NoSlip.unknown }
+  at = @lines.find_where(
+    line => line.claim_number == number and line.offer.core.tag == tag and line.is_on_slip()
+  ) else fail Conflict.not_on_slip(tag, number)
+  if @claims[number - 1].shipped is none { fail Conflict.not_shipped(number) }
+
+  claimed = @lines[at].offer.amount
+  if not 0 <= amount <= claimed { fail Conflict.bad_write_off(claimed) }
+  @lines[at].written_off = amount
+  claimed
 }
 
 // ## First refusal

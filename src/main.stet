@@ -16,7 +16,7 @@ import ./filing
 import ./imports
 import ./ledger { Ledger }
 import ./matching
-import ./parts { Code, Scan, Supplier }
+import ./parts { Code, Money, Scan, Supplier }
 import ./reports
 import ./store { NoLedger, Store }
 import ./suppliers { Api }
@@ -90,6 +90,7 @@ type Command =
   | pull(tag: Text, reason: PullReason)  // take a lost or damaged core out of its claim
   | ship(number: Int, ShipOptions)  // record that a claim has left
   | credits  // compare the credits received with those expected
+  | write_off(number: Int, tag: Text, amount: Money)  // give up some or all of a core's credit
   | status  // list what's on record
 
 data ScanOptions is cli.Cli {
@@ -154,6 +155,8 @@ fn run(folder: Path, command: Command) {
     :pull(tag, reason) => pull(Store.open(folder), code_argument(tag), reason)
     :ship(number, options) => ship(Store.open(folder), number, options.on)
     :credits => compare_credits(Store.open(folder))
+    :write_off(number, tag, amount) =>
+      write_off(Store.open(folder), number, code_argument(tag), amount)
     :status => print_status(Store.open(folder))
   }
 }
@@ -284,6 +287,11 @@ fn compare_credits(store: Store) {
   }
 
   if not is_complete { fail Unfinished { message: "the comparison is incomplete" } }
+}
+
+fn write_off(store: Store, number: Int, tag: Code, amount: Money) {
+  claimed = store.change((edit books) => books.write_off(number, tag, amount))
+  Console.print("Wrote off {amount} of {claimed} for {tag} in claim {number}.")
 }
 
 fn print_status(store: Store) {

@@ -81,6 +81,7 @@ test "without a ledger, a command that needs one says so first, and creates noth
     before = main_host().edit_disk(disk => (disk.files.keys(), disk.is_folder("dta")))
     for command in [
       "file", "credits", "status", "slip 1", "discard T1", "discard Té", "ship 1", "pull T1 lost",
+      "write-off 1 T1 0",
     ] {
       expect run_command("--data dta {command}") == no_ledger
       expect run_command(command).stderr == "cores: there's no ledger in data\n"
@@ -1145,11 +1146,17 @@ test "the claims in an older ledger start unshipped" {
     write_file("data/ledger.json", ledger_before_shipping)
     expect cores("ship 1 --on 2026-11-03") == "Claim 1 shipped on 2026-11-03: 2 cores, 120.00.\n"
     expect_refused("pull t1 lost", "T1 has shipped in claim 1")
+    expect cores("write-off 1 t1 30") == "Wrote off 30.00 of 80.00 for T1 in claim 1.\n"
+    expect_refused(
+      "write-off 1 T2 40.01",
+      "a write-off has to be from 0.00 to the 40.00 that was claimed",
+    )
     expect cores("ship 1") == "Claim 1 shipped on 2026-11-03: 2 cores, 120.00.\n"
     expect_refused(
       "ship 3 --on 2026-11-08",
       "that claim can't have shipped before it was filed, on 2026-11-09",
     )
+    expect_refused("write-off 3 T3 10.00", "claim 3 hasn't shipped")
     expect cores("status") == """
       Cores on the shelf: none
 
@@ -1543,5 +1550,70 @@ test "each claim is due by its own shipping date" {
           3  T3      80.00      0.00      -80.00  overdue
 
       """)
+  })
+}
+
+// ## Writing off
+
+test "a write-off clears a short payment, and a later payment still shows" {
+  at_the_store(() => {
+    Peers.hold_payments()
+    accept_two()
+    _ = cores("ship 1")
+    Peers.pay(1, "T1", 5000)
+    Peers.pay(1, "T2", 8000)
+    (slip, status) = (cores("slip 1"), cores("status"))
+
+    expect cores("write-off 1 T1 30") == "Wrote off 30.00 of 80.00 for T1 in claim 1.\n"
+    expect cores("slip 1") == slip and cores("status") == status
+    expect cores("credits") == """
+      The first supplier: 130.00 expected, 130.00 received, 30.00 written off.
+      Differences: none
+
+      The second supplier: 0.00 expected, 0.00 received.
+      Differences: none
+
+
+      """
+
+    Peers.pay(1, "T1", 3000)
+    expect cores("credits").contains("    1  T1      50.00     80.00       30.00  over\n")
+
+    expect cores("write-off 1 T1 0") == "Wrote off 0.00 of 80.00 for T1 in claim 1.\n"
+    expect cores("credits")
+      .starts_with("The first supplier: 160.00 expected, 160.00 received.\nDifferences: none\n")
+  })
+}
+
+test "a write-off is only for a core on that claim's slip, and no more than was claimed" {
+  at_the_store(() => {
+    accept_two()
+    _ = cores("pull T1 damaged")
+    _ = cores("file")
+    expect_refused("write-off 2 T1 0", "claim 2 hasn't shipped")
+
+    for number in 1..=2 { _ = cores("ship {number}") }
+    expect_refused("write-off 1 T1 10", "T1 isn't on the slip of claim 1")
+    expect_refused("write-off 2 T2 10", "T2 isn't on the slip of claim 2")
+    for number in [-1, 0, 3] {
+      expect_refused("write-off {number} T1 10", "there's no such claim")
+    }
+
+    for amount in ["-0.01", "40.01", "9999999999"] {
+      expect_refused(
+        "write-off 2 T1 {amount}",
+        "a write-off has to be from 0.00 to the 40.00 that was claimed",
+      )
+    }
+
+    for amount in ["all", "1.005"] { expect run_command("write-off 2 T1 {amount}").exit_code == 2 }
+    expect cores("write-off 2 T1 40") == "Wrote off 40.00 of 40.00 for T1 in claim 2.\n"
+  })
+}
+
+test "two people can ship and write off at once" {
+  at_the_store(() => {
+    accept_two()
+    check_concurrent("write-off 1 T1 30", "ship 1", reads: ["status", "credits"])
   })
 }
