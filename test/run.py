@@ -18,6 +18,9 @@ answers = {}
 memos = {"first": [], "second": []}
 refused = set()
 taken = set()
+held_by = {}
+# Every reply to a cancellation of these cores is lost.
+unconfirmed = set()
 broken_rules = []
 
 
@@ -42,7 +45,8 @@ def decide(supplier, key, line):
         return {"core": core, "verdict": "rejected", "reason": "deposit_closed"}
 
     taken.update([core, deposit])
-    memos[supplier].append({"id": f"M-{core}", "claim_key": key, "core": core, "cents": line["cents"]})
+    held_by[key, core] = [core, deposit]
+    memos[supplier].append({"id": f"M-{key}-{core}", "claim_key": key, "core": core, "cents": line["cents"]})
     return {"core": core, "verdict": "accepted"}
 
 
@@ -58,10 +62,18 @@ class Suppliers(http.server.BaseHTTPRequestHandler):
         if sent["number"] > 1:
             self.reply(answers[key])
 
-    # This answer is larger than the HTTP client's usual limit of 16 MB.
     def do_POST(self):
-        _, _, _, key, _ = self.path.split("/")
-        self.reply(answers.setdefault(key, {"state": "withdrawn"}), padding=16 << 20)
+        _, _, _, key, action = self.path.split("/")
+        if action == "cancellation":
+            self.cancel(key, json.loads(self.rfile.read(int(self.headers["Content-Length"])))["core"])
+        else:
+            # This answer is larger than the HTTP client's usual limit of 16 MB.
+            self.reply(answers.setdefault(key, {"state": "withdrawn"}), padding=16 << 20)
+
+    def cancel(self, key, core):
+        taken.difference_update(held_by.pop((key, core), []))
+        if core not in unconfirmed:
+            self.reply({"cancelled": core})
 
     def do_GET(self):
         url = urllib.parse.urlparse(self.path)
@@ -140,3 +152,25 @@ cores("scan", "T1", "OLD-1", exit_code=1)
 cores("scan", "ONE-MORE", "OLD-1")
 assert "Cores on the shelf: 1\n" in cores("status")
 cores("discard", "ONE-MORE")
+
+# Two sound cores are pulled from the largest claim, which then ships. The supplier has paid for all.
+cracked, lost, kept = accepted[:3]
+unconfirmed.add(lost)
+cores("pull", lost, "lost", exit_code=3)
+assert cores("pull", cracked, "damaged") == f"Pulled {cracked} from claim 1 as damaged.\n"
+assert f": {len(accepted) - 2:,} cores, " in cores("ship", "1")
+slip = cores("slip", "1")
+assert [row.split()[0] for row in slip.splitlines()[6:-2]] == accepted[2:]
+
+unconfirmed.clear()
+filed = cores("file")
+assert filed.startswith(f"Pulled {lost} from claim 1 as lost.\n")
+assert filed.endswith("1 of 1 accepted, for 40.00.\nNothing more can be claimed. Cores on the shelf: 0.\n")
+assert not broken_rules, broken_rules[:5]
+
+assert cores("write-off", "1", kept, "30") == f"Wrote off 30.00 of 80.00 for {kept} in claim 1.\n"
+compared = cores("credits")
+assert ", 30.00 written off.\nDifferences: 3\n" in compared
+assert compared.count(" not expected\n") == 2 and compared.count(" over\n") == 1
+assert cores("slip", "1") == slip
+assert ", 2 pulled  " in cores("status")
