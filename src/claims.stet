@@ -52,6 +52,11 @@ pub fn Line.is_live(self) -> Bool {
   @outcome is :unanswered or @is_on_slip() or @is_unconfirmed()
 }
 
+// For all that the store knows, the supplier still has this line in a claim.
+pub spec fn Line.is_with_supplier(self) -> Bool {
+  @outcome is :unanswered | :accepted and not (@pull is some(pull) and pull.is_confirmed)
+}
+
 pub fn Line.is_on_slip(self) -> Bool { @outcome is :accepted and @pull is none }
 
 // The core has been pulled, but the supplier may still have it in the claim.

@@ -99,14 +99,19 @@ fn reconcile(due: [Credit], received: [Credit]) -> Reconciled {
 }
 
 fn credits_due(books: Ledger, supplier: Supplier) -> List<Credit> {
-  // What's due for a core in a claim is the amount on its line, if this supplier accepted that.
+  // What's due for a core in a claim is the amount on its line, less its write-off, if this
+  // supplier accepted that and the core wasn't pulled.
   claim every claim_key: Text {
     every tag: Text {
       sum_for(result, claim_key, tag) == books.lines.sum(line => {
         filed = books.claims[line.claim_number - 1]
         is_its_line =
           filed.supplier == supplier and filed.key == claim_key and line.offer.core.tag == tag
-        if is_its_line and line.outcome is :accepted { line.offer.amount } else { 0 }
+        if is_its_line and line.outcome is :accepted and line.pull is none {
+          line.offer.amount - line.written_off
+        } else {
+          0
+        }
       })
     }
   }

@@ -46,17 +46,52 @@ pub type Ledger {
   // Nor is a claim.
   claim every method {
     (old @claims).size <= @claims.size and every at, filed in old @claims {
-      @claims[at] == Claim { ..filed, state: @claims[at].state }
+      @claims[at] == Claim { ..filed, state: @claims[at].state, shipped: @claims[at].shipped }
         and (filed.state is :unanswered or @claims[at].state == filed.state)
+        and (filed.shipped is none or @claims[at].shipped is not none)
     }
   }
 
-  // Only an answer can free what a line holds, or close a claim.
-  claim every method except [settle, settle_line] {
+  // Nor is a pull, and its confirmation is final.
+  claim every method {
+    every at, line in old @lines {
+      if line.pull is some(pull) {
+        @lines.get(at)?.pull is some(now) and (not pull.is_confirmed or now == pull)
+      }
+    }
+  }
+
+  // Once a claim has shipped, no line joins it, and none joins or leaves its slip.
+  claim every method {
+    every at, line in @lines {
+      if (old @claims).get(line.claim_number - 1)?.shipped is not none {
+        (old @lines).get(at) is some(was)
+          and was.outcome == line.outcome
+          and (was.pull is none) == (line.pull is none)
+      }
+    }
+  }
+
+  // Only an answer or a confirmation can free what a line holds, and only an answer can close a
+  // claim. Each of these methods says what it changes.
+  claim every method except [settle, settle_line, pull, confirm_pull, write_off] {
     every at, line in old @lines { @lines.get(at) == line }
   }
-  claim every method except [settle] {
+  claim every method except [settle, ship] {
     every at, filed in old @claims { @claims.get(at) == filed }
+  }
+
+  // Only a decided claim ships, only an accepted core is pulled, and only a shipped one is written
+  // off.
+  claim every filed in @claims {
+    if filed.shipped is some(date) { filed.state is :decided(_) and date >= filed.date }
+  }
+  claim every line in @lines { line.pull is none or line.outcome is :accepted }
+  claim every line in @lines {
+    line.written_off == 0
+      or (0 < line.written_off <= line.offer.amount
+        and line.is_on_slip()
+        and @claims[line.claim_number - 1].shipped is not none)
   }
 
   // A live line is the one holder of its core and its deposit, and has them as they're on record.
@@ -91,8 +126,7 @@ pub fn Ledger.new() -> Ledger { Ledger {} }
 
 pub proof fn nothing_is_claimed_twice(books: Ledger, a: Size, b: Size) {
   require a < b < books.lines.size
-  require books.lines[a].outcome is :unanswered | :accepted
-  require books.lines[b].outcome is :unanswered | :accepted
+  require books.lines[a].is_with_supplier(), books.lines[b].is_with_supplier()
   claim books.lines[a].offer.core.tag != books.lines[b].offer.core.tag
   claim books.lines[a].offer.deposit.id != books.lines[b].offer.deposit.id
 }
@@ -262,7 +296,7 @@ pub fn Ledger.open_claim(
 }
 
 fn Ledger.add_line(edit self, opened: Claim, offer: Offer) {
-  require @claims.get(opened.number - 1) == opened
+  require @claims.get(opened.number - 1) == opened, opened.shipped is none
   require offer.deposit.id.supplier == opened.supplier, offer.date == opened.date
   require @cores.get(offer.core.tag) == offer.core, not @core_holders.has(offer.core.tag)
   require @deposits.get(offer.deposit.id) == offer.deposit,
@@ -314,6 +348,7 @@ pub fn Ledger.settle(edit self, number: Size, answer: Answer) {
 
 fn Ledger.settle_line(edit self, at: Size, outcome: Outcome) {
   require at < @lines.size, @lines[at].outcome is :unanswered
+  require @claims[@lines[at].claim_number - 1].shipped is none
 
   // A refusal is only recorded on the first supplier's word. The second's would add nothing today,
   // since its cores are refused already, so no claim about the result could notice it.
@@ -372,6 +407,15 @@ pub fn Ledger.slip_lines(self, number: Int) -> List<Line> {
 // Records the day that a claim left, and returns it. If none is given, a claim that has shipped
 // keeps its date, and any other leaves today.
 pub fn Ledger.ship(edit self, number: Int, given: time.Date?, today: time.Date) -> time.Date {
+  claim if fails { identical(self, old self) }
+  claim if succeeds {
+    filed = (old @claims)[number - 1]
+    result == (given else filed.shipped else today)
+      and (result <= today or (given is none and filed.shipped == result))
+      and @claims == (old @claims).with_item_at(number - 1, Claim { ..filed, shipped: result })
+      and any line in @lines { line.claim_number == number and line.is_on_slip() }
+  }
+
   _ = @slip_lines(number)
   edit filed = @claims[number - 1]
   if given is none and filed.shipped is some(kept) { return kept }
@@ -388,6 +432,24 @@ pub fn Ledger.ship(edit self, number: Int, given: time.Date?, today: time.Date) 
 // Takes an accepted core off its slip, or replaces the reason for a pull that's unconfirmed. The
 // line stays live.
 pub fn Ledger.pull(edit self, tag: Code, reason: PullReason) -> Cancellation {
+  claim succeeds == any line in old @lines {
+    line.offer.core.tag == tag
+      and line.outcome is :accepted
+      and if line.pull is some(earlier) {
+        not earlier.is_confirmed
+      } else {
+        @claims[line.claim_number - 1].shipped is none
+      }
+  }
+
+  claim if fails { identical(self, old self) }
+  claim if succeeds {
+    pulled = Line { ..(old @lines)[result.at], pull: Pull { reason, is_confirmed: false } }
+    result.tag == tag
+      and @cancellation(result.at) == result
+      and @lines == (old @lines).with_item_at(result.at, pulled)
+  }
+
   if not @cores.has(tag) { fail Conflict.unknown_tag(tag) }
   at = @core_holders.get(tag) else fail Conflict.not_accepted(tag)
   line = @lines[at]
@@ -400,6 +462,13 @@ pub fn Ledger.pull(edit self, tag: Code, reason: PullReason) -> Cancellation {
   @cancellation(at) else panic("that line has just been pulled")
 }
 
+// This supplier has confirmed every pull from its claims.
+pub spec fn Ledger.has_confirmed_pulls(self, supplier: Supplier) -> Bool {
+  every line in @lines {
+    if line.offer.deposit.id.supplier == supplier and line.pull is some(pull) { pull.is_confirmed }
+  }
+}
+
 // Returns none unless there's a pulled line at this position.
 pub fn Ledger.cancellation(self, at: Size) -> Cancellation? {
   line = try @lines.get(at)
@@ -409,6 +478,12 @@ pub fn Ledger.cancellation(self, at: Size) -> Cancellation? {
 }
 
 pub fn Ledger.unconfirmed_pulls(self, supplier: Supplier) -> List<Cancellation> {
+  claim every pulled in result {
+    pulled.supplier == supplier and @cancellation(pulled.at) == pulled
+  }
+
+  claim if result.is_empty() { @has_confirmed_pulls(supplier) }
+
   var found = List<Cancellation>()
   for at, line in @lines {
     if line.is_unconfirmed() and line.offer.deposit.id.supplier == supplier {
@@ -421,6 +496,32 @@ pub fn Ledger.unconfirmed_pulls(self, supplier: Supplier) -> List<Cancellation> 
 
 // Records that the supplier has cancelled a pulled line, and returns the reason that stands.
 pub fn Ledger.confirm_pull(edit self, at: Size) -> PullReason {
+  spec was = (old @lines)[at]
+  spec tag = was.offer.core.tag
+  claim succeeds and was.pull?.reason == result
+  claim succeeds
+    and @lines == (old @lines).with_item_at(at, Line {
+      ..was,
+      pull: Pull { reason: result, is_confirmed: true },
+    })
+
+  // It takes effect once. The deposit is open, and only a damaged core is left, as a new one.
+  claim succeeds
+    and if was.is_unconfirmed() {
+      @are_free(tag, was.offer.deposit.id)
+        and @deposits.get(was.offer.deposit.id) == was.offer.deposit
+        and match result {
+          :lost => not @cores.has(tag)
+          :damaged => @cores.get(tag) is some(core)
+            and core.part == was.offer.core.part
+            and core.condition is :damaged
+            and not @refused_by_first.has(core)
+            and every line in @lines { line.offer.core != core }
+        }
+    } else {
+      identical(self, old self)
+    }
+
   pull = @lines[at].pull else panic("only a pulled line is cancelled")
 
   // Another run got its answer first, and by now the tag and the deposit may be in a new claim.
@@ -443,6 +544,25 @@ pub fn Ledger.confirm_pull(edit self, at: Size) -> PullReason {
 // Gives up this much of a shipped core's credit, in place of any earlier write-off. Returns the
 // amount that was claimed for it.
 pub fn Ledger.write_off(edit self, number: Int, tag: Code, amount: Money) -> Money {
+  claim succeeds == any line in old @lines {
+    line.claim_number == number
+      and line.offer.core.tag == tag
+      and line.is_on_slip()
+      and @claims[number - 1].shipped is not none
+      and 0 <= amount <= line.offer.amount
+  }
+
+  claim @lines.size == (old @lines).size and every at, line in old @lines {
+    if succeeds
+        and line.claim_number == number
+        and line.offer.core.tag == tag
+        and line.is_on_slip() {
+      @lines[at] == Line { ..line, written_off: amount } and result == line.offer.amount
+    } else {
+      @lines[at] == line
+    }
+  }
+
   if not 1 <= number <= @claims.size { fail NoSlip.unknown }
   at = @lines.find_where(
     line => line.claim_number == number and line.offer.core.tag == tag and line.is_on_slip()

@@ -171,8 +171,7 @@ fn scan(store: Store, tag: Str, part: Str, is_damaged: Bool) {
     last json.encode<Ledger>(books) returned _
       and books.cores.has(parts.normalized(tag))
       and every line in books.lines {
-        not (line.outcome is :unanswered | :accepted
-          and line.offer.core.tag == parts.normalized(tag))
+        not (line.is_with_supplier() and line.offer.core.tag == parts.normalized(tag))
       }
   }
 

@@ -133,10 +133,10 @@ fn total(lines: [Line]) -> Money { lines.sum(line => line.offer.amount) }
 // ## Packing slips
 
 pub fn packing_slip(books: Ledger, number: Int) -> Text {
-  // The table has a row for each line that was accepted in this claim, and no other.
+  // The table has a row for each line that was accepted in this claim and not pulled, and no other.
   spec accepted = books.lines
     .filter(line => line.claim_number == number)
-    .filter(line => line.outcome is :accepted)
+    .filter(line => line.outcome is :accepted and line.pull is none)
   claim before columns(_, rows, _) {
     rows.size == accepted.size and every at, line in accepted { rows[at] == slip_row(line.offer) }
   }
