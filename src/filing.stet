@@ -62,7 +62,7 @@ fn file_with(store: Store, api: Api, local: zone.Zone, edit asked: Set<Core>) ->
   }
 
   claim if succeeds and result {
-    Api.submit never failed and not Api.submit returned :withdrawn
+    Api.submit never failed and not Api.submit returned :withdrawn and Api.cancel never failed
   }
 
   {

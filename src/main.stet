@@ -28,6 +28,18 @@ claim before Api.submit(_, filed, offers) {
     and draft.offers == offers
 }
 
+// So is a pull.
+claim before Api.cancel(_, pulled) {
+  any io.save(_, contents, _) returned _ {
+    any json.encode<Ledger>(books) returned encoded {
+      encoded.bytes == contents and books.cancellation(pulled.at) == pulled
+    }
+  }
+}
+
+// A supplier gets no new claim until it has confirmed every pull.
+claim before Ledger.open_claim(books, _, supplier, _, _) { books.has_confirmed_pulls(supplier) }
+
 // No core goes to a supplier again on a day when it has had five rejections for no known reason.
 claim before Ledger.open_claim(books, _, supplier, today, offers) {
   every offer in offers {
@@ -58,6 +70,11 @@ claim before filing.record_answer(_, filed, _, answer) {
 
 claim before filing.record_refusals(_, refused) {
   last Api.ask_refusals returned given and given == refused
+}
+
+// A pull is only confirmed on its supplier's answer about that very line.
+claim before Ledger.confirm_pull(books, at) {
+  last Api.cancel(_, pulled) returned _ and books.cancellation(at) == pulled
 }
 
 claim never uses Ledger.settle except [filing.record_answer]
@@ -239,7 +256,9 @@ fn file_claims(store: Store) {
   claim if succeeds {
     last Store.load returned books
       and last calendar.today returned today
-      and every supplier: Supplier { matching.is_nothing_left(books, supplier, today) }
+      and every supplier: Supplier {
+        matching.is_nothing_left(books, supplier, today) and books.has_confirmed_pulls(supplier)
+      }
   }
 
   (first, second) = (Api.from_env(:first), Api.from_env(:second))

@@ -195,6 +195,10 @@ data CancellationReply is Json { cancelled: Text }
 // Fails unless the supplier confirms that it has taken this core out of its claim.
 pub fn Api.cancel(self, pulled: Cancellation) {
   require pulled.supplier == @supplier
+  claim if succeeds {
+    last Api.call<CancellationReply> returned reply
+      and parts.normalized(reply.cancelled) == pulled.tag
+  }
 
   body = json.encode(CancellationBody { core: pulled.tag })
   reply = @call<CancellationReply>("POST", "/claims/{pulled.claim_key}/cancellation", :json(body))
