@@ -143,3 +143,21 @@ test "a claim with every accepted core pulled has no slip, and can't ship" {
   expect books.slip_lines(1) fails :all_pulled
   expect books.ship(1, none, day(0)) fails NoSlip.all_pulled
 }
+
+test "a saved ledger with a pull, a shipping date or a write-off that breaks a rule isn't read" {
+  var books = with_two_accepted()
+  _ = books.confirm_pull(books.pull("T1", :lost).at)
+  _ = books.ship(1, none, day(1))
+  _ = books.write_off(1, "T2", 30)
+  saved = json.encode(books)
+  expect json.try_decode<Ledger>(saved) == books
+
+  (good, bad) = each(
+    (`"is_confirmed":true`, `"is_confirmed":false`),
+    (`"shipped":"2027-03-02"`, `"shipped":"2027-02-28"`),
+    (`"shipped":"2027-03-02"`, `"shipped":null`),
+    (`"written_off":30.00`, `"written_off":80.01`),
+    (`"written_off":0.00`, `"written_off":1.00`),
+  )
+  expect json.try_decode<Ledger>(saved.replace(good, bad)) is none
+}
