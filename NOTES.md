@@ -1,8 +1,10 @@
 # Notes
 
 ## Open questions
-- What should happen if a supplier will never confirm a pull, say because it has closed the claim? For
-  now the pull stays unconfirmed, and can't be released by hand, so that supplier gets no new claims.
+- Is it right that `prune` keeps a deposit that's in an unanswered claim, or whose pull is unconfirmed?
+  The ticket only spares those on a packing slip. But the supplier may still have these in a claim, and
+  a pruned deposit is open once it's imported again, so it could be claimed twice (rules 1 and 12). For
+  now it stays, and isn't counted. If the supplier's answer frees it, the next `prune` takes it.
 
 ## Rules that must always hold
 1. No core is in two live claims, and no deposit is either. A claim's line is live from the moment
@@ -26,6 +28,8 @@
     pull is forgotten, whatever crashes or times out.
 13. Once a claim has shipped, its slip never changes.
 14. A write-off hides only its own amount: anything paid or taken back later still shows.
+15. A deposit that's still on time is never pruned.
+16. Pruning changes no core, no packing slip and no expected credit.
 
 ## Other rules
 - The first supplier is a fixed one. So a deposit at the second can expire while a core goes to the
@@ -48,7 +52,13 @@
 - A rejection for no known reason counts for the day of its claim, even if it's heard of later.
 - An inquiry isn't an offer. So the first supplier is still asked about a core that it has rejected
   five times that day, if the second has a deposit for it.
-- A deposit that its supplier has closed stays in the status, marked as closed, until it's corrected.
+- A deposit that its supplier has closed stays in the status, marked as closed, until it's corrected
+  or pruned.
+- `prune` forgets every deposit whose `return_by` is before its date, unless it's in a live claim. That
+  includes one that a core on the shelf could still claim at a reduced value. The date can't be after
+  today, in the machine's time zone.
+- A pruned deposit that's imported again counts as new, and is open. Its earlier rejections still apply,
+  unless the row was corrected.
 - A scan that disagrees with an earlier scan of its tag is refused. To correct one, discard it first.
 - A core or a deposit that's in a live claim can't be discarded or changed.
 - Tags and part numbers are ASCII, and their case doesn't matter. A deposit's reference is exact.
@@ -70,6 +80,8 @@
   but a claim can't be made unshipped again.
 - A pull can't be undone. Until it's confirmed, its tag can't be scanned or discarded, and its
   deposit can't be changed.
+- A pull stays unconfirmed until its supplier confirms it, even if that's never. It can't be released by
+  hand, and that supplier gets no new claims meanwhile.
 - A pull goes by the tag. So once a damaged core has been pulled and claimed again, pulling that tag
   takes it out of the new claim.
 - If two runs follow up one pull at once, it takes effect once, and both print the reason that stood.
