@@ -139,7 +139,7 @@ pub type Conflict =
   | core_claimed(Code)
   | deposit_claimed(DepositId)
   | shipped_before_claim(filed: time.Date)
-  | shipped_after_today(time.Date)
+  | after_today(time.Date)
   | not_accepted(Code)
   | core_shipped(Code, claim_number: Size)
   | not_on_slip(Code, claim_number: Size)
@@ -157,7 +157,7 @@ pub Conflict is Shown {
       :deposit_claimed(id) => "the deposit {id.reference} is in a live claim, so it can't change"
       :shipped_before_claim(filed) =>
         "that claim can't have shipped before it was filed, on {filed}"
-      :shipped_after_today(date) => "{date} is after today"
+      :after_today(date) => "{date} is after today"
       :not_accepted(tag) => "no supplier has accepted {tag}"
       :core_shipped(tag, number) => "{tag} has shipped in claim {number}"
       :not_on_slip(tag, number) => "{tag} isn't on the slip of claim {number}"
@@ -240,6 +240,18 @@ pub fn Ledger.record_deposit(edit self, deposit: Deposit) -> Bool {
 // Returns the deposits that are waiting for a core.
 pub fn Ledger.open_deposits(self) -> List<Deposit> {
   @deposits.values().filter(deposit => not @deposit_holders.has(deposit.id))
+}
+
+// Forgets the open deposits whose last day is before the cutoff, and returns them. One that's in an
+// unanswered claim or an unconfirmed pull is on no slip, but it stays too, since the supplier may
+// still have it. Rejections are kept in the lines, so they apply if a deposit is imported again.
+pub fn Ledger.prune(edit self, cutoff: time.Date, today: time.Date) -> List<Deposit> {
+  if cutoff > today { fail Conflict.after_today(cutoff) }
+
+  pruned = @open_deposits().filter(deposit => deposit.is_expired(cutoff))
+  ids = Set.of(pruned.map(deposit => deposit.id))
+  @deposits.retain((id, _) => not ids.has(id))
+  pruned
 }
 
 // No live line holds this core or this deposit.
@@ -422,7 +434,7 @@ pub fn Ledger.ship(edit self, number: Int, given: time.Date?, today: time.Date) 
 
   date = given else today
   if date < filed.date { fail Conflict.shipped_before_claim(filed.date) }
-  if date > today { fail Conflict.shipped_after_today(date) }
+  if date > today { fail Conflict.after_today(date) }
   filed.shipped = date
   date
 }

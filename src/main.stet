@@ -101,6 +101,7 @@ type Command =
   | scan_batch(file: cli.File)  // put the cores in a CSV file on the shelf
   | discard(tag: Text)  // forget a core that's scrapped or wrongly scanned
   | purchases(file: cli.File)  // record the deposits in a CSV file
+  | prune(PruneOptions)  // forget the open deposits that have expired
   | interchange(supplier: Supplier, file: cli.File)  // replace a supplier's interchange table
   | file  // match the cores, and claim their deposits
   | slip(number: Int)  // print a claim's packing slip
@@ -113,6 +114,12 @@ type Command =
 data ScanOptions is cli.Cli {
   damaged: Bool,  // the core is cracked, seized or incomplete
 }
+
+data PruneOptions {
+  cutoff: time.Date?,  // only those whose last day is before this one (default: today)
+}
+
+PruneOptions is cli.Cli { cutoff as "--before DATE" }
 
 data ShipOptions {
   on: time.Date?,  // the day that it left (default: today)
@@ -165,6 +172,7 @@ fn run(folder: Path, command: Command) {
     :scan_batch(file) => scan_batch(Store.open_or_start(folder), file.path())
     :discard(tag) => discard(Store.open(folder), code_argument(tag))
     :purchases(file) => import_purchases(Store.open_or_start(folder), file.path())
+    :prune(options) => prune(Store.open(folder), options.cutoff)
     :interchange(supplier, file) =>
       import_interchange(Store.open_or_start(folder), supplier, file.path())
     :file => file_claims(Store.open(folder))
@@ -242,6 +250,17 @@ fn import_purchases(store: Store, file: Path) {
   })
 
   Console.print("Deposits: {changed} new or corrected, {deposits.size - changed} unchanged.")
+}
+
+fn prune(store: Store, cutoff: time.Date?) {
+  local = calendar.local_zone()
+  pruned = store.change((edit books) => {
+    today = calendar.today(local)
+    books.prune(cutoff else today, today)
+  })
+
+  worth: Money = pruned.sum(deposit => deposit.amount)
+  Console.print("Pruned {pruned.size.with_noun("deposit")}, worth {worth}.")
 }
 
 fn import_interchange(store: Store, supplier: Supplier, file: Path) {

@@ -80,8 +80,17 @@ test "without a ledger, a command that needs one says so first, and creates noth
     write_file(other_file, "not a ledger")
     before = main_host().edit_disk(disk => (disk.files.keys(), disk.is_folder("dta")))
     for command in [
-      "file", "credits", "status", "slip 1", "discard T1", "discard Té", "ship 1", "pull T1 lost",
+      "file",
+      "credits",
+      "status",
+      "slip 1",
+      "discard T1",
+      "discard Té",
+      "ship 1",
+      "pull T1 lost",
       "write-off 1 T1 0",
+      "prune",
+      "prune --before 2099-01-01",
     ] {
       expect run_command("--data dta {command}") == no_ledger
       expect run_command(command).stderr == "cores: there's no ledger in data\n"
@@ -1615,5 +1624,120 @@ test "two people can ship and write off at once" {
   at_the_store(() => {
     accept_two()
     check_concurrent("write-off 1 T1 30", "ship 1", reads: ["status", "credits"])
+  })
+}
+
+// ## Pruning
+
+const none_pruned: Str = "Pruned 0 deposits, worth 0.00.\n"
+const one_pruned: Str = "Pruned 1 deposit, worth 80.00.\n"
+
+test "expired deposits are pruned at both suppliers, and an import brings one back" {
+  // The suppliers have no settings here.
+  scenarios.run(main, autostart: false, () => {
+    write_file("data/ledger.json", ledger_before_shipping)
+    _ = buy(["second,E1,STR-7,45.50,2026-10-15", "second,D1,STR-7,30.00,2026-12-20"])
+    slip = cores("slip 1")
+
+    expect_refused("prune --before 2099-01-01", "2099-01-01 is after today")
+    expect cores("prune --before 2026-12-03") == "Pruned 1 deposit, worth 45.50.\n"
+    expect cores("status") == """
+      Cores on the shelf: none
+
+      Open deposits: 2
+      Supplier  Reference  Part   Deposit  Return by   Note
+      first     D3         ALT-1    80.00  2026-12-03  expired
+      second    D1         STR-7    30.00  2026-12-20  expired
+
+      Claims: 3
+      Claim  Supplier  Date        Outcome                      Shipped
+          1  first     2026-11-02  2 of 2 accepted, for 120.00  not yet
+          2  first     2026-11-09  0 of 1 accepted, for 0.00
+          3  first     2026-11-09  1 of 1 accepted, for 80.00   not yet
+
+      """
+
+    expect buy([
+      "second,E1,STR-7,45.50,2026-10-15", "first,D1,ALT-1,80.00,2026-12-01",
+      "second,E9,STR-7,60.00,2099-06-30",
+    ]) == "Deposits: 2 new or corrected, 1 unchanged.\n"
+    expect cores("prune") == "Pruned 3 deposits, worth 155.50.\n"
+    expect cores("prune") == none_pruned
+    expect cores("slip 1") == slip and slip.ends_with("2 cores, 120.00 claimed\n")
+  })
+}
+
+test "a deposit isn't pruned until its last day is over at the store" {
+  at_the_store(() => {
+    _ = buy(["first,D1,ALT,80,2027-02-28", "first,D2,ALT,70,2027-03-01"])
+    expect_refused("prune --before 2027-03-02", "2027-03-02 is after today")
+    expect_refused("TZ=HST10 prune --before 2027-03-01", "2027-03-01 is after today")
+    expect cores("TZ=HST10 prune") == none_pruned
+    expect cores(each("prune", "prune --before 2027-03-01")) == one_pruned
+  })
+}
+
+test "a malformed date prunes nothing" {
+  at_the_store(() => {
+    _ = buy(["first,D1,ALT,80,2026-01-01"])
+    for rest in ["--before 2027-02-30", "--before soon", "--before=", "--before", "2027-02-01"] {
+      expect run_command("prune {rest}").exit_code == 2
+    }
+
+    expect cores("prune") == one_pruned
+  })
+}
+
+test "pruned deposits can be worth more than the largest deposit" {
+  at_the_store(() => {
+    _ = buy(["first,D1,ALT,1000000,2027-02-01", "first,D2,ALT,0.01,2027-02-01"])
+    expect cores("prune") == "Pruned 2 deposits, worth 1000000.01.\n"
+  })
+}
+
+test "no core is matched to a pruned deposit, until it's imported again" {
+  at_the_store(() => {
+    _ = buy(["first,D1,ALT,80,2027-02-28"])
+    _ = cores("scan T1 ALT")
+    expect cores("prune") == one_pruned
+    expect cores("file") == "Nothing more can be claimed. Cores on the shelf: 1.\n"
+
+    expect cores("purchases purchases.csv") == "Deposits: 1 new or corrected, 0 unchanged.\n"
+    _ = cores("file")
+    expect Peers.accepted == ["first T1 D1 4000"]
+  })
+}
+
+test "a deposit in an unanswered claim isn't pruned unless the answer frees it" {
+  at_the_store(() => {
+    _ = buy(["first,D1,ALT,80,2027-02-28"])
+    _ = cores("scan T1 ALT")
+    is_closed = each(false, true)
+    if is_closed { Peers.reject("first D1", "deposit_closed") }
+    set_peer_behavior("first", Behavior { delay: 1m })
+    expect run_command("file").exit_code == 3
+
+    expect cores("prune") == none_pruned
+    expect cores("purchases purchases.csv") == "Deposits: 0 new or corrected, 1 unchanged.\n"
+    expect cores("status").contains("Open deposits: none")
+
+    set_peer("first", :ok)
+    _ = cores("file")
+    expect cores("prune") == if is_closed { one_pruned } else { none_pruned }
+  })
+}
+
+test "a pulled core's deposit isn't pruned until the pull is confirmed, however long that takes" {
+  at_the_store(() => {
+    accept_two()
+    pull_unanswered("lost")
+    wait(24h * 400)
+    expect cores("prune") == none_pruned
+    expect cores("status").contains("1 unconfirmed")
+
+    set_peer("first", :ok)
+    expect cores("file").starts_with("Pulled T1 from claim 1 as lost.\n")
+    expect cores("prune") == one_pruned
+    expect_t2_alone_on_slip()
   })
 }
