@@ -1741,3 +1741,62 @@ test "a pulled core's deposit isn't pruned until the pull is confirmed, however 
     expect_t2_alone_on_slip()
   })
 }
+
+test "pruning changes no core, slip or credit, whether or not the claim has shipped" {
+  at_the_store(() => {
+    Peers.hold_payments()
+    ship_one_of_two()
+    if each(false, true) {
+      for command in ["ship 1", "write-off 1 T1 {each(30, 80)}"] { _ = cores(command) }
+    }
+
+    wait(24h * 10)
+    (slip, compared) = (cores("slip 1"), cores("credits"))
+    expect cores("prune") == one_pruned
+    expect cores("slip 1") == slip and cores("credits") == compared
+    expect cores("status").contains("T2   STR-7  sound\n\nOpen deposits: none\n")
+  })
+}
+
+test "a closed deposit is pruned by its date, and is still closed if it's imported again" {
+  at_the_store(() => {
+    _ = buy(["first,D1,ALT,80,2027-03-01"])
+    _ = cores("scan T1 ALT")
+    Peers.reject("first D1", "deposit_closed")
+    _ = cores("file")
+    expect cores("prune") == none_pruned
+
+    wait(24h)
+    status = cores("status")
+    expect cores("prune") == one_pruned
+    expect cores("purchases purchases.csv") == "Deposits: 1 new or corrected, 0 unchanged.\n"
+    expect cores("status") == status and status.contains("closed by the supplier")
+  })
+}
+
+test "a deposit is either claimed or pruned, when both are tried at once" {
+  at_the_store(() => {
+    _ = buy(["first,D1,ALT,80,2027-02-28"])
+    _ = cores("scan T1 ALT")
+    commands: [Str] = ["file", "prune"]
+    runs = simulate(only: [], () => tasks.map_index(2, at => run_command(commands[at])))
+    expect runs.all(ran => ran.exit_code == 0)
+    expect runs[1].stdout == if Peers.accepted.is_empty() { one_pruned } else { none_pruned }
+    expect cores("status").contains("Open deposits: none")
+  })
+}
+
+test "one person can prune while another prunes, or extends a deposit" {
+  at_the_store(() => {
+    _ = buy(["first,D1,ALT,80,2027-02-28"])
+    write_file("new.csv", "supplier,reference,part,deposit,return_by\nfirst,D1,ALT,80,2027-03-31")
+    check_concurrent("prune", each("prune", "purchases new.csv"), reads: ["status"])
+  })
+}
+
+test "whatever fails, every expired deposit is pruned or none is" {
+  at_the_store(() => {
+    _ = buy(["first,D1,ALT,80,2027-02-28", "second,E1,ALT,80,2027-02-28"])
+    check_all_or_nothing("prune", reads: ["status"])
+  })
+}

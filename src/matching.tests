@@ -95,6 +95,26 @@ test "a closed deposit gets another chance once it's corrected" {
   expect pairs(books) == "A:D1"
 }
 
+test "a deposit's rejections still apply after it's pruned and imported again" {
+  expired = deposit("D1", days_left: -1)
+  var books = stocked([scan("A"), scan("B")], [expired])
+  reject_all(edit books, each(Reason.all))
+  unpruned = copy books
+
+  expect books.prune(day(0), day(0)) == [expired]
+  expect books.record_deposit(expired)
+  for today in 0..=1 {
+    expect pairs(books, :first, today) == pairs(unpruned, :first, today)
+  }
+}
+
+test "pruning doesn't change which of two like deposits goes first" {
+  var books = stocked([scan("A")], [deposit("D1", days_left: -1), deposit("D2"), deposit("D3")])
+  expect pairs(books) == "A:D2"
+  expect books.prune(day(0), day(0)).size == 1
+  expect pairs(books) == "A:D2"
+}
+
 test "a discarded core's rejections don't apply to the next one with its tag" {
   var books = stocked([scan("A")], [deposit("D1")])
   reject_all(edit books, each(Reason.core_refused, :wrong_part, :other))
