@@ -61,6 +61,11 @@ pub type Ledger {
     }
   }
 
+  // Only pruning forgets a deposit.
+  claim every method except [prune] {
+    every id, _ in old @deposits { @deposits.has(id) }
+  }
+
   // Once a claim has shipped, no line joins it, and none joins or leaves its slip.
   claim every method {
     every at, line in @lines {
@@ -246,10 +251,45 @@ pub fn Ledger.open_deposits(self) -> List<Deposit> {
 // unanswered claim or an unconfirmed pull is on no slip, but it stays too, since the supplier may
 // still have it. Rejections are kept in the lines, so they apply if a deposit is imported again.
 pub fn Ledger.prune(edit self, cutoff: time.Date, today: time.Date) -> List<Deposit> {
+  claim fails == (cutoff > today)
+  claim if fails { identical(self, old self) }
+
+  // A deposit goes exactly if it's past the cutoff, and no supplier may have it in a claim.
+  claim if succeeds {
+    every id, deposit in old @deposits {
+      @deposits.has(id)
+        == (deposit.return_by >= cutoff
+          or any line in @lines { line.is_with_supplier() and line.offer.deposit.id == id })
+    }
+  }
+
+  // Whatever the cutoff, one that's still on time stays.
+  claim every id, deposit in old @deposits {
+    if today <= deposit.return_by { @deposits.get(id) == deposit }
+  }
+
+  // Nothing else changes. Slips and expected credits come from the claims and their lines alone.
+  claim every id, deposit in @deposits { (old @deposits).get(id) == deposit }
+  claim identical(self, Ledger { ..old self, deposits: @deposits })
+
+  // It returns just those that went.
+  claim if succeeds {
+    every deposit: Deposit {
+      result.has(deposit)
+        == ((old @deposits).get(deposit.id) == deposit and not @deposits.has(deposit.id))
+    }
+  }
+
   if cutoff > today { fail Conflict.after_today(cutoff) }
 
   pruned = @open_deposits().filter(deposit => deposit.is_expired(cutoff))
   ids = Set.of(pruned.map(deposit => deposit.id))
+  prove every deposit in pruned { @deposits.get(deposit.id) == deposit }
+  prove every id, deposit in @deposits {
+    pruned.has(deposit) == (deposit.return_by < cutoff and not @deposit_holders.has(id))
+  }
+
+  prove every id, deposit in @deposits { ids.has(id) == pruned.has(deposit) }
   @deposits.retain((id, _) => not ids.has(id))
   pruned
 }

@@ -85,6 +85,9 @@ claim before credits.comparison(_, supplier, received, _) {
   last Api.credits(api) returned given and api.supplier == supplier and given == received
 }
 
+// Pruning takes today from the calendar, whatever date it's given.
+claim before Ledger.prune(_, _, today) { last calendar.today returned found and found == today }
+
 // Nothing is written except under the ledger's lock.
 claim never uses files except [files.read, Store.change, Store.take_filing_turn]
 
@@ -253,6 +256,8 @@ fn import_purchases(store: Store, file: Path) {
 }
 
 fn prune(store: Store, cutoff: time.Date?) {
+  claim never uses network
+
   local = calendar.local_zone()
   pruned = store.change((edit books) => {
     today = calendar.today(local)
