@@ -174,3 +174,12 @@ assert ", 30.00 written off.\nDifferences: 3\n" in compared
 assert compared.count(" not expected\n") == 2 and compared.count(" over\n") == 1
 assert cores("slip", "1") == slip
 assert ", 2 pulled  " in cores("status")
+
+# As many deposits again have expired. Pruning them leaves the ledger just as it was without them.
+with open("data/ledger.json") as file:
+    saved = file.read()
+expired = [f"{['first', 'second'][n % 2]},X{n},NEW-{n % PARTS},80.00,2020-01-01" for n in range(2 * CORES)]
+cores("purchases", write_csv("expired.csv", "supplier,reference,part,deposit,return_by", expired))
+assert cores("prune") == f"Pruned {len(expired):,} deposits, worth {80 * len(expired)}.00.\n"
+with open("data/ledger.json") as file:
+    assert file.read() == saved
