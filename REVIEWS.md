@@ -58,3 +58,56 @@ These follow the written rules, but can hurt the store. Each was seen in the bui
 - **Shipping the wrong claim can't be undone,** and its cores can then never be pulled.
 - **Closed deposits cost a claim each.** One core facing 240 of them made 240 claims in one run, and
   each stays as a row in the status.
+
+## 2027-01-08, of 718aa4d
+
+### What was tried
+The built program again, on what the review above doesn't list:
+- 150 random histories of 90 steps, over many days, beside a separate model of the rules. The two agreed
+  on all 2,590 claims, and on the inquiries, slips, credit differences and pruning.
+- Midnight during a claim, a retry and an inquiry. A new scan and a new table during a call. Signals,
+  and one filing waiting for another.
+- Odd command lines, URLs and tokens. An untrusted certificate, chunked replies, dropped keep-alive
+  connections, and replies with the wrong types or control characters.
+- Full or closed output, a save that fails, piped input, an older ledger, and a ledger.json that isn't ours.
+- Scanning during a long filing on a ledger of 30,000 cores (0.3 s at most), and README.md's release build.
+
+Not tried: HTTPS with a trusted certificate, and two accounts sharing a ledger.
+
+### Bugs
+No new one was found. The code hasn't changed, so the two above are still open.
+
+### For the owner to decide
+These break no written rule, but can hurt the store. Each was seen in the built program, worst first.
+- **One stuck pull or claim at the first supplier also keeps new cores from the second.** The first
+  answered one cancellation with 409, and was otherwise working. `file` exited with 3 and never asked it
+  about T2, whose only deposit was at the second, on its last day. An unanswered claim does the same.
+  NOTES.md's "The other supplier still does" is only so for cores that were refused already.
+- **A refusal outlasts a new purchase.** With three ALT-1 cores and one deposit at the second supplier,
+  the first was asked about all three, and refused them. Two ALT-1 purchases from the first were then
+  imported, and the two spare cores weren't offered. The status lists both cores and both deposits,
+  with no sign of why they don't match.
+- **A refused core can leave a good one with the worse deposit.** D1 is on time, D2 has expired, and both
+  are 80.00. T1 was refused against D1, and T2 accepted against D2 for 40.00. D1 stayed open.
+- **One disputed invoice sets off a claim for each waiting core, every day.** 200 cores and one such
+  deposit made 200 claims a day, even after it had expired. Each stays in the status. On a ledger of
+  30,000 cores, one run took 44 s. The limit of five is for each core, so it doesn't help.
+- **Nothing in an unanswered claim can be corrected before it's filed again.** After a refused connection,
+  `pull`, `discard` and `scan --damaged` were all refused for a cracked core. The next `file` withdrew the
+  claim and at once claimed that core at full value, so it has to be pulled afterwards. In the same way,
+  a deposit whose date had been extended was claimed at half. A purchases file with that row is refused
+  whole, with any new deposits in it, even after the claim has shipped.
+- **A scan in the wrong folder starts a second ledger, and doesn't say so.** `file` then succeeds in both
+  folders, and the core is never claimed.
+- **A deposit that the supplier didn't know yet is never tried again.** `deposit_closed` also means
+  "unknown", as for an invoice that's posted late. Importing the same row again doesn't reopen it.
+- **A small difference from API.md blocks a supplier until it's mended there.** With `"rma": 88`, or a
+  number as a reason, the claim stays unanswered. One memo with no `claim_key`, such as a rebate, stops
+  that supplier's whole comparison. These exit with 3, and name the field.
+- **Ditto marks swallow a row.** In a batch with an extra `note` column, T2's and T3's notes were each `"`.
+  That's valid CSV for one cell, so T3 was never scanned, and only the count showed it.
+- **A group's name depends on its case,** though a part number doesn't. `Alt 90A` and `alt 90A` made two
+  groups with no warning, and the core stayed on the shelf.
+- **The supplier's own reason is dropped.** `invoice_disputed` is printed as "no known reason", and isn't
+  saved, so the store can't tell what to take up with the supplier.
+- **A part payment is never overdue.** 0.01 of 80.00 was only `short`, 200 days after shipping.
