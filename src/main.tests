@@ -1506,6 +1506,83 @@ test "a confirmation isn't recorded in a ledger that was replaced during the cal
   })
 }
 
+// ## Old batches
+
+fn import_batch(rows: [Str]) -> CommandResult {
+  write_file("batch.csv", "tag,part,condition\n{rows.join("\n")}")
+  run_command("scan-batch batch.csv")
+}
+
+fn printed(lines: [Str]) -> CommandResult {
+  CommandResult { exit_code: 0, stdout: "{lines.join("\n")}\n" }
+}
+
+test "an old batch doesn't bring back a pulled or discarded core, and its new cores are scanned" {
+  at_the_store(() => {
+    buy_alternators(2)
+    expect import_batch(["T1,ALT-1,sound"]).exit_code == 0
+    (commands, claimed) = each(
+      ("discard T1", "first T2 D1 8000"),
+      ("file,pull T1 lost", "first T2 D1 8000"),
+      ("file,pull T1 damaged", "first T2 D1 8000, first T1 D2 4000"),
+    )
+    for command in commands.split(',') { _ = cores(command) }
+
+    expect import_batch(["T1,ALT-1,sound", "T2,ALT-1,sound"]) == printed([
+      "Cores: 1 new, 1 already scanned.",
+      "  T1 skipped: that scan was pulled or discarded",
+    ])
+
+    earlier = Peers.accepted.size
+    _ = cores("file")
+    expect Peers.accepted[earlier..].join(", ") == claimed
+  })
+}
+
+// Claim 1 had T1, T2 and T3, all sound. T1 was pulled as lost, and T2 as damaged and is in claim 2.
+const ledger_before_retiring: [u8] = embed "../test/ledger_before_retiring.json"
+
+test "an older ledger's confirmed pulls are retired, and a scan brings a found core back" {
+  // The suppliers have no settings here.
+  scenarios.run(main, autostart: false, () => {
+    write_file("data/ledger.json", ledger_before_retiring)
+    imported = import_batch([
+      "T1,ALT-1,sound", "T3,ALT-1,sound", "t2,alt-1,sound", "T4,ALT-1,sound", "T1,ALT-1,sound",
+    ])
+    expect imported == printed([
+      "Cores: 1 new, 4 already scanned.",
+      "  T1 skipped: that scan was pulled or discarded",
+      "  T3 is in claim 1: if this is another core, give it a new tag",
+      "  T2 skipped: that scan was pulled or discarded",
+    ])
+
+    expect cores("discard T4") == "Discarded T4.\n"
+    expect cores("scan T1 ALT-1") == "Scanned T1, a sound ALT-1.\n"
+    expect import_batch(["T4,ALT-1,sound", "T4,STR-7,sound", "T1,ALT-1,sound"]) == printed([
+      "Cores: 1 new, 2 already scanned.",
+      "  T4 skipped: that scan was pulled or discarded",
+    ])
+    expect import_batch(["T5,ALT-1,sound", "T4,ALT-1,damaged"])
+      == refusal("T4 is already the tag of a sound STR-7")
+    expect cores("status") == """
+      Cores on the shelf: 2
+      Tag  Part   Condition
+      T1   ALT-1  sound
+      T4   STR-7  sound
+
+      Open deposits: 1
+      Supplier  Reference  Part   Deposit  Return by   Note
+      first     D2         ALT-1    80.00  2026-12-03  expired
+
+      Claims: 2
+      Claim  Supplier  Date        Outcome                                Shipped
+          1  first     2026-11-02  3 of 3 accepted, for 240.00, 2 pulled  not yet
+          2  first     2026-11-02  1 of 1 accepted, for 40.00             not yet
+
+      """
+  })
+}
+
 // ## Credits
 
 test "each supplier's credits are compared, even if the other is down" {
