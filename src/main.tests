@@ -1583,6 +1583,99 @@ test "an older ledger's confirmed pulls are retired, and a scan brings a found c
   })
 }
 
+// With so few tags and parts, most steps meet a core or a row of an earlier one.
+type TagNumber = Int where 1 <= it <= 2
+data Row { number: TagNumber, stock: Stock, condition: parts.Condition }
+type Batch = List<Row> where 1 <= it.size <= 3
+type Chore = batch(Batch) | scan(Row) | file | discard(TagNumber) | pull(TagNumber, PullReason)
+type Chores = List<Chore> where it.size <= 16
+
+fn Row.tag(self) -> Text { "T{@number}" }
+fn Row.cells(self) -> Text { "{@tag()},{@stock.part},{@condition.name}" }
+
+// A plain version of what the ledger knows of scans.
+data Counter { present: Map<Int, Row> = Map(), retired: List<Row> = [] }
+
+// Returns what the import has to print, or none if it has to be refused.
+fn Counter.take_batch(edit self, rows: [Row]) -> Text? {
+  var present = copy @present, skipped = List<Text>()
+  for row in rows {
+    if present.get(row.number) == row { continue }
+    if @retired.has(row) {
+      skipped.push(row.tag())
+    } else if present.has(row.number) {
+      return none
+    } else {
+      present[row.number] = row
+    }
+  }
+
+  added = present.size - @present.size
+  @present = present
+  var text = "Cores: {added} new, {rows.size - added} already scanned.\n"
+  for tag in Set.of(rows.map(row => row.tag())) {
+    if skipped.has(tag) {
+      text.add("  {tag} skipped: that scan was pulled or discarded\n")
+    } else if Peers.taken.has(tag) {
+      number = Peers.accepted_in[tag]
+      text.add("  {tag} is in claim {number}: if this is another core, give it a new tag\n")
+    }
+  }
+
+  text
+}
+
+fn Counter.retire(edit self, number: Int) -> Row {
+  row = @present.swap_remove(number) else panic("only a core on record is discarded or pulled")
+  @retired.push(row)
+  row
+}
+
+fn is_done(command: Str) -> Bool { run_command(command).exit_code == 0 }
+
+test "whatever has become of their cores, importing batches again succeeds and changes nothing" (
+  chores: Chores,
+) {
+  at_the_store(() => {
+    for part in ["ALT", "STR"] {
+      _ = buy(["first,{part}-1,{part},80,2027-06-01", "first,{part}-2,{part},80,2027-06-01"])
+    }
+
+    var counter = Counter {}, imported = List<Text>()
+    for chore in chores {
+      match chore {
+        :batch(rows) => {
+          expected = counter.take_batch(rows)
+          cells = rows.map(row => row.cells()).join("\n")
+          ran = import_batch([cells])
+          expect ran.stdout == (expected else "")
+          expect ran.exit_code == if expected is none { 1 } else { 0 }
+          if expected is not none { imported.push(cells) }
+        }
+        :scan(row) => {
+          flag = if row.condition is :damaged { "--damaged" } else { "" }
+          if is_done("scan {row.tag()} {row.stock.part} {flag}") {
+            counter.present[row.number] = row
+          }
+        }
+        :file => _ = cores("file")
+        :discard(number) => if is_done("discard T{number}") { _ = counter.retire(number) }
+        :pull(number, reason) => {
+          _ = cores("file")
+          if is_done("pull T{number} {reason.name}") {
+            row = counter.retire(number)
+            if reason is :damaged { counter.present[number] = Row { ..row, condition: :damaged } }
+          }
+        }
+      }
+
+      before = read_file("data/ledger.json")
+      expect import_batch([imported.join("\n")]).exit_code == 0
+      expect read_file("data/ledger.json") == before
+    }
+  })
+}
+
 // ## Credits
 
 test "each supplier's credits are compared, even if the other is down" {
