@@ -30,6 +30,8 @@
 14. A write-off hides only its own amount: anything paid or taken back later still shows.
 15. A deposit that's still on time is never pruned.
 16. Pruning changes no core, no packing slip and no expected credit.
+17. Importing a batch again always succeeds, and adds or changes no core. That leaves out a batch that
+    only a version from before retired rows has imported.
 
 ## Other rules
 - The first supplier is a fixed one. So a deposit at the second can expire while a core goes to the
@@ -59,7 +61,10 @@
   today, in the machine's time zone.
 - A pruned deposit that's imported again counts as new, and is open. Its earlier rejections still apply,
   unless the row was corrected.
-- A scan that disagrees with an earlier scan of its tag is refused. To correct one, discard it first.
+- A scan that disagrees with its tag's present core is refused, unless it's a retired row in a batch.
+  To correct one, discard it first.
+- A batch lists its skipped and claimed tags once each, in the order of each tag's first row. A tag
+  that's both is listed as skipped.
 - A core or a deposit that's in a live claim can't be discarded or changed.
 - Tags and part numbers are ASCII, and their case doesn't matter. A deposit's reference is exact.
 - A deposit is from 0.01 to 1,000,000.00.

@@ -19,6 +19,8 @@ pub type Ledger {
   // A refusal is of one core, so it doesn't pass to the next one that's scanned with its tag.
   pub readonly refused_by_first: Set<Core> = Set(),
   last_serial: Size = 0,
+  // The row of each core that was discarded, by hand or by a pull, since this has been recorded.
+  discarded: Set<Scan> = Set(),
 }
   claim every tag, core in @cores { core.tag == tag }
   claim every id, deposit in @deposits { deposit.id == id }
@@ -203,6 +205,32 @@ pub fn Ledger.scan(edit self, scanned: Scan) -> Bool {
   true
 }
 
+// Scans a batch's rows, except for the retired ones that disagree with their tag's present core.
+// Returns the number of new cores, and the tags of the rows that it skipped.
+pub fn Ledger.scan_batch(edit self, rows: [Scan]) -> (Int, Set<Code>) {
+  retired = @retired_rows()
+  var added = 0, skipped = Set<Code>()
+  for row in rows {
+    if retired.has(row) and @cores.get(row.tag)?.as_scanned() != row {
+      _ = skipped.add(row.tag)
+    } else if @scan(row) {
+      added += 1
+    }
+  }
+
+  (added, skipped)
+}
+
+// An older ledger's confirmed pulls are only in its lines.
+fn Ledger.retired_rows(self) -> Set<Scan> {
+  var rows = copy @discarded
+  for line in @lines {
+    if line.pull is some(pull) and pull.is_confirmed { _ = rows.add(line.offer.core.as_scanned()) }
+  }
+
+  rows
+}
+
 // A claimed core may have shipped, so a scan of its tag may be of another core, which would never
 // be claimed. Returns what the clerk has to be told, or none if the tag isn't in a live claim.
 pub fn Ledger.tag_conflict(self, tag: Code) -> Conflict? {
@@ -220,10 +248,11 @@ pub fn Ledger.tag_conflict(self, tag: Code) -> Conflict? {
   :tag_in_claim(tag, @lines[at].claim_number)
 }
 
-// Forgets a core that was scrapped, or scanned by mistake.
+// Forgets a core that was scrapped, or scanned by mistake, and retires its row.
 pub fn Ledger.discard(edit self, tag: Code) {
-  if not @cores.has(tag) { fail Conflict.unknown_tag(tag) }
+  core = @cores.get(tag) else fail Conflict.unknown_tag(tag)
   if @core_holders.has(tag) { fail Conflict.core_claimed(tag) }
+  _ = @discarded.add(core.as_scanned())
   @cores.retain((other, _) => other != tag)
 }
 

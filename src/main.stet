@@ -221,19 +221,12 @@ fn scan(store: Store, tag: Str, part: Str, is_damaged: Bool) {
 
 fn scan_batch(store: Store, file: Path) {
   scans = imports.read_scans(io.read_text(file))
-  (added, conflicts) = store.change((edit books) => {
-    var count = 0
-    for scanned in scans {
-      if books.scan(scanned) { count += 1 }
-    }
-
-    tags = Set.of(scans.map(scanned => scanned.tag)).keys()
-    (count, tags.filter_map(tag => books.tag_conflict(tag)))
+  summary = store.change((edit books) => {
+    (added, skipped) = books.scan_batch(scans)
+    reports.batch_summary(books, scans, added, skipped)
   })
 
-  // A claimed tag doesn't fail the batch, so that importing an old one again is harmless.
-  Console.print("Cores: {added} new, {scans.size - added} already scanned.")
-  for conflict in conflicts { Console.print("  {conflict}") }
+  Console.print(summary)
 }
 
 fn discard(store: Store, tag: Code) {

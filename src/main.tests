@@ -1539,6 +1539,35 @@ test "an old batch doesn't bring back a pulled or discarded core, and its new co
   })
 }
 
+test "a row isn't retired until its pull is confirmed" {
+  at_the_store(() => {
+    accept_two()
+    pull_unanswered(each("lost", "damaged"))
+    expect import_batch(["T1,ALT-1,sound"]) == printed([
+      "Cores: 0 new, 1 already scanned.",
+      "  T1 is in claim 1: if this is another core, give it a new tag",
+    ])
+
+    set_peer("first", :ok)
+    _ = cores("file")
+    expect import_batch(["T1,ALT-1,sound"]) == printed([
+      "Cores: 0 new, 1 already scanned.",
+      "  T1 skipped: that scan was pulled or discarded",
+    ])
+  })
+}
+
+test "a core stays gone if its batch is imported again while it's being pulled or discarded" {
+  at_the_store(() => {
+    ship_one_of_two()
+    expect import_batch(["T1,ALT-1,sound", "T2,STR-7,sound"]).exit_code == 0
+    commands: [Str] = ["pull T1 lost", "discard T2", "scan-batch batch.csv"]
+    runs = simulate(only: [], () => tasks.map_index(3, at => run_command(commands[at])))
+    expect runs.all(ran => ran.exit_code == 0)
+    expect cores("status").starts_with("Cores on the shelf: none\n")
+  })
+}
+
 // Claim 1 had T1, T2 and T3, all sound. T1 was pulled as lost, and T2 as damaged and is in claim 2.
 const ledger_before_retiring: [u8] = embed "../test/ledger_before_retiring.json"
 

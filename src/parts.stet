@@ -24,7 +24,7 @@ pub fn normalized(text: Str) -> Text { text.trim().upper_ascii() }
 pub type Condition = sound | damaged
 
 // What the counter says about a worn part. The tag is the label that it puts on this one unit.
-pub data Scan { tag: Code, part: Code, condition: Condition }
+pub data Scan is Json { tag: Code, part: Code, condition: Condition }
 
 // A worn part on record. The serial number tells it from a discarded one that had the same tag, so
 // that what a supplier said of that one doesn't apply. It's 0 if it was saved before cores had one.

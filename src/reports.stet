@@ -5,7 +5,7 @@ import unicode { Align }
 import ./claims { Claim, Line }
 import ./ledger { Ledger }
 import ./matching
-import ./parts { Core, Deposit, Money }
+import ./parts { Code, Core, Deposit, Money, Scan }
 import ./pricing { Offer }
 
 // Lays out rows under their headings. Outside text can't break the layout or control the terminal.
@@ -78,6 +78,22 @@ pub fn section(
 ) -> Text {
   if rows.is_empty() { return "{title}: none\n" }
   "{title}: {rows.size}\n{columns(headings, rows, alignments)}"
+}
+
+// ## Batches
+
+// A skipped row or a claimed tag doesn't fail a batch, but may be of another core, so it's listed.
+pub fn batch_summary(books: Ledger, rows: [Scan], added: Int, skipped: Set<Code>) -> Text {
+  var text = "Cores: {added} new, {rows.size - added} already scanned."
+  for tag in Set.of(rows.map(row => row.tag)) {
+    if skipped.has(tag) {
+      text.add("\n  {tag} skipped: that scan was pulled or discarded")
+    } else if books.tag_conflict(tag) is some(conflict) {
+      text.add("\n  {conflict}")
+    }
+  }
+
+  text
 }
 
 // ## Filing
