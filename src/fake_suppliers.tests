@@ -12,9 +12,13 @@ pub shared data Suppliers {
   // This supplier withdraws each new claim that it's sent.
   withdrawing: Text = "",
   pays_on_acceptance: Bool = true,
+  // The kinds of call that get a 409, and have no effect, such as "first cancellation".
+  stuck: Set<Text> = Set(),
 
   // What has happened. `accepted` has an entry such as "first T1 D1 8000" for each line.
   accepted: List<Text> = [],
+  // An entry such as "first inquiry T1 T2" for each call, with the tags in its body.
+  heard: List<Text> = [],
   // The number of the claim that each core was accepted in.
   accepted_in: Map<Text, Int> = Map(),
   // Each claim's key by its number, and the deposit of each accepted line by its key and tag.
@@ -40,6 +44,10 @@ pub fn Suppliers.stop_rejecting(edit self) { @rejections = Map() }
 
 pub fn Suppliers.withdraw_claims_at(edit self, peer: Str) { @withdrawing = peer }
 
+pub fn Suppliers.get_stuck_on(edit self, call: Str) { _ = @stuck.add(call) }
+
+pub fn Suppliers.recover(edit self) { @stuck = Set() }
+
 pub fn Suppliers.hold_payments(edit self) { @pays_on_acceptance = false }
 
 // The tag is now on another core, which neither supplier has seen.
@@ -54,6 +62,11 @@ const withdrawn: Str = `{"state":"withdrawn"}`
 pub Suppliers is Peers {
   fn respond(edit self, request: PeerRequest) -> FakeResponse {
     expect request.header("authorization") == "Bearer placeholder-{request.peer}"
+    (kind, tags) = describe(request)
+    call = "{request.peer} {kind}"
+    @heard.push(([call] + tags).join(" "))
+    if @stuck.has(call) { return FakeResponse { status: 409 } }
+
     body = match request.route {
       ["PUT", "claims", key] => @decide(key, request)
       ["POST", "claims", key, "withdrawal"] => copy @answers.get_or_insert(key, withdrawn)
@@ -67,11 +80,25 @@ pub Suppliers is Peers {
   }
 }
 
+fn describe(request: PeerRequest) -> (Text, List<Text>) {
+  match request.route {
+    ["PUT", "claims", _] => ("claim", sent_claim(request).lines.map(line => line.core))
+    ["POST", "claims", _, "withdrawal"] => ("withdrawal", [])
+    ["POST", "claims", _, "cancellation"] => ("cancellation", [request.text_at("core")])
+    ["POST", "inquiries"] => ("inquiry", asked_tags(request))
+    else => ("other", [])
+  }
+}
+
 data SentClaim is json.Json { number: Int, lines: List<SentLine> }
 data SentLine is json.Json { core: Text, condition: Text, deposit: Text, cents: Int }
 
+fn sent_claim(request: PeerRequest) -> SentClaim {
+  json.try_decode<SentClaim>(request.body) else panic("a claim is well formed")
+}
+
 fn Suppliers.decide(edit self, key: Str, request: PeerRequest) -> Text {
-  sent = json.try_decode<SentClaim>(request.body) else panic("a claim is well formed")
+  sent = sent_claim(request)
   if request.peer == "second" {
     expect sent.lines.all(line => @refused_by_first.has(line.core))
   }
@@ -136,10 +163,13 @@ fn Suppliers.cancel(edit self, key: Str, request: PeerRequest) -> Text {
 data SentInquiry is json.Json { cores: List<SentCore> }
 data SentCore is json.Json { core: Text }
 
-fn Suppliers.answer_inquiry(edit self, request: PeerRequest) -> Text {
+fn asked_tags(request: PeerRequest) -> List<Text> {
   sent = json.try_decode<SentInquiry>(request.body) else panic("an inquiry is well formed")
-  tags = sent.cores.map(asked => asked.core)
-  refused = tags.filter(tag => @rejections.get("first {tag}") == "core_refused")
+  sent.cores.map(asked => asked.core)
+}
+
+fn Suppliers.answer_inquiry(edit self, request: PeerRequest) -> Text {
+  refused = asked_tags(request).filter(tag => @rejections.get("first {tag}") == "core_refused")
   @refused_by_first.extend(refused)
   json.object().put("refused", refused).finish()
 }

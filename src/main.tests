@@ -1506,6 +1506,56 @@ test "a confirmation isn't recorded in a ledger that was replaced during the cal
   })
 }
 
+// ## Trouble at the first supplier
+
+// Files, and returns the exit code and the calls that the suppliers got.
+fn file_and_listen() -> (Int, Text) {
+  earlier = Peers.heard.size
+  ran = run_command("file")
+  (ran.exit_code, Peers.heard[earlier..].join(", "))
+}
+
+// T3's only deposit is at the second supplier, on its last day. The first will refuse T3.
+fn scan_for_second() {
+  _ = buy(["second,E1,STR-7,45,2027-03-01"])
+  _ = cores("scan T3 STR-7")
+  Peers.reject("first T3", "core_refused")
+}
+
+test "a pull that's stuck at the first supplier doesn't keep a core from the second" {
+  at_the_store(() => {
+    buy_alternators(2)
+    for command in ["scan T1 ALT-1", "file"] { _ = cores(command) }
+    Peers.get_stuck_on("first cancellation")
+    expect run_command("pull T1 lost").exit_code == 3
+
+    _ = cores("scan T2 ALT-1")
+    scan_for_second()
+    if each(false, true) {
+      Peers.get_stuck_on("first inquiry")
+      expect file_and_listen() == (3, "first cancellation T1, first inquiry T3")
+      return
+    }
+
+    expect file_and_listen() == (3, "first cancellation T1, first inquiry T3, second claim T3")
+    expect Peers.accepted.last() == "second T3 E1 4500" and Peers.accepted_in["T3"] == 2
+    status = cores("status")
+    expect status.contains("Condition\nT2   ALT-1  sound\n\n") and status.contains("1 unconfirmed")
+  })
+}
+
+test "a claim that's stuck at the first supplier doesn't keep a core from the second" {
+  at_the_store(() => {
+    buy_alternators(2)
+    _ = cores("scan T1 ALT-1")
+    scan_for_second()
+    for call in ["first claim", "first withdrawal"] { Peers.get_stuck_on(call) }
+    expect file_and_listen() == (3, "first claim T1, first inquiry T3, second claim T3")
+    expect Peers.accepted == ["second T3 E1 4500"]
+    expect cores("status").contains("1  first     2027-03-01  no answer yet\n")
+  })
+}
+
 // ## Old batches
 
 fn import_batch(rows: [Str]) -> CommandResult {
