@@ -1556,6 +1556,64 @@ test "a claim that's stuck at the first supplier doesn't keep a core from the se
   })
 }
 
+type Trouble = stuck_pull | stuck_old_claim | stuck_new_claim | withdrawn_claim
+data Waiting { is_bought_at_first: Bool, is_bought_at_second: Bool, is_refused: Bool }
+type Shelf = List<Waiting> where it.size <= 6
+
+// Has the first supplier fail over the core X, in the next filing. Returns the call that will fail.
+fn start_trouble(trouble: Trouble) -> Text {
+  _ = buy(["first,DX,PUMP,20,2027-03-20", "second,EX,PUMP,20,2027-03-20"])
+  _ = cores("scan X PUMP")
+  match trouble {
+    :stuck_pull => {
+      _ = cores("file")
+      Peers.get_stuck_on("first cancellation")
+      expect run_command("pull X lost").exit_code == 3
+      "first cancellation X"
+    }
+    :stuck_old_claim => {
+      for call in ["first claim", "first withdrawal"] { Peers.get_stuck_on(call) }
+      expect run_command("file").exit_code == 3
+      "first withdrawal"
+    }
+    :stuck_new_claim => {
+      Peers.get_stuck_on("first claim")
+      "first claim X"
+    }
+    :withdrawn_claim => {
+      Peers.withdraw_claims_at("first")
+      "first claim X"
+    }
+  }
+}
+
+test "after any trouble, the first supplier gets just its inquiry, and the second what it refuses" (
+  trouble: Trouble,
+  shelf: Shelf,
+  is_inquiry_stuck: Bool,
+) {
+  at_the_store(() => {
+    var calls = start_trouble(trouble), asked = "", refused = ""
+    if is_inquiry_stuck { Peers.get_stuck_on("first inquiry") }
+    for n, core in shelf {
+      _ = cores("scan T{n} P{n}")
+      if core.is_bought_at_second { _ = buy(["second,E{n},P{n},45,2027-03-01"]) }
+      if core.is_refused { Peers.reject("first T{n}", "core_refused") }
+      if core.is_bought_at_first {
+        _ = buy(["first,D{n},P{n},80,2027-03-20"])
+        if trouble is :stuck_new_claim | :withdrawn_claim { calls.add(" T{n}") }
+      } else if core.is_bought_at_second {
+        asked.add(" T{n}")
+        if core.is_refused and not is_inquiry_stuck { refused.add(" T{n}") }
+      }
+    }
+
+    if not asked.is_empty() { calls.add(", first inquiry{asked}") }
+    if not refused.is_empty() { calls.add(", second claim{refused}") }
+    expect file_and_listen() == (3, calls)
+  })
+}
+
 // ## Old batches
 
 fn import_batch(rows: [Str]) -> CommandResult {
