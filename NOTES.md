@@ -75,8 +75,12 @@
 - Filing goes back to the first supplier if a scan, an import, midnight or the second supplier's
   answers have made a new match during the run.
 - While a supplier has an unanswered claim, it gets no new one. The other supplier still does.
-- If a supplier answers a new claim by withdrawing it, the cores go back on the shelf, and that
-  supplier isn't called again until the next run. Filing ends with exit code 3.
+- If a supplier answers a new claim by withdrawing it, the cores go back on the shelf.
+- Once a supplier has left a claim or a pull unanswered, or withdrawn a new claim, it isn't called again
+  in that run, except that the first still gets its usual inquiry. The cores that it refuses are claimed
+  from the second, and filing ends with exit code 3, without going back to the first.
+- A core with an open deposit to try at the first supplier isn't asked about, even while that supplier
+  gets no claims. A deposit in an unanswered claim or an unconfirmed pull isn't open.
 - A claim is priced on the day it's written, and is tried up to three times, but never after that
   day. One that got no answer is never sent again on a later run: it's withdrawn, and if it never
   arrived, its cores are matched and priced afresh.

@@ -20,19 +20,29 @@ import ./suppliers { Api }
 pub fn file_claims(store: Store, first: Api, second: Api, local: zone.Zone) -> Int? {
   require first.supplier is :first, second.supplier is :second
 
-  // A supplier that didn't answer isn't called again.
-  claim before file_with(_, api, _, _) {
-    every file_with(_, earlier, _, _) returned answered {
+  // A supplier that didn't answer isn't called again, except for that round's inquiry.
+  claim before file_with(_, api, _) {
+    every file_with(_, earlier, _) returned answered {
       answered or earlier.supplier != api.supplier
     }
   }
 
+  // Nothing more goes to the first supplier once an inquiry has had no answer.
+  claim before file_with(_, api, _) {
+    api.supplier is :second or not collect_refusals returned false
+  }
+
+  claim before collect_refusals(_, _, _, _) { not collect_refusals returned false }
+
   _turn = store.take_filing_turn()
   var asked = Set<Core>()
   loop {
-    first_answered = file_with(store, first, local, edit asked)
-    second_answered = file_with(store, second, local, edit asked)
-    if not (first_answered and second_answered) { return none }
+    first_answered = file_with(store, first, local)
+
+    // It's asked even after a failure, or one stuck call would keep all new cores from the second.
+    inquiry_answered = collect_refusals(store, first, local, edit asked)
+    second_answered = file_with(store, second, local)
+    if not (first_answered and inquiry_answered and second_answered) { return none }
 
     // A scan, an import, midnight or the second supplier's answers may have made new matches,
     // and a core may have been pulled.
@@ -55,7 +65,7 @@ fn still_to_ask(books: Ledger, today: time.Date, asked: Set<Core>) -> List<Core>
 
 // A claim that's decided uses up each of its matches or rules it out, and a pull is only confirmed
 // once, so the rounds come to an end.
-fn file_with(store: Store, api: Api, local: zone.Zone, edit asked: Set<Core>) -> Bool {
+fn file_with(store: Store, api: Api, local: zone.Zone) -> Bool {
   // Another round only follows a decision.
   claim before Api.submit(_, _, _) {
     Api.submit never failed and not Api.submit returned :withdrawn
@@ -74,8 +84,6 @@ fn file_with(store: Store, api: Api, local: zone.Zone, edit asked: Set<Core>) ->
         :stop => break
       }
     }
-
-    if api.supplier is :first { collect_refusals(store, api, local, edit asked) }
   } catch suppliers.NoAnswer(trouble) {
     trouble.warn(api.supplier)
     return false
@@ -180,15 +188,22 @@ pub fn confirm_pull(store: Store, api: Api, pulled: Cancellation) {
 }
 
 // Having no deposit with the first supplier isn't a refusal, since it may hold one that the store
-// hasn't imported. So it's asked.
-fn collect_refusals(store: Store, first: Api, local: zone.Zone, edit asked: Set<Core>) {
-  cores = still_to_ask(store.load(), calendar.today(local), asked)
-  if cores.is_empty() { return }
+// hasn't imported. So it's asked. Returns false if it didn't answer.
+fn collect_refusals(store: Store, first: Api, local: zone.Zone, edit asked: Set<Core>) -> Bool {
+  claim if succeeds and result { Api.ask_refusals never failed }
 
-  refused = first.ask_refusals(cores)
+  cores = still_to_ask(store.load(), calendar.today(local), asked)
+  if cores.is_empty() { return true }
+
+  refused = first.ask_refusals(cores) catch trouble {
+    trouble.warn(first.supplier)
+    return false
+  }
+
   record_refusals(store, refused)
   asked.extend(cores)
   io.write_stdout(reports.inquiry_summary(cores, refused))
+  true
 }
 
 fn record_refusals(store: Store, refused: [Core]) {

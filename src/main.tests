@@ -1321,7 +1321,7 @@ test "filing follows up an unconfirmed pull before it makes a new claim" {
   })
 }
 
-test "a supplier that doesn't confirm a pull isn't called again in that run, and the other is" {
+test "after one unconfirmed pull, the first supplier only gets its inquiry, and the second goes on" {
   at_the_store(() => {
     _ = buy(["first,D9,PUMP,30,2027-06-01", "second,E1,STR,30,2027-06-01"])
     _ = cores("scan S1 PUMP")
@@ -1336,7 +1336,9 @@ test "a supplier that doesn't confirm a pull isn't called again in that run, and
     set_peer("first", :status(404))
     since = checkpoint()
     expect run_command("file").exit_code == 3
-    expect since.outgoing_calls("POST").size == 1 and since.outgoing_calls("PUT").size == 1
+    posts = since.outgoing_calls("POST")
+    expect posts.size == 2 and posts[1].contains("/inquiries")
+    expect since.outgoing_calls("PUT").size == 1
     expect Peers.accepted.last() == "second S1 E2 2000"
 
     set_peer("first", :ok)
