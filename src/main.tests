@@ -1391,6 +1391,24 @@ test "filing doesn't succeed with a pull that was made after it left that suppli
   })
 }
 
+test "repeating a pull that filing has confirmed doesn't cancel the core's new claim" {
+  at_the_store(() => {
+    accept_two()
+    pull_unanswered("damaged")
+    set_peer("first", :ok)
+    expect cores("file").contains("Claim 2 to the first supplier: 1 of 1 accepted, for 40.00.\n")
+
+    calls = Peers.heard.size
+    for settings in ["", "FIRST_SUPPLIER_URL= FIRST_SUPPLIER_TOKEN="] {
+      expect_refused("{settings} pull T1 damaged", "T1 is already claimed as damaged in claim 2")
+    }
+
+    expect Peers.heard.size == calls and cores("slip 2").contains("T1")
+    expect cores("pull T1 lost") == "Pulled T1 from claim 2 as lost.\n"
+    expect_refused("slip 2", "every accepted core in that claim was pulled")
+  })
+}
+
 // ## Failures while pulling
 
 // Files again, and checks that the store and the supplier agree on whether T1 was pulled.
@@ -1695,6 +1713,7 @@ test "an older ledger's confirmed pulls are retired, and a scan brings a found c
       "  T2 skipped: that scan was pulled or discarded",
     ])
 
+    expect_refused("pull t2 damaged", "T2 is already claimed as damaged in claim 2")
     expect cores("discard T4") == "Discarded T4.\n"
     expect cores("scan T1 ALT-1") == "Scanned T1, a sound ALT-1.\n"
     expect import_batch(["T4,ALT-1,sound", "T4,STR-7,sound", "T1,ALT-1,sound"]) == printed([
