@@ -510,6 +510,14 @@ pub fn Ledger.ship(edit self, number: Int, given: time.Date?, today: time.Date) 
 
 // ## Pulling
 
+// The tag's record is as a confirmed pull for this reason leaves it.
+pub spec fn Ledger.is_as_pulled(self, tag: Code, reason: PullReason) -> Bool {
+  match reason {
+    :lost => not @cores.has(tag)
+    :damaged => @cores.get(tag)?.condition == :damaged
+  }
+}
+
 // Takes an accepted core off its slip, or replaces the reason for a pull that's unconfirmed. The
 // line stays live.
 pub fn Ledger.pull(edit self, tag: Code, reason: PullReason) -> Cancellation {
@@ -529,6 +537,11 @@ pub fn Ledger.pull(edit self, tag: Code, reason: PullReason) -> Cancellation {
     result.tag == tag
       and @cancellation(result.at) == result
       and @lines == (old @lines).with_item_at(result.at, pulled)
+  }
+
+  // Repeating a pull that has taken effect takes nothing off a slip, whatever was claimed since.
+  claim if (old self).is_as_pulled(tag, reason) {
+    every at, line in old @lines { @lines[at].is_on_slip() == line.is_on_slip() }
   }
 
   if not @cores.has(tag) { fail Conflict.unknown_tag(tag) }
@@ -602,6 +615,8 @@ pub fn Ledger.confirm_pull(edit self, at: Size) -> PullReason {
     } else {
       identical(self, old self)
     }
+
+  claim succeeds and if was.is_unconfirmed() { @is_as_pulled(tag, result) }
 
   pull = @lines[at].pull else panic("only a pulled line is cancelled")
 
