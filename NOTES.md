@@ -32,6 +32,7 @@
 16. Pruning changes no core, no packing slip and no expected credit.
 17. Importing a batch again always succeeds, and adds or changes no core. That leaves out a batch that
     only a version from before retired rows has imported.
+18. Repeating a pull never takes a core out of a second claim, unless someone has scanned it anew.
 
 ## Other rules
 - The first supplier is a fixed one. So a deposit at the second can expire while a core goes to the
@@ -92,7 +93,9 @@
 - A pull stays unconfirmed until its supplier confirms it, even if that's never. It can't be released by
   hand, and that supplier gets no new claims meanwhile.
 - A pull goes by the tag. So once a damaged core has been pulled and claimed again, pulling that tag
-  takes it out of the new claim.
+  as lost takes it out of the new claim.
+- A pull from a claim that's unanswered or has shipped is refused for that reason, even if the core is
+  already claimed as damaged.
 - If two runs follow up one pull at once, it takes effect once, and both print the reason that stood.
 - Filing follows up a supplier's unanswered claim first, and then its unconfirmed pulls, including
   any that are made during the run. It doesn't succeed while one is unconfirmed.

@@ -149,6 +149,7 @@ pub type Conflict =
   | after_today(time.Date)
   | not_accepted(Code)
   | core_shipped(Code, claim_number: Size)
+  | already_damaged(Code, claim_number: Size)
   | not_on_slip(Code, claim_number: Size)
   | not_shipped(claim_number: Size)
   | bad_write_off(claimed: Money)
@@ -167,6 +168,7 @@ pub Conflict is Shown {
       :after_today(date) => "{date} is after today"
       :not_accepted(tag) => "no supplier has accepted {tag}"
       :core_shipped(tag, number) => "{tag} has shipped in claim {number}"
+      :already_damaged(tag, number) => "{tag} is already claimed as damaged in claim {number}"
       :not_on_slip(tag, number) => "{tag} isn't on the slip of claim {number}"
       :not_shipped(number) => "claim {number} hasn't shipped"
       :bad_write_off(claimed) => "a write-off has to be from 0.00 to the {claimed} that was claimed"
@@ -528,6 +530,7 @@ pub fn Ledger.pull(edit self, tag: Code, reason: PullReason) -> Cancellation {
         not earlier.is_confirmed
       } else {
         @claims[line.claim_number - 1].shipped is none
+          and (reason is :lost or line.offer.core.condition is :sound)
       }
   }
 
@@ -550,6 +553,10 @@ pub fn Ledger.pull(edit self, tag: Code, reason: PullReason) -> Cancellation {
   if line.outcome is not :accepted { fail Conflict.not_accepted(tag) }
   if line.is_on_slip() and @claims[line.claim_number - 1].shipped is not none {
     fail Conflict.core_shipped(tag, line.claim_number)
+  }
+
+  if line.is_on_slip() and reason is :damaged and line.offer.core.condition is :damaged {
+    fail Conflict.already_damaged(tag, line.claim_number)
   }
 
   @lines[at].pull = Pull { reason, is_confirmed: false }

@@ -1409,6 +1409,20 @@ test "repeating a pull that filing has confirmed doesn't cancel the core's new c
   })
 }
 
+test "a core that was scanned as damaged is only pulled as damaged to follow up a pull" {
+  at_the_store(() => {
+    buy_alternators(1)
+    for command in ["scan T1 ALT-1 --damaged", "file"] { _ = cores(command) }
+    expect_refused("pull T1 damaged", "T1 is already claimed as damaged in claim 1")
+
+    pull_unanswered("lost")
+    set_peer("first", :ok)
+    expect cores("pull T1 damaged") == "Pulled T1 from claim 1 as damaged.\n"
+    for command in ["file", "ship 2"] { _ = cores(command) }
+    expect_refused("pull T1 damaged", "T1 has shipped in claim 2")
+  })
+}
+
 // ## Failures while pulling
 
 // Files again, and checks that the store and the supplier agree on whether T1 was pulled.
