@@ -382,6 +382,21 @@ test "a core is matched by the latest table of the supplier that it goes to" {
   })
 }
 
+test "a group's name may be in any case" {
+  at_the_store(() => {
+    write_file(
+      "table.csv",
+      "group,part\nAlt 90A,ALT-1\nalt 90A,ALT-1R\n{each("", "ALT 90a,alt-1")}",
+    )
+    expect cores("interchange first table.csv")
+      == "The first supplier's table now has 2 part numbers.\n"
+
+    buy_alternators(2)
+    for command in ["scan T1 ALT-1R", "file"] { _ = cores(command) }
+    expect Peers.accepted == ["first T1 D1 8000"]
+  })
+}
+
 // ## Filing
 
 test "cores are claimed once, against interchangeable parts, for what they're worth" {
