@@ -64,6 +64,35 @@ test "a part can be in only one group" {
   expect read_interchange("group,part\n,A1\n") fails BadFile { .. }
 }
 
+// Each row has one group's spellings. Only the letters A to Z have two cases here.
+const spellings: [[Str; 3]; 5] = [
+  ["Alt 90A", "alt 90A", "ALT 90a"],
+  ["Alt 90Z", "alt 90z", "ALT 90Z"],
+  ["Alt90A", "alt90a", "ALT90A"],
+  ["Démarreur", "démarreur", "DéMARREUR"],
+  ["DÉmarreur", "dÉmarreur", "DÉMARREUR"],
+]
+
+type Group = Int where 0 <= it < 5
+type Spelling = Int where 0 <= it < 3
+
+test "two parts are interchangeable exactly if they're in one group, however it's spelled" (
+  rows: List<(Group, Spelling, Spelling?)>,
+) {
+  var text = "group,part\n"
+  for n, (group, spelling, repeat) in rows {
+    text.add("{spellings[group][spelling]},P{n}\n")
+    if repeat is some(again) { text.add("{spellings[group][again]},p{n}\n") }
+  }
+
+  parts_table = read_interchange(text)
+  for a, one in rows {
+    for b, other in rows {
+      expect parts_table.allows(samples.code("P{a}"), samples.code("P{b}")) == (one.0 == other.0)
+    }
+  }
+}
+
 test "a table can be emptied, but not by a file without headings" {
   expect read_interchange("group,part\n").group_of.is_empty()
   expect read_interchange("") fails BadFile { .. }
