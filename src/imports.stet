@@ -51,18 +51,20 @@ pub fn read_purchases(text: Str) -> List<Deposit> {
 
 data InterchangeRow is csv.Csv { group: Text, part: Text }
 
+// The case of a group's name doesn't matter, but a message spells it as the file does.
 pub fn read_interchange(text: Str) -> Interchange {
   var group_of = Map<Code, Text>()
   each_row<InterchangeRow>(text, (row, line) => {
     if row.group.is_empty() { fail bad_line(line, "the group is blank") }
     part = code(row.part, line)
-    if group_of.get(part) is some(earlier) and earlier != row.group {
+    if group_of.get(part) is some(earlier) and not earlier.equals_no_case_ascii(row.group) {
       fail bad_line(line, "{part} is already in the group {earlier}")
     }
 
     group_of[part] = row.group
   })
 
+  for _, edit group in group_of { group = group.upper_ascii() }
   Interchange { group_of }
 }
 

@@ -61,6 +61,10 @@ test "a part can be in only one group" {
     message: "line 3: A1 is already in the group G",
   }
 
+  expect read_interchange("group,part\nAlt,A1\nStr,A1\n") fails BadFile {
+    message: "line 3: A1 is already in the group Alt",
+  }
+
   expect read_interchange("group,part\n,A1\n") fails BadFile { .. }
 }
 

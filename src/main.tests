@@ -397,6 +397,22 @@ test "a group's name may be in any case" {
   })
 }
 
+test "groups that an older version kept apart stay so until the table is imported again" {
+  at_the_store(() => {
+    write_file(
+      "data/ledger.json",
+      `{"interchanges":[["first",{"group_of":{"ALT-1":"Alt 90A","ALT-1R":"alt 90A"}}]]}`,
+    )
+    buy_alternators(1)
+    _ = cores("scan T1 ALT-1R")
+    expect cores("file") == "Nothing more can be claimed. Cores on the shelf: 1.\n"
+
+    write_file("table.csv", "group,part\nAlt 90A,ALT-1\nalt 90A,ALT-1R\n")
+    for command in ["interchange first table.csv", "file"] { _ = cores(command) }
+    expect Peers.accepted == ["first T1 D1 8000"]
+  })
+}
+
 // ## Filing
 
 test "cores are claimed once, against interchangeable parts, for what they're worth" {
