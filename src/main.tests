@@ -717,6 +717,23 @@ test "five rejections aren't a refusal" {
   })
 }
 
+test "filing shows a reason that it doesn't know, and says to take it up with the supplier" {
+  at_the_store(() => {
+    _ = buy(["first,D1,ALT-1,80,2027-03-31", "second,E1,ALT-1,80,2027-03-31"])
+    _ = cores("scan T1 ALT-1")
+    (given, shown) = each(("account_on_hold", "account_on_hold"), ("on\nhold", "on?hold"))
+    Peers.reject("first T1", given)
+    expect cores("file") == """
+      Claim 1 to the first supplier: 0 of 1 accepted, for 0.00.
+        T1 against D1: no known reason ({shown})
+      Asked the first supplier about 1 unmatched core: 0 refused.
+        T1 wasn't refused: take up its rejection with the first supplier
+      Nothing more can be claimed. Cores on the shelf: 1.
+
+      """
+  })
+}
+
 // ## Changes while filing
 
 // Starts a run that has finished with the first supplier, and waits 20 s for the second.
