@@ -734,6 +734,86 @@ test "filing shows a reason that it doesn't know, and says to take it up with th
   })
 }
 
+// Returns what filing prints after "T1 against D1: ", once it hears of this rejection.
+fn reason_shown(given: Str, is_late: Bool) -> Text {
+  buy_alternators(1)
+  _ = cores("scan T1 ALT-1")
+  Peers.reject("first T1", given)
+  if is_late {
+    set_peer_behavior("first", Behavior { delay: 1m })
+    expect run_command("file").exit_code == 3
+    set_peer("first", :ok)
+  }
+
+  lines = cores("file").lines().map(line => copy line)
+  expect lines.size == 3
+  lines[1].trim_prefix("  T1 against D1: ")
+}
+
+type Padding = Int where 1 <= it <= 62
+
+test "any unknown reason is shown on its own line, as up to 60 printable characters" (
+  padding: Padding,
+  words: Text,
+  is_late: Bool,
+) {
+  at_the_store(() => {
+    given = "x".repeat(padding) + words
+    var expected = ""
+    for character in given.chars {
+      if expected.size < 60 {
+        expected.add(if 32 <= Int(character) <= 126 { "{character}" } else { "?" })
+      }
+    }
+
+    expect reason_shown(given, is_late) == "no known reason ({expected})"
+  })
+}
+
+// What comes between a core's rejection and the filing that asks about it.
+type Since = nothing | scanned_anew | next_day
+
+test "the advice is to take up a rejection just if that core had an unexplained one that day" {
+  var pasts = List<(claims.Reason?, Since)>()
+  for since in Since.all {
+    pasts.push((none, since))
+    for reason in claims.Reason.all { pasts.push((reason, since)) }
+  }
+
+  at_the_store(() => {
+    _ = buy([])
+    for is_today in [false, true] {
+      wait(24h)
+      for n, (reason, since) in pasts {
+        if is_today == (since is :next_day) { continue }
+        _ = cores("scan T{n} P{n}")
+        if reason is some(given) {
+          _ = buy(["first,D{n},P{n},80,2027-02-01"])
+          Peers.reject("first D{n}", given.name)
+        }
+
+        for command in ["file", "prune"] { _ = cores(command) }
+        if since is :scanned_anew {
+          for command in ["discard T{n}", "scan T{n} P{n}"] { _ = cores(command) }
+        }
+      }
+    }
+
+    for n in 0..pasts.size { _ = buy(["second,E{n},P{n},45,2027-03-31"]) }
+    page = cores("file")
+    for n, (reason, since) in pasts {
+      is_asked = reason != :core_refused or since is :scanned_anew
+      advice: Str = if reason == :other and since is :nothing {
+        "take up its rejection with"
+      } else {
+        "look for its purchase from"
+      }
+
+      expect page.contains("  T{n} wasn't refused: {advice} the first supplier\n") == is_asked
+    }
+  })
+}
+
 // ## Changes while filing
 
 // Starts a run that has finished with the first supplier, and waits 20 s for the second.
