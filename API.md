@@ -23,7 +23,7 @@ supplier takes a claim of any size, and rejects a bad line by itself, so claims 
 | `deposit_closed` | The deposit is unknown or already refunded | Leaves that deposit, and rematches the core |
 | `wrong_part` | This core isn't taken for the part that was bought | Rematches it to a purchase of another part number |
 | `core_refused` | The supplier won't take this core at all | Doesn't offer it to that supplier again |
-| Any other | | Rematches the core to any other deposit, and may try this one again the next day. After five of these in a day, the core waits for the next |
+| Any other | | Shows the reason, rematches the core to any other deposit, and may try this one again the next day. After five of these in a day, the core waits for the next |
 
 ## Withdrawing a claim that got no answer
 

@@ -53,6 +53,9 @@
   it still counts toward the core's five for the day. Discarding a core lifts its refusals and
   rejections, even if the next scan of its tag is the same.
 - A rejection for no known reason counts for the day of its claim, even if it's heard of later.
+- An unknown reason is shown when its answer arrives, and isn't saved. It's cut to its first 60
+  characters (code points), with `?` for each that isn't printable ASCII. A missing or empty one gets
+  no brackets.
 - An inquiry isn't an offer. So the first supplier is still asked about a core that it has rejected
   five times that day, if the second has a deposit for it.
 - A deposit that its supplier has closed stays in the status, marked as closed, until it's corrected
@@ -72,7 +75,8 @@
 - A file with a bad row imports nothing. A reference that's listed twice for one supplier is a bad
   row, and so is a part number in a second group.
 - A core that the first supplier doesn't refuse when it's asked stays on the shelf, and is asked about
-  once in each filing.
+  once in each filing. The advice is to take up its rejection if the first has rejected it that day for
+  no known reason, in any run, and otherwise to look for its purchase.
 - Filing goes back to the first supplier if a scan, an import, midnight or the second supplier's
   answers have made a new match during the run.
 - While a supplier has an unanswered claim, it gets no new one. The other supplier still does.

@@ -65,20 +65,28 @@ pub fn Line.is_unconfirmed(self) -> Bool { @pull is some(pull) and not pull.is_c
 // A supplier's final word on a claim. The verdicts are by the cores' tags.
 pub type Answer = decided(rma: Text, verdicts: Map<Code, Verdict>) | withdrawn
 
-pub type Verdict = accepted | rejected(Reason)
+// `words` is the reason as the supplier gave it, or empty if it gave none. It isn't saved.
+pub type Verdict = accepted | rejected(Reason, words: Text)
 
 pub fn Answer.outcome(self, tag: Code) -> Outcome {
   claim (result is :withdrawn) == (self is :withdrawn)
   claim if self is :decided(_, verdicts) {
     (result is :accepted and verdicts.get(tag) == :accepted)
-      or (result is :rejected(reason) and verdicts.get(tag) == :rejected(reason))
+      or (verdicts.get(tag) is some(:rejected(reason, _)) and result == :rejected(reason))
   }
 
   :decided(_, verdicts) = self else return :withdrawn
   match verdicts.get(tag) else panic("an answer has a verdict for each line of its claim") {
     :accepted => :accepted
-    :rejected(reason) => :rejected(reason)
+    :rejected(reason, _) => :rejected(reason)
   }
+}
+
+// Returns the supplier's own words for why it rejected this core, if it gave any.
+pub fn Answer.words(self, tag: Code) -> Str? {
+  :decided(_, verdicts) = self else return none
+  some(:rejected(_, words)) = verdicts.get(tag) else return none
+  if words.is_empty() { none } else { words }
 }
 
 pub fn Answer.state(self) -> State {

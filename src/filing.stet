@@ -165,7 +165,7 @@ fn record_answer(store: Store, filed: Claim, offers: [Offer], answer: Answer) {
     }
 
     books.settle(filed.number, answer)
-    reports.claim_summary(books, filed.number)
+    reports.claim_summary(books, filed.number, answer)
   })
 
   io.write_stdout(summary)
@@ -192,7 +192,8 @@ pub fn confirm_pull(store: Store, api: Api, pulled: Cancellation) {
 fn collect_refusals(store: Store, first: Api, local: zone.Zone, edit asked: Set<Core>) -> Bool {
   claim if succeeds and result { Api.ask_refusals never failed }
 
-  cores = still_to_ask(store.load(), calendar.today(local), asked)
+  (books, today) = (store.load(), calendar.today(local))
+  cores = still_to_ask(books, today, asked)
   if cores.is_empty() { return true }
 
   refused = first.ask_refusals(cores) catch trouble {
@@ -202,7 +203,8 @@ fn collect_refusals(store: Store, first: Api, local: zone.Zone, edit asked: Set<
 
   record_refusals(store, refused)
   asked.extend(cores)
-  io.write_stdout(reports.inquiry_summary(cores, refused))
+  unexplained = matching.unexplained_cores(books, :first, today)
+  io.write_stdout(reports.inquiry_summary(cores, refused, unexplained))
   true
 }
 

@@ -619,7 +619,7 @@ test "a core that's rejected against a disputed invoice gets the next deposit in
     Peers.reject("first D1", "invoice_disputed")
     expect cores("file") == """
       Claim 1 to the first supplier: 0 of 1 accepted, for 0.00.
-        T1 against D1: no known reason
+        T1 against D1: no known reason (invoice_disputed)
       Claim 2 to the first supplier: 1 of 1 accepted, for 80.00.
       Nothing more can be claimed. Cores on the shelf: 0.
 
@@ -650,7 +650,7 @@ fn five_rejections() -> Text {
   var text = ""
   for n in 1..=5 {
     text.add("Claim {n} to the first supplier: 0 of 1 accepted, for 0.00.\n")
-    text.add("  T1 against D{n}: no known reason\n")
+    text.add("  T1 against D{n}: no known reason (on_hold)\n")
   }
 
   text
@@ -710,7 +710,7 @@ test "five rejections aren't a refusal" {
     Peers.reject("first T1", "on_hold")
     expect cores("file") == five_rejections() + """
       Asked the first supplier about 1 unmatched core: 0 refused.
-        T1 wasn't refused: look for its purchase from the first supplier
+        T1 wasn't refused: take up its rejection with the first supplier
       Nothing more can be claimed. Cores on the shelf: 1.
 
       """

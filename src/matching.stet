@@ -121,6 +121,11 @@ pub fn awaiting_refusal(books: Ledger, today: time.Date) -> List<Core> {
   )
 }
 
+// Returns the cores that this supplier has rejected for no known reason, in today's claims.
+pub fn unexplained_cores(books: Ledger, supplier: Supplier, today: time.Date) -> Set<Core> {
+  Set.of(Rejections(books, supplier, today).unexplained.keys())
+}
+
 // Returns the deposits that no core will be matched to, because their supplier has closed them.
 pub fn closed_deposits(books: Ledger, today: time.Date) -> Set<Deposit> {
   Rejections(books, :first, today).deposits.union(Rejections(books, :second, today).deposits)

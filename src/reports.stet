@@ -2,7 +2,7 @@
 import printf
 import time
 import unicode { Align }
-import ./claims { Claim, Line }
+import ./claims { Answer, Claim, Line }
 import ./ledger { Ledger }
 import ./matching
 import ./parts { Code, Core, Deposit, Money, Scan }
@@ -99,7 +99,7 @@ pub fn batch_summary(books: Ledger, rows: [Scan], added: Int, skipped: Set<Code>
 // ## Filing
 
 // Says how a claim turned out, with the reason for each rejection.
-pub fn claim_summary(books: Ledger, number: Size) -> Text {
+pub fn claim_summary(books: Ledger, number: Size, answer: Answer) -> Text {
   filed = books.claims[number - 1]
   lines = books.lines_of(number)
   var text =
@@ -107,20 +107,44 @@ pub fn claim_summary(books: Ledger, number: Size) -> Text {
   for line in lines {
     :rejected(reason) = line.outcome else continue
     reference = printf.replace_control_chars(line.offer.deposit.id.reference)
-    text.add("  {line.offer.core.tag} against {reference}: {reason.description}\n")
+    text.add("  {line.offer.core.tag} against {reference}: {reason.description}")
+    if reason is :other and answer.words(line.offer.core.tag) is some(words) {
+      text.add(" ({excerpt(words)})")
+    }
+
+    text.push('\n')
   }
 
   text
 }
 
-pub fn inquiry_summary(asked: [Core], refused: [Core]) -> Text {
+const max_excerpt_chars = 60
+
+// Returns the start of a supplier's words, with ? for each character that isn't printable ASCII.
+fn excerpt(words: Str) -> Text {
+  var shown = ""
+  for character in words.chars {
+    if shown.size == max_excerpt_chars { break }
+    shown.push(if character is ' '..='~' { u8(Int(character)) } else { '?' })
+  }
+
+  shown
+}
+
+// `unexplained` has the cores that the first supplier has rejected today for no known reason.
+pub fn inquiry_summary(asked: [Core], refused: [Core], unexplained: Set<Core>) -> Text {
   cores = asked.size.with_noun("unmatched core")
   var text = "Asked the first supplier about {cores}: {refused.size} refused.\n"
   is_refused = Set.of(refused)
   for core in asked {
-    if not is_refused.has(core) {
-      text.add("  {core.tag} wasn't refused: look for its purchase from the first supplier\n")
+    if is_refused.has(core) { continue }
+    advice: Str = if unexplained.has(core) {
+      "take up its rejection with the first supplier"
+    } else {
+      "look for its purchase from the first supplier"
     }
+
+    text.add("  {core.tag} wasn't refused: {advice}\n")
   }
 
   text

@@ -178,12 +178,13 @@ fn mismatch() -> NoAnswer {
 
 fn LineReply.to_verdict(self) -> Verdict {
   claim (result is :accepted) == (@verdict is :accepted)
-  claim (result is :rejected(:core_refused))
+  claim (result is :rejected(:core_refused, _))
     == (@verdict is :rejected and @reason == "core_refused")
 
+  words = @reason else ""
   match @verdict {
     :accepted => :accepted
-    :rejected => :rejected(Reason.from_name(@reason else "") else :other)
+    :rejected => :rejected(Reason.from_name(words) else :other, words)
   }
 }
 
