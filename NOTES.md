@@ -1,10 +1,7 @@
 # Notes
 
 ## Open questions
-- Is it right that `prune` keeps a deposit that's in an unanswered claim, or whose pull is unconfirmed?
-  The ticket only spares those on a packing slip. But the supplier may still have these in a claim, and
-  a pruned deposit is open once it's imported again, so it could be claimed twice (rules 1 and 12). For
-  now it stays, and isn't counted. If the supplier's answer frees it, the next `prune` takes it.
+None.
 
 ## Rules that must always hold
 1. No core is in two live claims, and no deposit is either. A claim's line is live from the moment
@@ -49,9 +46,11 @@
   fewer choices goes first, and then the one that was scanned first.
 - Of two deposits with the same last day, the larger is used first. An expired deposit is only used
   when no other is left for the core, and then the most recently expired goes first.
-- A rejection is of a core or a deposit as it was recorded. Correcting the record lifts it, though
-  it still counts toward the core's five for the day. Discarding a core lifts its refusals and
-  rejections, even if the next scan of its tag is the same.
+- Correcting a deposit lifts `deposit_closed`. It also lifts a rejection for no known reason, though that
+  still counts toward the core's five for the day.
+- `wrong_part` rules out that core against that part number, so correcting a deposit's amount or date
+  doesn't lift it.
+- Discarding a core lifts its refusals and rejections, even if the next scan of its tag is the same.
 - A rejection for no known reason counts for the day of its claim, even if it's heard of later.
 - An unknown reason is shown when its answer arrives, and isn't saved. It's cut to its first 60
   characters (code points), with `?` for each that isn't printable ASCII. A missing or empty one gets
@@ -63,8 +62,10 @@
 - `prune` forgets every deposit whose `return_by` is before its date, unless it's in a live claim. That
   includes one that a core on the shelf could still claim at a reduced value. The date can't be after
   today, in the machine's time zone.
-- A pruned deposit that's imported again counts as new, and is open. Its earlier rejections still apply,
-  unless the row was corrected.
+- `prune` keeps a deposit that's in an unanswered claim or an unconfirmed pull, and doesn't count it. If
+  the supplier's answer frees it, the next `prune` takes it.
+- A pruned deposit that's imported again counts as new, and is open. Its earlier rejections apply just
+  as if it had never been pruned.
 - A scan that disagrees with its tag's present core is refused, unless it's a retired row in a batch.
   To correct one, discard it first.
 - A batch lists its skipped and claimed tags once each, in the order of each tag's first row. A tag

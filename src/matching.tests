@@ -95,6 +95,15 @@ test "a closed deposit gets another chance once it's corrected" {
   expect pairs(books) == "A:D1"
 }
 
+test "a wrong part is only lifted by correcting the deposit's part number" {
+  var books = stocked([scan("A")], [deposit("D1")])
+  reject_all(edit books, :wrong_part)
+  expect books.record_deposit(each(deposit("D1", amount: 85), deposit("D1", days_left: 60)))
+  expect pairs(books) == ""
+  expect books.record_deposit(deposit("D1", part: "ALT-B"))
+  expect pairs(books) == "A:D1"
+}
+
 test "a deposit's rejections still apply after it's pruned and imported again" {
   expired = deposit("D1", days_left: -1)
   var books = stocked([scan("A"), scan("B")], [expired])
