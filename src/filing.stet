@@ -34,6 +34,9 @@ pub fn file_claims(store: Store, first: Api, second: Api, local: zone.Zone) -> I
 
   claim before collect_refusals(_, _, _, _) { not collect_refusals returned false }
 
+  // Whatever the first supplier did, its inquiry comes before the second's turn.
+  claim before file_with(_, api, _) { api.supplier is :first or collect_refusals returned _ }
+
   _turn = store.take_filing_turn()
   var asked = Set<Core>()
   loop {

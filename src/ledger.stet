@@ -63,6 +63,22 @@ pub type Ledger {
     }
   }
 
+  // No row that has been scanned is ever forgotten, and one that's retired stays so.
+  claim every method {
+    every _, core in old @cores {
+      @is_present(core.as_scanned()) or @discarded.has(core.as_scanned())
+    }
+  }
+  claim every method {
+    every row in old @discarded { @discarded.has(row) }
+  }
+
+  // Only a scan, a discard or a confirmation changes a core, or retires a row.
+  claim every method except [scan, scan_batch, discard, confirm_pull] {
+    identical(@cores, old @cores)
+  }
+  claim every method except [discard, confirm_pull] { identical(@discarded, old @discarded) }
+
   // Only pruning forgets a deposit.
   claim every method except [prune] {
     every id, _ in old @deposits { @deposits.has(id) }
@@ -207,9 +223,36 @@ pub fn Ledger.scan(edit self, scanned: Scan) -> Bool {
   true
 }
 
+// This row agrees with its tag's present core.
+pub spec fn Ledger.is_present(self, row: Scan) -> Bool {
+  @cores.get(row.tag) is some(core) and core.part == row.part and core.condition == row.condition
+}
+
+// A core with this row was discarded, or its pull was confirmed.
+pub spec fn Ledger.is_retired(self, row: Scan) -> Bool {
+  @discarded.has(row) or any line in @lines {
+    line.pull is some(pull) and pull.is_confirmed and line.offer.core.as_scanned() == row
+  }
+}
+
+pub spec fn Ledger.has_scanned(self, rows: [Scan]) -> Bool {
+  every row in rows { @is_present(row) or @is_retired(row) }
+}
+
 // Scans a batch's rows, except for the retired ones that disagree with their tag's present core.
 // Returns the number of new cores, and the tags of the rows that it skipped.
 pub fn Ledger.scan_batch(edit self, rows: [Scan]) -> (Int, Set<Code>) {
+  // A batch that has been imported once succeeds again, and changes nothing.
+  claim if succeeds { @has_scanned(rows) }
+  claim if (old self).has_scanned(rows) { succeeds and identical(self, old self) }
+
+  // No batch changes a core, or brings back a retired one.
+  claim every tag, core in old @cores { @cores.get(tag) == core }
+  claim every tag, core in @cores {
+    (old @cores).has(tag)
+      or (rows.has(core.as_scanned()) and not (old self).is_retired(core.as_scanned()))
+  }
+
   retired = @retired_rows()
   var added = 0, skipped = Set<Code>()
   for row in rows {
@@ -225,6 +268,8 @@ pub fn Ledger.scan_batch(edit self, rows: [Scan]) -> (Int, Set<Code>) {
 
 // An older ledger's confirmed pulls are only in its lines.
 fn Ledger.retired_rows(self) -> Set<Scan> {
+  claim every row: Scan { result.has(row) == @is_retired(row) }
+
   var rows = copy @discarded
   for line in @lines {
     if line.pull is some(pull) and pull.is_confirmed { _ = rows.add(line.offer.core.as_scanned()) }
