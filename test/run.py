@@ -21,6 +21,8 @@ taken = set()
 held_by = {}
 # Every reply to a cancellation of these cores is lost.
 unconfirmed = set()
+# The first supplier rejects these cores for a reason of its own, and doesn't refuse them.
+on_hold = set()
 broken_rules = []
 
 
@@ -38,6 +40,8 @@ def decide(supplier, key, line):
     if line["cents"] != (4000 if line["condition"] == "damaged" else 8000):
         broken_rules.append(("wrong amount", line))
 
+    if core in on_hold:
+        return {"core": core, "verdict": "rejected", "reason": "account_on_hold"}
     if supplier == "first" and number(core) % 10 == 0:
         refused.add(core)
         return {"core": core, "verdict": "rejected", "reason": "core_refused"}
@@ -63,12 +67,20 @@ class Suppliers(http.server.BaseHTTPRequestHandler):
             self.reply(answers[key])
 
     def do_POST(self):
+        if self.path == "/first/inquiries":
+            return self.answer_inquiry(json.loads(self.rfile.read(int(self.headers["Content-Length"])))["cores"])
+
         _, _, _, key, action = self.path.split("/")
         if action == "cancellation":
             self.cancel(key, json.loads(self.rfile.read(int(self.headers["Content-Length"])))["core"])
         else:
             # This answer is larger than the HTTP client's usual limit of 16 MB.
             self.reply(answers.setdefault(key, {"state": "withdrawn"}), padding=16 << 20)
+
+    def answer_inquiry(self, asked):
+        tags = [core["core"] for core in asked if core["core"] not in on_hold]
+        refused.update(tags)
+        self.reply({"refused": tags})
 
     def cancel(self, key, core):
         taken.difference_update(held_by.pop((key, core), []))
@@ -175,6 +187,12 @@ assert compared.count(" not expected\n") == 2 and compared.count(" over\n") == 1
 assert cores("slip", "1") == slip
 assert ", 2 pulled  " in cores("status")
 
+# The old batch brings neither back.
+imported = cores("scan-batch", "scans.csv")
+assert imported.startswith(f"Cores: 0 new, {CORES} already scanned.\n")
+assert imported.count(" skipped: ") == 2 and imported.count(" is in claim ") == CORES - 2
+cores("pull", cracked, "damaged", exit_code=1)
+
 # As many deposits again have expired. Pruning them leaves the ledger just as it was without them.
 with open("data/ledger.json") as file:
     saved = file.read()
@@ -183,3 +201,22 @@ cores("purchases", write_csv("expired.csv", "supplier,reference,part,deposit,ret
 assert cores("prune") == f"Pruned {len(expired):,} deposits, worth {80 * len(expired)}.00.\n"
 with open("data/ledger.json") as file:
     assert file.read() == saved
+
+# As many cores again come in. Half are on hold at the first supplier, and then a pull gets stuck there.
+# The other half still go to the second.
+HALF = CORES // 2
+later = datetime.date.today() + datetime.timedelta(days=30)
+bought = [("first", "H"), ("second", "H"), ("second", "S")]
+more = [f"{supplier},{part}{n},{part},80.00,{later}" for supplier, part in bought for n in range(HALF)]
+cores("purchases", write_csv("more.csv", "supplier,reference,part,deposit,return_by", more))
+cores("scan-batch", write_csv("held.csv", "tag,part,condition", [f"H{n},H,sound" for n in range(HALF)]))
+on_hold.update(f"H{n}" for n in range(HALF))
+filed = cores("file")
+assert filed.count(" wasn't refused: take up its rejection ") == HALF
+assert {row.split()[0] for row in filed.splitlines() if row.endswith(" (account_on_hold)")} == on_hold
+
+unconfirmed.add(cracked)
+cores("pull", cracked, "lost", exit_code=3)
+cores("scan-batch", write_csv("second.csv", "tag,part,condition", [f"S{n},S,sound" for n in range(HALF)]))
+assert f" to the second supplier: {HALF} of {HALF} accepted, " in cores("file", exit_code=3)
+assert not broken_rules, broken_rules[:5]
