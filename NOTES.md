@@ -27,8 +27,8 @@ None.
 14. A write-off hides only its own amount: anything paid or taken back later still shows.
 15. A deposit that's still on time is never pruned.
 16. Pruning changes no core, no packing slip and no expected credit.
-17. Importing a batch again always succeeds, and adds or changes no core. That leaves out a batch that
-    only a version from before retired rows has imported.
+17. Importing a batch again always succeeds, and adds or changes no core, if it has been imported since
+    the program began to retire rows.
 18. Repeating a pull never takes a core out of a second claim, unless someone has scanned it anew.
 
 ## Other rules

@@ -194,6 +194,12 @@ pub Conflict is Shown {
 
 // ## Cores
 
+spec fn Ledger.keeps_other_cores(self, earlier: Ledger, tag: Code) -> Bool {
+  every other: Code {
+    other == tag or @cores.get(other) == earlier.cores.get(other)
+  }
+}
+
 // Returns false if this core has been scanned already. A scan that disagrees with the first is
 // refused, so that scanning a damaged core twice can't make it a sound one.
 pub fn Ledger.scan(edit self, scanned: Scan) -> Bool {
@@ -203,6 +209,7 @@ pub fn Ledger.scan(edit self, scanned: Scan) -> Bool {
   }
 
   claim if (old @cores).has(scanned.tag) { identical(self, old self) }
+  claim @keeps_other_cores(old self, scanned.tag)
 
   // A new core has never been refused or rejected, whatever became of an earlier one with its tag.
   claim if not (old @cores).has(scanned.tag) {
@@ -297,6 +304,9 @@ pub fn Ledger.tag_conflict(self, tag: Code) -> Conflict? {
 
 // Forgets a core that was scrapped, or scanned by mistake, and retires its row.
 pub fn Ledger.discard(edit self, tag: Code) {
+  claim if succeeds { not @cores.has(tag) } else { identical(self, old self) }
+  claim @keeps_other_cores(old self, tag)
+
   core = @cores.get(tag) else fail Conflict.unknown_tag(tag)
   if @core_holders.has(tag) { fail Conflict.core_claimed(tag) }
   _ = @discarded.add(core.as_scanned())
@@ -669,6 +679,7 @@ pub fn Ledger.confirm_pull(edit self, at: Size) -> PullReason {
     }
 
   claim succeeds and if was.is_unconfirmed() { @is_as_pulled(tag, result) }
+  claim @keeps_other_cores(old self, tag)
 
   pull = @lines[at].pull else panic("only a pulled line is cancelled")
 
