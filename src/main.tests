@@ -23,6 +23,9 @@ fn at_the_store(scene: fn()) {
   scenarios.run(main, autostart: false, settings: variables, scene)
 }
 
+// Neither supplier has a URL or a token here.
+fn without_settings(scene: fn()) { scenarios.run(main, autostart: false, scene) }
+
 // Runs a command that has to succeed, and returns what it printed.
 fn cores(arguments: Str) -> Text {
   ran = run_command(arguments)
@@ -48,13 +51,23 @@ fn refusal(message: Str) -> CommandResult {
   CommandResult { exit_code: 1, stderr: "cores: {message}\n" }
 }
 
+// The program waits 30 s for a reply. A supplier acts on a call at once, however late it replies.
+const slow_reply = Behavior { delay: 20s }
+const lost_reply = Behavior { delay: 1m }
+
+// The reply comes in time, but a test can do something else while the program waits for it.
+fn slow_replies_from(supplier: Str) { set_peer_behavior(supplier, slow_reply) }
+
+// The supplier acts on each call, but the program has given up before the reply comes.
+fn lose_replies_from(supplier: Str) { set_peer_behavior(supplier, lost_reply) }
+
 // ## The ledger's folder
 
 const no_ledger = CommandResult { exit_code: 2, stderr: "cores: there's no ledger in dta\n" }
 
 test "a misspelled folder is an error, until a scan starts a ledger there" {
   at_the_store(() => {
-    ship_one_of_two()
+    accept_one_of_two()
     for command in ["file", "discard T2", "status"] {
       expect run_command("--data dta {command}") == no_ledger
     }
@@ -74,8 +87,7 @@ test "a misspelled folder is an error, until a scan starts a ledger there" {
 }
 
 test "without a ledger, a command that needs one says so first, and creates nothing" {
-  // The suppliers have no settings here.
-  scenarios.run(main, autostart: false, () => {
+  without_settings(() => {
     other_file = each("notes.txt", "dta/notes.txt", "dta")
     write_file(other_file, "not a ledger")
     before = main_host().edit_disk(disk => (disk.files.keys(), disk.is_folder("dta")))
@@ -119,7 +131,7 @@ test "a run whose ledger is removed while it waits for a supplier doesn't succee
   at_the_store(() => {
     _ = buy(["second,E1,ALT,80,2027-03-10"])
     _ = cores("scan T1 ALT")
-    set_peer_behavior("first", Behavior { delay: 20s })
+    slow_replies_from("first")
     waiting = start_command(each("file", "credits"))
     wait(1s)
 
@@ -224,7 +236,7 @@ test "a batch is scanned whole or not at all" {
 // ## Tags that are in a claim
 
 // T1 is accepted in claim 1, and T2 stays on the shelf.
-fn ship_one_of_two() {
+fn accept_one_of_two() {
   buy_alternators(2)
   for scanned in ["T1 ALT-1", "T2 STR-7"] { _ = cores("scan {scanned}") }
   _ = cores("file")
@@ -232,7 +244,7 @@ fn ship_one_of_two() {
 
 test "a scan that repeats a claimed core is refused" {
   at_the_store(() => {
-    ship_one_of_two()
+    accept_one_of_two()
     expect run_command("scan t1 alt-1")
       == refusal("T1 is in claim 1: if this is another core, give it a new tag")
     expect cores("scan T2 STR-7") == "Already scanned T2, a sound STR-7.\n"
@@ -242,7 +254,7 @@ test "a scan that repeats a claimed core is refused" {
 
 test "a batch that repeats a claimed core succeeds, and names it once" {
   at_the_store(() => {
-    ship_one_of_two()
+    accept_one_of_two()
     write_file(
       "s.csv",
       "tag,part,condition\nt1,ALT-1,sound\nT2,STR-7,sound\nT3,ALT-1,sound\nT1,ALT-1,sound\n",
@@ -268,7 +280,7 @@ fn file_one(tag: Str, fate: Fate) {
     :rematched => Peers.reject("first {tag}-A", "invoice_disputed")
     :rejected => Peers.reject("first {tag}", "wrong_part")
     :withdrawn => Peers.withdraw_claims_at("first")
-    :unanswered => set_peer_behavior("first", Behavior { delay: 1m })
+    :unanswered => lose_replies_from("first")
   }
 
   expect run_command("file").exit_code == if fate is :withdrawn | :unanswered { 3 } else { 0 }
@@ -518,7 +530,7 @@ test "a refusal that's on its way doesn't land on the next core with that tag" {
     _ = buy(["second,D1,ALT,60,2027-03-10"])
     _ = cores("scan T1 ALT")
     Peers.reject("first T1", "core_refused")
-    set_peer_behavior("first", Behavior { delay: 20s })
+    slow_replies_from("first")
     filer = start_command("file")
     wait(1s)
 
@@ -547,7 +559,7 @@ test "a core that's rematched after midnight is priced for the new day" {
     _ = buy(["first,D1,ALT,80,2027-03-01", "first,D2,ALT,70,2027-03-01"])
     _ = cores("scan T1 ALT")
     Peers.reject("first D1", "deposit_closed")
-    set_peer_behavior("first", Behavior { delay: 20s })
+    slow_replies_from("first")
     wait(15h - 10s)
     expect cores("file").contains("T1 against D1")
     expect Peers.accepted == ["first T1 D2 3500"]
@@ -555,7 +567,7 @@ test "a core that's rematched after midnight is priced for the new day" {
 }
 
 test "filing needs both suppliers' settings" {
-  scenarios.run(main, autostart: false, () => {
+  without_settings(() => {
     _ = cores("scan T1 ALT")
     ran = run_command("file")
     expect ran.exit_code == 2 and ran.stderr.contains("FIRST_SUPPLIER_URL")
@@ -691,7 +703,7 @@ test "a rejection counts for the day of its claim, and not the day that it's hea
     buy_alternators(2)
     _ = cores("scan T1 ALT-1")
     Peers.reject("first T1", "on_hold")
-    set_peer_behavior("first", Behavior { delay: 1m })
+    lose_replies_from("first")
     expect run_command("file").exit_code == 3
 
     wait(24h)
@@ -740,7 +752,7 @@ fn reason_shown(given: Str, is_late: Bool) -> Text {
   _ = cores("scan T1 ALT-1")
   Peers.reject("first T1", given)
   if is_late {
-    set_peer_behavior("first", Behavior { delay: 1m })
+    lose_replies_from("first")
     expect run_command("file").exit_code == 3
     set_peer("first", :ok)
   }
@@ -821,7 +833,7 @@ fn start_filing_with_second() -> HostProcess {
   _ = buy(["second,E1,STR,30,2027-03-20"])
   _ = cores("scan S1 STR")
   Peers.reject("first S1", "core_refused")
-  set_peer_behavior("second", Behavior { delay: 20s })
+  slow_replies_from("second")
   earlier = copy Peers.accepted
   filer = start_command("file")
   wait(5s)
@@ -855,7 +867,7 @@ test "a deposit that the second supplier's late answer frees is claimed in that 
     _ = buy(["second,E1,STR,30,2027-03-01", "second,E2,PUMP,20,2027-03-20"])
     _ = cores("scan T1 STR")
     for what in ["first T1", "first T2", "second T1"] { Peers.reject(what, "core_refused") }
-    set_peer_behavior("second", Behavior { delay: 1m })
+    lose_replies_from("second")
     expect run_command("file").exit_code == 3
 
     for scanned in ["T2 STR", "T3 PUMP"] { _ = cores("scan {scanned}") }
@@ -891,7 +903,7 @@ test "an error or a lost reply from the first supplier sends nothing to the seco
     trouble = each(
       Behavior { response: :status(400) },
       Behavior { response: :status(503) },
-      Behavior { delay: 1m },
+      lost_reply,
       Behavior { body: `{"state":"decided","lines":[]}` },
     )
     set_peer_behavior("first", trouble)
@@ -983,7 +995,7 @@ test "a claim that arrived in time keeps its full value, though its answer was l
   at_the_store(() => {
     _ = buy(["first,D1,ALT,80,2027-03-01"])
     _ = cores("scan T1 ALT")
-    set_peer_behavior("first", Behavior { delay: 1m })
+    lose_replies_from("first")
     expect run_command("file").exit_code == 3
 
     wait(24h)
@@ -1037,7 +1049,7 @@ test "a second run waits its turn, and doesn't withdraw a claim that the first i
     _ = buy(["first,D1,ALT,80,2027-03-10", "second,D2,STR,30,2027-03-20"])
     for scanned in ["T1 ALT", "T2 STR"] { _ = cores("scan {scanned}") }
     Peers.reject("first T2", "core_refused")
-    set_peer_behavior(each("first", "second"), Behavior { delay: 20s })
+    slow_replies_from(each("first", "second"))
     since = checkpoint()
     sender = start_command("file")
     wait(1s)
@@ -1057,7 +1069,7 @@ test "a run that's killed while it sends gives up its turn, and its claim isn't 
   at_the_store(() => {
     _ = buy(["first,D1,ALT,80,2027-03-10"])
     _ = cores("scan T1 ALT")
-    set_peer_behavior("first", Behavior { delay: 20s })
+    slow_replies_from("first")
     sender = start_command("file")
     wait(1s)
 
@@ -1085,7 +1097,7 @@ test "the counter can scan while a supplier is slow" {
   at_the_store(() => {
     _ = buy(["first,D1,ALT,80,2027-03-10", "first,D2,ALT,70,2027-03-20"])
     _ = cores("scan T1 ALT")
-    set_peer_behavior("first", Behavior { delay: 20s })
+    slow_replies_from("first")
     filer = start_command("file")
     wait(1s)
 
@@ -1102,7 +1114,7 @@ test "an answer isn't recorded in a ledger that was replaced during the call" {
     _ = buy(["first,D1,ALT,80,2027-03-10"])
     _ = cores("scan T1 ALT")
     backup = read_file("data/ledger.json") else panic("the scan saved it")
-    set_peer_behavior("first", Behavior { delay: 20s })
+    slow_replies_from("first")
     filer = start_command("file")
     wait(1s)
 
@@ -1278,8 +1290,7 @@ test "shipping changes no price, even after the deposits have expired" {
 }
 
 test "the claims in an older ledger start unshipped" {
-  // The suppliers have no settings here.
-  scenarios.run(main, autostart: false, () => {
+  without_settings(() => {
     write_file("data/ledger.json", ledger_before_shipping)
     expect cores("ship 1 --on 2026-11-03") == "Claim 1 shipped on 2026-11-03: 2 cores, 120.00.\n"
     expect_refused("pull t1 lost", "T1 has shipped in claim 1")
@@ -1498,7 +1509,7 @@ test "a pull that's made while filing waits for a supplier is followed up before
     _ = buy(["first,D3,ALT-1,80,2027-07-01", "first,D4,ALT-1,80,2027-07-02"])
     _ = cores("scan T3 ALT-1")
     Peers.reject("first D3", "deposit_closed")
-    set_peer_behavior("first", Behavior { delay: 20s })
+    slow_replies_from("first")
     filer = start_command("file")
     wait(1s)
 
@@ -1614,7 +1625,7 @@ test "a core either ships or is pulled, when both are tried at once" {
 
 // Starts a pull whose answer takes 20 s. Later calls are answered at once.
 fn start_slow_pull(reason: Str) -> HostProcess {
-  set_peer_behavior("first", Behavior { delay: 20s })
+  slow_replies_from("first")
   puller = start_command("pull T1 {reason}")
   wait(1s)
   set_peer("first", :ok)
@@ -1829,7 +1840,7 @@ test "a row isn't retired until its pull is confirmed" {
 
 test "a core stays gone if its batch is imported again while it's being pulled or discarded" {
   at_the_store(() => {
-    ship_one_of_two()
+    accept_one_of_two()
     expect import_batch(["T1,ALT-1,sound", "T2,STR-7,sound"]).exit_code == 0
     commands: [Str] = ["pull T1 lost", "discard T2", "scan-batch batch.csv"]
     runs = simulate(only: [], () => tasks.map_index(3, at => run_command(commands[at])))
@@ -1842,8 +1853,7 @@ test "a core stays gone if its batch is imported again while it's being pulled o
 const ledger_before_retiring: [u8] = embed "../test/ledger_before_retiring.json"
 
 test "an older ledger's confirmed pulls are retired, and a scan brings a found core back" {
-  // The suppliers have no settings here.
-  scenarios.run(main, autostart: false, () => {
+  without_settings(() => {
     write_file("data/ledger.json", ledger_before_retiring)
     imported = import_batch([
       "T1,ALT-1,sound", "T3,ALT-1,sound", "t2,alt-1,sound", "T4,ALT-1,sound", "T1,ALT-1,sound",
@@ -2103,8 +2113,7 @@ const none_pruned: Str = "Pruned 0 deposits, worth 0.00.\n"
 const one_pruned: Str = "Pruned 1 deposit, worth 80.00.\n"
 
 test "expired deposits are pruned at both suppliers, and an import brings one back" {
-  // The suppliers have no settings here.
-  scenarios.run(main, autostart: false, () => {
+  without_settings(() => {
     write_file("data/ledger.json", ledger_before_shipping)
     _ = buy(["second,E1,STR-7,45.50,2026-10-15", "second,D1,STR-7,30.00,2026-12-20"])
     slip = cores("slip 1")
@@ -2184,7 +2193,7 @@ test "a deposit in an unanswered claim isn't pruned unless the answer frees it" 
     _ = cores("scan T1 ALT")
     is_closed = each(false, true)
     if is_closed { Peers.reject("first D1", "deposit_closed") }
-    set_peer_behavior("first", Behavior { delay: 1m })
+    lose_replies_from("first")
     expect run_command("file").exit_code == 3
 
     expect cores("prune") == none_pruned
@@ -2215,7 +2224,7 @@ test "a pulled core's deposit isn't pruned until the pull is confirmed, however 
 test "pruning changes no core, slip or credit, whether or not the claim has shipped" {
   at_the_store(() => {
     Peers.hold_payments()
-    ship_one_of_two()
+    accept_one_of_two()
     if each(false, true) {
       for command in ["ship 1", "write-off 1 T1 {each(30, 80)}"] { _ = cores(command) }
     }
