@@ -26,11 +26,43 @@ fn at_the_store(scene: fn()) {
 // Neither supplier has a URL or a token here.
 fn without_settings(scene: fn()) { scenarios.run(main, autostart: false, scene) }
 
+// ## Running commands
+
 // Runs a command that has to succeed, and returns what it printed.
 fn cores(arguments: Str) -> Text {
   ran = run_command(arguments)
   expect ran.stderr == "" and ran.exit_code == 0
   ran.stdout
+}
+
+fn refusal(message: Str) -> CommandResult {
+  CommandResult { exit_code: 1, stderr: "cores: {message}\n" }
+}
+
+fn printed(lines: [Text]) -> CommandResult {
+  CommandResult { exit_code: 0, stdout: "{lines.join("\n")}\n" }
+}
+
+// Runs a command that has to be refused with this message, and to leave the ledger as it was.
+fn expect_refused(command: Str, message: Str) {
+  before = read_file("data/ledger.json")
+  expect run_command(command) == refusal(message)
+  expect read_file("data/ledger.json") == before
+}
+
+// Runs the commands side by side. The test is repeated with their steps in other orders.
+fn run_at_once(commands: [Str]) -> List<CommandResult> {
+  simulate(only: [], () => tasks.map_index(commands.size, at => run_command(commands[at])))
+}
+
+fn saved_ledger() -> Text {
+  read_file("data/ledger.json") else panic("a command has saved it")
+}
+
+// ## Importing
+
+fn write_purchases(rows: [Str]) {
+  write_file("purchases.csv", "supplier,reference,part,deposit,return_by\n{rows.join("\n")}")
 }
 
 // Imports these purchases, and tells the suppliers about them.
@@ -43,13 +75,26 @@ fn buy(rows: [Str]) -> Text {
     Peers.add_terms("{supplier} {reference}", Terms { cents, return_by })
   }
 
-  write_file("purchases.csv", "supplier,reference,part,deposit,return_by\n{rows.join("\n")}")
+  write_purchases(rows)
   cores("purchases purchases.csv")
 }
 
-fn refusal(message: Str) -> CommandResult {
-  CommandResult { exit_code: 1, stderr: "cores: {message}\n" }
+// Buys deposits of 80.00 from the first supplier. D1 has 5 days left, D2 has 6, and so on.
+fn buy_alternators(count: Int) {
+  for n in 1..=count { _ = buy(["first,D{n},ALT-1,80,{samples.day(4 + n)}"]) }
 }
+
+fn import_batch(rows: [Text]) -> CommandResult {
+  write_file("batch.csv", "tag,part,condition\n{rows.join("\n")}")
+  run_command("scan-batch batch.csv")
+}
+
+fn import_table(supplier: Str, rows: [Str]) -> Text {
+  write_file("table.csv", "group,part\n{rows.join("\n")}\n")
+  cores("interchange {supplier} table.csv")
+}
+
+// ## Slow suppliers
 
 // The program waits 30 s for a reply. A supplier acts on a call at once, however late it replies.
 const slow_reply = Behavior { delay: 20s }
@@ -60,6 +105,96 @@ fn slow_replies_from(supplier: Str) { set_peer_behavior(supplier, slow_reply) }
 
 // The supplier acts on each call, but the program has given up before the reply comes.
 fn lose_replies_from(supplier: Str) { set_peer_behavior(supplier, lost_reply) }
+
+// ## Where stories start
+
+// Claim 1 has T1 for 80.00 and T2 for 40.00. T3 was rejected in claim 2, and accepted in claim 3.
+const ledger_before_shipping: [u8] = embed "../test/ledger_before_shipping.json"
+
+// The first supplier accepts T1 and T2 in claim 1, against D1 and D2.
+fn accept_two() {
+  _ = buy(["first,D1,ALT-1,80,2027-06-01", "first,D2,ALT-1,80,2027-06-02"])
+  for tag in ["T1", "T2"] { _ = cores("scan {tag} ALT-1") }
+  _ = cores("file")
+}
+
+// T1 is accepted in claim 1, and T2 stays on the shelf.
+fn accept_one_of_two() {
+  buy_alternators(2)
+  for scanned in ["T1 ALT-1", "T2 STR-7"] { _ = cores("scan {scanned}") }
+  _ = cores("file")
+}
+
+// The first supplier will refuse T1 in a claim and T3 in an inquiry, and accept T2 at its second
+// try.
+fn stock_for_both_suppliers() {
+  _ = buy([
+    "first,D1,ALT,80,2027-03-10", "first,D2,ALT,70,2027-03-20", "second,D3,ALT,60,2027-03-20",
+  ])
+  _ = buy(["second,D4,STR,30,2027-03-20"])
+  for scanned in ["T1 ALT", "T2 ALT --damaged", "T3 STR"] { _ = cores("scan {scanned}") }
+  Peers.reject("first T3", "core_refused")
+  Peers.reject("first T1", "core_refused")
+  Peers.reject("first D2", "deposit_closed")
+}
+
+// Starts a run that has finished with the first supplier, and waits 20 s for the second.
+fn start_filing_with_second() -> HostProcess {
+  _ = buy(["second,E1,STR,30,2027-03-20"])
+  _ = cores("scan S1 STR")
+  Peers.reject("first S1", "core_refused")
+  slow_replies_from("second")
+  earlier = copy Peers.accepted
+  filer = start_command("file")
+  wait(5s)
+  expect Peers.accepted == earlier + ["second S1 E1 3000"]
+  filer
+}
+
+type Fate = accepted | rematched | rejected | withdrawn | unanswered
+
+// Scans a core of a part of its own, and files it.
+fn file_one(tag: Str, fate: Fate) {
+  _ = buy(["first,{tag}-A,P-{tag},80,2027-03-10", "first,{tag}-B,P-{tag},80,2027-03-20"])
+  _ = cores("scan {tag} P-{tag}")
+  match fate {
+    :accepted => {}
+    :rematched => Peers.reject("first {tag}-A", "invoice_disputed")
+    :rejected => Peers.reject("first {tag}", "wrong_part")
+    :withdrawn => Peers.withdraw_claims_at("first")
+    :unanswered => lose_replies_from("first")
+  }
+
+  expect run_command("file").exit_code == if fate is :withdrawn | :unanswered { 3 } else { 0 }
+  Peers.withdraw_claims_at("neither")
+  set_peer("first", :ok)
+}
+
+// Pulls T1 while the first supplier gives no answer, and leaves it silent.
+fn pull_unanswered(reason: Str) {
+  set_peer("first", :status(503))
+  ran = run_command("pull T1 {reason}")
+  expect ran.exit_code == 3 and ran.stdout == ""
+  expect ran.stderr.ends_with(
+    "cores: T1 is off the slip but unconfirmed, so run `cores file` later\n"
+  )
+}
+
+fn expect_t2_alone_on_slip() {
+  expect cores("slip 1").ends_with("""
+    Note
+    T2   ALT-1  sound      ALT-1      D2           80.00    80.00
+
+    1 core, 80.00 claimed
+
+    """)
+}
+
+// The parts in a generated test.
+table Stock  | part: Str {
+  alternator | "ALT"
+  starter    | "STR"
+}
 
 // ## The ledger's folder
 
@@ -158,7 +293,7 @@ test "a second scan never adds a core or changes one" {
   at_the_store(() => {
     _ = cores("scan T1 ALT-1 --damaged")
     expect cores("scan t1 ALT-1 --damaged") == "Already scanned T1, a damaged ALT-1.\n"
-    expect run_command("scan T1 ALT-1") == refusal("T1 is already the tag of a damaged ALT-1")
+    expect_refused("scan T1 ALT-1", "T1 is already the tag of a damaged ALT-1")
     expect cores("status").contains("Cores on the shelf: 1")
   })
 }
@@ -167,7 +302,7 @@ test "a wrong scan is corrected by discarding it" {
   at_the_store(() => {
     _ = cores("scan T1 ALT-1")
     expect cores("discard t1") == "Discarded T1.\n"
-    expect run_command("discard T1") == refusal("no core has the tag T1")
+    expect_refused("discard T1", "no core has the tag T1")
     expect cores("scan T1 ALT-2") == "Scanned T1, a sound ALT-2.\n"
   })
 }
@@ -181,9 +316,7 @@ test "a discard leaves the other cores in the order they were scanned" {
 }
 
 test "a tag that isn't ASCII is refused" {
-  at_the_store(() => {
-    expect run_command("scan Té ALT") == refusal(parts.code_rule)
-  })
+  at_the_store(() => expect_refused("scan Té ALT", parts.code_rule))
 }
 
 test "a damaged ledger is reported and left alone" {
@@ -192,19 +325,18 @@ test "a damaged ledger is reported and left alone" {
     write_file("data/ledger.json", `{"cores": `)
     ran = run_command("scan T2 ALT-1")
     expect ran.exit_code == 2 and ran.stderr.contains("the ledger is damaged")
-    expect read_file("data/ledger.json") == `{"cores": `
+    expect saved_ledger() == `{"cores": `
   })
 }
 
 test "a ledger that a newer version saved is left alone" {
   at_the_store(() => {
     _ = cores("scan T1 ALT-1")
-    saved = read_file("data/ledger.json") else panic("the scan saved it")
-    newer = saved.replace(`"serial":`, `"bin":7,"serial":`)
+    newer = saved_ledger().replace(`"serial":`, `"bin":7,"serial":`)
     write_file("data/ledger.json", newer)
     ran = run_command("scan T2 ALT-1")
     expect ran.exit_code == 2 and ran.stderr.contains("a newer one may have saved it")
-    expect read_file("data/ledger.json") == newer
+    expect saved_ledger() == newer
   })
 }
 
@@ -224,69 +356,39 @@ test "whatever fails, a scan is saved whole or not at all" {
 test "a batch is scanned whole or not at all" {
   at_the_store(() => {
     _ = cores("scan T1 ALT")
-    write_file("batch.csv", "tag,part,condition\nT2,ALT,sound\nT1,ALT,damaged\n")
-    expect run_command("scan-batch batch.csv") == refusal("T1 is already the tag of a sound ALT")
-
-    write_file("batch.csv", "tag,part,condition\nT2,ALT,sound\nT1,ALT,sound\n")
-    expect cores("scan-batch batch.csv") == "Cores: 1 new, 1 already scanned.\n"
+    expect import_batch(["T2,ALT,sound", "T1,ALT,damaged"])
+      == refusal("T1 is already the tag of a sound ALT")
+    expect import_batch(["T2,ALT,sound", "T1,ALT,sound"])
+      == printed(["Cores: 1 new, 1 already scanned."])
     expect run_command("scan-batch missing.csv").exit_code == 2
   })
 }
 
 // ## Tags that are in a claim
 
-// T1 is accepted in claim 1, and T2 stays on the shelf.
-fn accept_one_of_two() {
-  buy_alternators(2)
-  for scanned in ["T1 ALT-1", "T2 STR-7"] { _ = cores("scan {scanned}") }
-  _ = cores("file")
-}
-
 test "a scan that repeats a claimed core is refused" {
   at_the_store(() => {
     accept_one_of_two()
-    expect run_command("scan t1 alt-1")
-      == refusal("T1 is in claim 1: if this is another core, give it a new tag")
+    expect_refused("scan t1 alt-1", "T1 is in claim 1: if this is another core, give it a new tag")
     expect cores("scan T2 STR-7") == "Already scanned T2, a sound STR-7.\n"
-    expect run_command("scan T1 STR-7") == refusal("T1 is already the tag of a sound ALT-1")
+    expect_refused("scan T1 STR-7", "T1 is already the tag of a sound ALT-1")
   })
 }
 
 test "a batch that repeats a claimed core succeeds, and names it once" {
   at_the_store(() => {
     accept_one_of_two()
-    write_file(
-      "s.csv",
-      "tag,part,condition\nt1,ALT-1,sound\nT2,STR-7,sound\nT3,ALT-1,sound\nT1,ALT-1,sound\n",
-    )
-    expect cores("scan-batch s.csv") == """
-      Cores: 1 new, 3 already scanned.
-        T1 is in claim 1: if this is another core, give it a new tag
-
-      """
+    imported =
+      import_batch(["t1,ALT-1,sound", "T2,STR-7,sound", "T3,ALT-1,sound", "T1,ALT-1,sound"])
+    expect imported == printed([
+      "Cores: 1 new, 3 already scanned.",
+      "  T1 is in claim 1: if this is another core, give it a new tag",
+    ])
   })
 }
 
-type Fate = accepted | rematched | rejected | withdrawn | unanswered
 type Fates = List<Fate> where 1 <= it.size <= 4
 type Repeats = List<u8> where it.size <= 6
-
-// Scans a core of a part of its own, and files it.
-fn file_one(tag: Str, fate: Fate) {
-  _ = buy(["first,{tag}-A,P-{tag},80,2027-03-10", "first,{tag}-B,P-{tag},80,2027-03-20"])
-  _ = cores("scan {tag} P-{tag}")
-  match fate {
-    :accepted => {}
-    :rematched => Peers.reject("first {tag}-A", "invoice_disputed")
-    :rejected => Peers.reject("first {tag}", "wrong_part")
-    :withdrawn => Peers.withdraw_claims_at("first")
-    :unanswered => lose_replies_from("first")
-  }
-
-  expect run_command("file").exit_code == if fate is :withdrawn | :unanswered { 3 } else { 0 }
-  Peers.withdraw_claims_at("neither")
-  set_peer("first", :ok)
-}
 
 test "a repeated scan names a claim exactly if the supplier has the core in that claim" (
   fates: Fates,
@@ -294,25 +396,24 @@ test "a repeated scan names a claim exactly if the supplier has the core in that
 ) {
   at_the_store(() => {
     for n, fate in fates { file_one("T{n}", fate) }
-    before = read_file("data/ledger.json")
+    before = saved_ledger()
 
-    var batch = "tag,part,condition\n", notices = List<Text>()
+    var rows = List<Text>(), notices = List<Text>()
     for n in repeats {
       tag = "T{Int(n) % fates.size}"
-      batch.add("{tag},P-{tag},sound\n")
+      rows.push("{tag},P-{tag},sound")
       if Peers.accepted_in.get(tag) is some(number) {
         notice = "{tag} is in claim {number}: if this is another core, give it a new tag"
-        expect run_command("scan {tag} P-{tag}") == refusal(notice)
-        _ = notices.push_unique("  {notice}\n")
+        expect_refused("scan {tag} P-{tag}", notice)
+        _ = notices.push_unique("  {notice}")
       } else {
         expect cores("scan {tag} P-{tag}") == "Already scanned {tag}, a sound P-{tag}.\n"
       }
     }
 
-    write_file("batch.csv", batch)
-    expect cores("scan-batch batch.csv")
-      == "Cores: 0 new, {repeats.size} already scanned.\n{notices.join("")}"
-    expect read_file("data/ledger.json") == before
+    expect import_batch(rows)
+      == printed(["Cores: 0 new, {repeats.size} already scanned."] + notices)
+    expect saved_ledger() == before
   })
 }
 
@@ -339,18 +440,13 @@ test "a file imports nothing if it has a bad row, or changes a deposit that's cl
     _ = buy(["first,D1,ALT,80,2027-03-31"])
     _ = cores("scan T1 ALT")
     _ = cores("file")
-    before = read_file("data/ledger.json")
 
     (row, message) = each(
       ("first,D1,ALT,90,2027-03-31", "the deposit D1 is in a live claim, so it can't change"),
       ("first,D2,ALT,90,2027-03-31", "nothing was imported: line 3: D2 is listed twice"),
     )
-    write_file(
-      "new.csv",
-      "supplier,reference,part,deposit,return_by\nfirst,D2,ALT,70,2027-03-31\n{row}",
-    )
-    expect run_command("purchases new.csv") == refusal(message)
-    expect read_file("data/ledger.json") == before
+    write_purchases(["first,D2,ALT,70,2027-03-31", row])
+    expect_refused("purchases purchases.csv", message)
   })
 }
 
@@ -366,12 +462,9 @@ test "a deposit expires by the store's own calendar" {
 
 test "each supplier's interchange table is replaced by itself" {
   at_the_store(() => {
-    write_file("table.csv", "group,part\nG,A1\nG,A2\n")
-    expect cores("interchange second table.csv")
+    expect import_table("second", ["G,A1", "G,A2"])
       == "The second supplier's table now has 2 part numbers.\n"
-    write_file("table.csv", "group,part\nG,B1\n")
-    expect cores("interchange first table.csv")
-      == "The first supplier's table now has 1 part number.\n"
+    expect import_table("first", ["G,B1"]) == "The first supplier's table now has 1 part number.\n"
     expect run_command("interchange third table.csv").exit_code == 2
   })
 }
@@ -379,8 +472,7 @@ test "each supplier's interchange table is replaced by itself" {
 test "a core is matched by the latest table of the supplier that it goes to" {
   at_the_store(() => {
     for (supplier, substitute) in [("first", "OLD"), ("second", "FOR-2"), ("first", "FOR-1")] {
-      write_file("table.csv", "group,part\nG,ALT\nG,{substitute}\n")
-      _ = cores("interchange {supplier} table.csv")
+      _ = import_table(supplier, ["G,ALT", "G,{substitute}"])
     }
 
     _ = buy([
@@ -396,11 +488,7 @@ test "a core is matched by the latest table of the supplier that it goes to" {
 
 test "a group's name may be in any case" {
   at_the_store(() => {
-    write_file(
-      "table.csv",
-      "group,part\nAlt 90A,ALT-1\nalt 90A,ALT-1R\n{each("", "ALT 90a,alt-1")}",
-    )
-    expect cores("interchange first table.csv")
+    expect import_table("first", ["Alt 90A,ALT-1", "alt 90A,ALT-1R", each("", "ALT 90a,alt-1")])
       == "The first supplier's table now has 2 part numbers.\n"
 
     buy_alternators(2)
@@ -419,8 +507,8 @@ test "groups that an older version kept apart stay so until the table is importe
     _ = cores("scan T1 ALT-1R")
     expect cores("file") == "Nothing more can be claimed. Cores on the shelf: 1.\n"
 
-    write_file("table.csv", "group,part\nAlt 90A,ALT-1\nalt 90A,ALT-1R\n")
-    for command in ["interchange first table.csv", "file"] { _ = cores(command) }
+    _ = import_table("first", ["Alt 90A,ALT-1", "alt 90A,ALT-1R"])
+    _ = cores("file")
     expect Peers.accepted == ["first T1 D1 8000"]
   })
 }
@@ -429,8 +517,7 @@ test "groups that an older version kept apart stay so until the table is importe
 
 test "cores are claimed once, against interchangeable parts, for what they're worth" {
   at_the_store(() => {
-    write_file("table.csv", "group,part\nG,ALT\nG,ALT-B\n")
-    _ = cores("interchange first table.csv")
+    _ = import_table("first", ["G,ALT", "G,ALT-B"])
     _ = buy([
       "first,D1,ALT,80,2027-03-31", "first,D2,ALT-B,70,2027-03-01", "first,D3,STR,40,2027-02-28",
     ])
@@ -445,7 +532,7 @@ test "cores are claimed once, against interchangeable parts, for what they're wo
       """
     expect cores("file") == "Nothing more can be claimed. Cores on the shelf: 1.\n"
     expect Peers.accepted == ["first T2 D2 7000", "first T3 D3 2000", "first T1 D1 4000"]
-    expect run_command("discard T1") == refusal("T1 is in a live claim")
+    expect_refused("discard T1", "T1 is in a live claim")
   })
 }
 
@@ -511,15 +598,15 @@ test "a core that was refused in an inquiry doesn't keep an urgent deposit from 
 
 test "a tag that's used again goes to the first supplier again" {
   at_the_store(() => {
-    _ = buy(["first,D1,ALT,80,2027-03-10"])
-    _ = cores("scan T1 ALT")
+    buy_alternators(1)
+    _ = cores("scan T1 ALT-1")
     Peers.reject("first T1", "core_refused")
     expect cores("file").contains("T1 against D1: core refused")
 
     _ = cores("discard T1")
-    _ = cores("scan T1 ALT")
+    _ = cores("scan T1 ALT-1")
     Peers.forget("T1")
-    _ = buy(["second,D2,ALT,60,2027-03-10"])
+    _ = buy(["second,D2,ALT-1,60,2027-03-10"])
     _ = cores("file")
     expect Peers.accepted == ["first T1 D1 8000"]
   })
@@ -574,11 +661,6 @@ test "filing needs both suppliers' settings" {
   })
 }
 
-table Stock  | part: Str {
-  alternator | "ALT"
-  starter    | "STR"
-}
-
 table Due   | date: Str {
   yesterday | "2027-02-28"
   today     | "2027-03-01"
@@ -618,11 +700,6 @@ test "whatever is rejected, filing keeps the rules and finishes in one run" (
 }
 
 // ## Rejections for no known reason
-
-// Buys deposits of 80.00 from the first supplier. D1 has 5 days left, D2 has 6, and so on.
-fn buy_alternators(count: Int) {
-  for n in 1..=count { _ = buy(["first,D{n},ALT-1,80,{samples.day(4 + n)}"]) }
-}
 
 test "a core that's rejected against a disputed invoice gets the next deposit in the same run" {
   at_the_store(() => {
@@ -828,19 +905,6 @@ test "the advice is to take up a rejection just if that core had an unexplained 
 
 // ## Changes while filing
 
-// Starts a run that has finished with the first supplier, and waits 20 s for the second.
-fn start_filing_with_second() -> HostProcess {
-  _ = buy(["second,E1,STR,30,2027-03-20"])
-  _ = cores("scan S1 STR")
-  Peers.reject("first S1", "core_refused")
-  slow_replies_from("second")
-  earlier = copy Peers.accepted
-  filer = start_command("file")
-  wait(5s)
-  expect Peers.accepted == earlier + ["second S1 E1 3000"]
-  filer
-}
-
 test "a core that's scanned while the second supplier is slow is claimed in that run" {
   at_the_store(() => {
     buy_alternators(1)
@@ -879,19 +943,6 @@ test "a deposit that the second supplier's late answer frees is claimed in that 
 
 // ## Failures while filing
 
-// The first supplier will refuse T1 in a claim and T3 in an inquiry, and accept T2 at its second
-// try.
-fn stock_for_both_suppliers() {
-  _ = buy([
-    "first,D1,ALT,80,2027-03-10", "first,D2,ALT,70,2027-03-20", "second,D3,ALT,60,2027-03-20",
-  ])
-  _ = buy(["second,D4,STR,30,2027-03-20"])
-  for scanned in ["T1 ALT", "T2 ALT --damaged", "T3 STR"] { _ = cores("scan {scanned}") }
-  Peers.reject("first T3", "core_refused")
-  Peers.reject("first T1", "core_refused")
-  Peers.reject("first D2", "deposit_closed")
-}
-
 fn expect_each_claimed_once() {
   expect cores("file").ends_with("Cores on the shelf: 0.\n")
   expect Peers.accepted.sorted() == ["first T2 D1 4000", "second T1 D3 6000", "second T3 D4 3000"]
@@ -910,7 +961,7 @@ test "an error or a lost reply from the first supplier sends nothing to the seco
     since = checkpoint()
     for _ in 0..2 { expect run_command("file").exit_code == 3 }
     expect since.outgoing_calls("PUT").all(call => call.contains(`"number":1,`))
-    expect run_command("discard T1") == refusal("T1 is in a live claim")
+    expect_refused("discard T1", "T1 is in a live claim")
 
     set_peer("first", :ok)
     expect_each_claimed_once()
@@ -1037,7 +1088,7 @@ test "two people can file at once, to unreliable suppliers" {
   at_the_store(() => {
     stock_for_both_suppliers()
     for name in ["first", "second"] { set_peer(name, :flaky(30), optional: true) }
-    _ = simulate(only: [], () => tasks.map_index(2, _ => run_command("file")))
+    _ = run_at_once(["file", "file"])
 
     for name in ["first", "second"] { set_peer(name, :ok, optional: true) }
     expect_each_claimed_once()
@@ -1067,8 +1118,8 @@ test "a second run waits its turn, and doesn't withdraw a claim that the first i
 
 test "a run that's killed while it sends gives up its turn, and its claim isn't forgotten" {
   at_the_store(() => {
-    _ = buy(["first,D1,ALT,80,2027-03-10"])
-    _ = cores("scan T1 ALT")
+    buy_alternators(1)
+    _ = cores("scan T1 ALT-1")
     slow_replies_from("first")
     sender = start_command("file")
     wait(1s)
@@ -1084,10 +1135,9 @@ test "a run that's killed while it sends gives up its turn, and its claim isn't 
 
 test "a core is either claimed or discarded, when both are tried at once" {
   at_the_store(() => {
-    _ = buy(["first,D1,ALT,80,2027-03-10"])
-    _ = cores("scan T1 ALT")
-    commands: [Str] = ["file", "discard T1"]
-    runs = simulate(only: [], () => tasks.map_index(2, at => run_command(commands[at])))
+    buy_alternators(1)
+    _ = cores("scan T1 ALT-1")
+    runs = run_at_once(["file", "discard T1"])
     expect runs[0].exit_code == 0
     expect (runs[1].exit_code, Peers.accepted.size) is (0, 0) | (1, 1)
   })
@@ -1111,25 +1161,25 @@ test "the counter can scan while a supplier is slow" {
 
 test "an answer isn't recorded in a ledger that was replaced during the call" {
   at_the_store(() => {
-    _ = buy(["first,D1,ALT,80,2027-03-10"])
-    _ = cores("scan T1 ALT")
-    backup = read_file("data/ledger.json") else panic("the scan saved it")
+    buy_alternators(1)
+    _ = cores("scan T1 ALT-1")
+    backup = saved_ledger()
     slow_replies_from("first")
     filer = start_command("file")
     wait(1s)
 
-    sent = read_file("data/ledger.json") else panic("the claim was saved")
+    sent = saved_ledger()
     replacement = each(backup, sent.replace("T1", "T2"), sent.replace(`"key":"`, `"key":"other-`))
     write_file("data/ledger.json", replacement)
     expect filer.wait_for_exit(5m) == 2
-    expect read_file("data/ledger.json") == replacement
+    expect saved_ledger() == replacement
   })
 }
 
 test "a ledger that's restored from a backup doesn't take an old claim's answer for a new one" {
   at_the_store(() => {
     _ = buy(["first,D1,ALT,80,2027-03-10", "first,D2,STR,30,2027-03-10"])
-    backup = read_file("data/ledger.json") else panic("the import saved it")
+    backup = saved_ledger()
     _ = cores("scan T1 ALT")
     _ = cores("file")
 
@@ -1166,7 +1216,7 @@ test "a slip lists the accepted cores, and no others" {
       """
     expect cores("status")
       .ends_with("    1  first     2027-03-01  2 of 3 accepted, for 91.37  not yet\n")
-    expect run_command("slip {each(-1, 0, 2)}") == refusal("there's no such claim")
+    expect_refused("slip {each(-1, 0, 2)}", "there's no such claim")
   })
 }
 
@@ -1187,8 +1237,7 @@ test "a deposit that was claimed on its last day isn't marked expired, even on a
 
 test "a rematched core is only on the slip of the claim that it was accepted in" {
   at_the_store(() => {
-    write_file("table.csv", "group,part\nG,ALT\nG,ALT-B\n")
-    _ = cores("interchange first table.csv")
+    _ = import_table("first", ["G,ALT", "G,ALT-B"])
     _ = buy([
       "first,D1,ALT,80,2027-03-10", "first,D2,ALT,80,2027-03-11", "first,D3,ALT-B,70,2027-03-12",
     ])
@@ -1214,19 +1263,19 @@ test "a rematched core is only on the slip of the claim that it was accepted in"
 
 test "there's no slip for a claim that's unanswered, withdrawn or rejected" {
   at_the_store(() => {
-    _ = buy(["first,D1,ALT,80,2027-03-10"])
-    _ = cores("scan T1 ALT")
+    buy_alternators(1)
+    _ = cores("scan T1 ALT-1")
     Peers.reject("first T1", "wrong_part")
     set_peer("first", :status(503))
     expect run_command("file").exit_code == 3
-    expect run_command("slip 1") == refusal(ledger.NoSlip.unanswered.message)
-    expect run_command("ship 1") == refusal(ledger.NoSlip.unanswered.message)
+    expect_refused("slip 1", ledger.NoSlip.unanswered.message)
+    expect_refused("ship 1", ledger.NoSlip.unanswered.message)
 
     set_peer("first", :ok)
     _ = cores("file")
     for number in 1..=2 {
-      expect run_command("slip {number}") == refusal(ledger.NoSlip.nothing_accepted.message)
-      expect run_command("ship {number}") == refusal(ledger.NoSlip.nothing_accepted.message)
+      expect_refused("slip {number}", ledger.NoSlip.nothing_accepted.message)
+      expect_refused("ship {number}", ledger.NoSlip.nothing_accepted.message)
     }
 
     expect not cores("status").contains("not yet")
@@ -1234,22 +1283,6 @@ test "there's no slip for a claim that's unanswered, withdrawn or rejected" {
 }
 
 // ## Shipping
-
-// Claim 1 has T1 for 80.00 and T2 for 40.00. T3 was rejected in claim 2, and accepted in claim 3.
-const ledger_before_shipping: [u8] = embed "../test/ledger_before_shipping.json"
-
-// The first supplier accepts T1 and T2 in claim 1, against D1 and D2.
-fn accept_two() {
-  _ = buy(["first,D1,ALT-1,80,2027-06-01", "first,D2,ALT-1,80,2027-06-02"])
-  for tag in ["T1", "T2"] { _ = cores("scan {tag} ALT-1") }
-  _ = cores("file")
-}
-
-fn expect_refused(command: Str, message: Str) {
-  before = read_file("data/ledger.json")
-  expect run_command(command) == refusal(message)
-  expect read_file("data/ledger.json") == before
-}
 
 test "a claim ships today, and keeps that date unless it's corrected" {
   at_the_store(() => {
@@ -1323,26 +1356,6 @@ test "the claims in an older ledger start unshipped" {
 }
 
 // ## Pulling
-
-// Pulls T1 while the first supplier gives no answer, and leaves it silent.
-fn pull_unanswered(reason: Str) {
-  set_peer("first", :status(503))
-  ran = run_command("pull T1 {reason}")
-  expect ran.exit_code == 3 and ran.stdout == ""
-  expect ran.stderr.ends_with(
-    "cores: T1 is off the slip but unconfirmed, so run `cores file` later\n"
-  )
-}
-
-fn expect_t2_alone_on_slip() {
-  expect cores("slip 1").ends_with("""
-    Note
-    T2   ALT-1  sound      ALT-1      D2           80.00    80.00
-
-    1 core, 80.00 claimed
-
-    """)
-}
 
 test "a core that's pulled as damaged is claimed again at half value" {
   at_the_store(() => {
@@ -1425,11 +1438,11 @@ test "a core that's pulled from the second supplier as damaged waits for a new r
 test "a pull needs only its own supplier's settings, and without them changes nothing" {
   at_the_store(() => {
     accept_at_second()
-    before = read_file("data/ledger.json")
+    before = saved_ledger()
     setting = each("URL", "TOKEN")
     ran = run_command("SECOND_SUPPLIER_{setting}= pull T1 lost")
     expect ran.exit_code == 2 and ran.stderr.contains("SECOND_SUPPLIER_{setting}")
-    expect read_file("data/ledger.json") == before
+    expect saved_ledger() == before
     expect cores("FIRST_SUPPLIER_{setting}= pull T1 lost") == "Pulled T1 from claim 1 as lost.\n"
   })
 }
@@ -1598,8 +1611,7 @@ test "one person can pull while another files, with an unreliable supplier" {
   at_the_store(() => {
     accept_two()
     set_peer("first", :flaky(30), optional: true)
-    commands: [Str] = ["pull T1 damaged", "file"]
-    runs = simulate(only: [], () => tasks.map_index(2, at => run_command(commands[at])))
+    runs = run_at_once(["pull T1 damaged", "file"])
     expect runs.all(ran => ran.exit_code is 0 | 3)
 
     set_peer("first", :ok, optional: true)
@@ -1610,8 +1622,7 @@ test "one person can pull while another files, with an unreliable supplier" {
 test "a core either ships or is pulled, when both are tried at once" {
   at_the_store(() => {
     accept_two()
-    commands: [Str] = ["ship 1", "pull T1 lost"]
-    runs = simulate(only: [], () => tasks.map_index(2, at => run_command(commands[at])))
+    runs = run_at_once(["ship 1", "pull T1 lost"])
     (figures, exit_code): (Str, Int) = if Peers.cancelled.is_empty() {
       ("2 cores, 160.00", 1)
     } else {
@@ -1668,14 +1679,14 @@ test "the rest of a claim can ship while a pull waits for its answer" {
 test "a confirmation isn't recorded in a ledger that was replaced during the call" {
   at_the_store(() => {
     accept_two()
-    backup = read_file("data/ledger.json") else panic("filing saved it")
+    backup = saved_ledger()
     puller = start_slow_pull("lost")
 
-    sent = read_file("data/ledger.json") else panic("the pull was saved")
+    sent = saved_ledger()
     replacement = each(backup, sent.replace("T1", "T9"), sent.replace(`"key":"`, `"key":"other-`))
     write_file("data/ledger.json", replacement)
     expect puller.wait_for_exit(5m) == 2
-    expect read_file("data/ledger.json") == replacement
+    expect saved_ledger() == replacement
   })
 }
 
@@ -1789,15 +1800,6 @@ test "after any trouble, the first supplier gets just its inquiry, and the secon
 
 // ## Old batches
 
-fn import_batch(rows: [Str]) -> CommandResult {
-  write_file("batch.csv", "tag,part,condition\n{rows.join("\n")}")
-  run_command("scan-batch batch.csv")
-}
-
-fn printed(lines: [Str]) -> CommandResult {
-  CommandResult { exit_code: 0, stdout: "{lines.join("\n")}\n" }
-}
-
 test "an old batch doesn't bring back a pulled or discarded core, and its new cores are scanned" {
   at_the_store(() => {
     buy_alternators(2)
@@ -1842,8 +1844,7 @@ test "a core stays gone if its batch is imported again while it's being pulled o
   at_the_store(() => {
     accept_one_of_two()
     expect import_batch(["T1,ALT-1,sound", "T2,STR-7,sound"]).exit_code == 0
-    commands: [Str] = ["pull T1 lost", "discard T2", "scan-batch batch.csv"]
-    runs = simulate(only: [], () => tasks.map_index(3, at => run_command(commands[at])))
+    runs = run_at_once(["pull T1 lost", "discard T2", "scan-batch batch.csv"])
     expect runs.all(ran => ran.exit_code == 0)
     expect cores("status").starts_with("Cores on the shelf: none\n")
   })
@@ -1956,11 +1957,11 @@ test "whatever has become of their cores, importing batches again succeeds and c
       match chore {
         :batch(rows) => {
           expected = counter.take_batch(rows)
-          cells = rows.map(row => row.cells()).join("\n")
-          ran = import_batch([cells])
+          cells = rows.map(row => row.cells())
+          ran = import_batch(cells)
           expect ran.stdout == (expected else "")
           expect ran.exit_code == if expected is none { 1 } else { 0 }
-          if expected is not none { imported.push(cells) }
+          if expected is not none { imported.append(cells) }
         }
         :scan(row) => {
           flag = if row.condition is :damaged { "--damaged" } else { "" }
@@ -1979,9 +1980,9 @@ test "whatever has become of their cores, importing batches again succeeds and c
         }
       }
 
-      before = read_file("data/ledger.json")
-      expect import_batch([imported.join("\n")]).exit_code == 0
-      expect read_file("data/ledger.json") == before
+      before = saved_ledger()
+      expect import_batch(imported).exit_code == 0
+      expect saved_ledger() == before
     }
   })
 }
@@ -2257,8 +2258,7 @@ test "a deposit is either claimed or pruned, when both are tried at once" {
   at_the_store(() => {
     _ = buy(["first,D1,ALT,80,2027-02-28"])
     _ = cores("scan T1 ALT")
-    commands: [Str] = ["file", "prune"]
-    runs = simulate(only: [], () => tasks.map_index(2, at => run_command(commands[at])))
+    runs = run_at_once(["file", "prune"])
     expect runs.all(ran => ran.exit_code == 0)
     expect runs[1].stdout == if Peers.accepted.is_empty() { one_pruned } else { none_pruned }
     expect cores("status").contains("Open deposits: none")
@@ -2268,8 +2268,8 @@ test "a deposit is either claimed or pruned, when both are tried at once" {
 test "one person can prune while another prunes, or extends a deposit" {
   at_the_store(() => {
     _ = buy(["first,D1,ALT,80,2027-02-28"])
-    write_file("new.csv", "supplier,reference,part,deposit,return_by\nfirst,D1,ALT,80,2027-03-31")
-    check_concurrent("prune", each("prune", "purchases new.csv"), reads: ["status"])
+    write_purchases(["first,D1,ALT,80,2027-03-31"])
+    check_concurrent("prune", each("prune", "purchases purchases.csv"), reads: ["status"])
   })
 }
 
