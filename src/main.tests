@@ -1,19 +1,20 @@
-// These tests run the real main on a simulated machine. Each begins on 2027-03-01 at 09:00 UTC.
+// What the tests in end_to_end/ share. They run the real main on a simulated machine, and each
+// begins on 2027-03-01 at 09:00 UTC.
 import tasks
 import time
 import server/scenarios {
-  Behavior, checkpoint, set_peer, set_peer_behavior, start_command, wait, CommandResult, Peers,
-  peer_address, check_all_or_nothing, check_concurrent, read_file, run_command, write_file,
-  HostProcess, main_host, remove_file,
+  Behavior, CommandResult, HostProcess, Peers, check_all_or_nothing, check_concurrent, checkpoint,
+  peer_address, read_file, run_command, set_peer, set_peer_behavior, start_command, wait,
+  write_file,
 }
-import ./claims
+import ./claims { PullReason }
 import ./fake_suppliers { Suppliers, Terms }
 import ./samples
 
 with scenarios
 with Peers = Suppliers {}
 
-fn at_the_store(scene: fn()) {
+pub fn at_the_store(scene: fn()) {
   variables: [Str] = [
     "FIRST_SUPPLIER_URL={peer_address("first")}",
     "FIRST_SUPPLIER_TOKEN=placeholder-first",
@@ -24,12 +25,12 @@ fn at_the_store(scene: fn()) {
 }
 
 // Neither supplier has a URL or a token here.
-fn without_settings(scene: fn()) { scenarios.run(main, autostart: false, scene) }
+pub fn without_settings(scene: fn()) { scenarios.run(main, autostart: false, scene) }
 
 // ## Running commands
 
 // Runs a command that has to succeed, and returns what it printed.
-fn cores(arguments: Str) -> Text {
+pub fn cores(arguments: Str) -> Text {
   ran = run_command(arguments)
   expect ran.stderr == "" and ran.exit_code == 0
   ran.stdout
@@ -55,7 +56,7 @@ fn run_at_once(commands: [Str]) -> List<CommandResult> {
   simulate(only: [], () => tasks.map_index(commands.size, at => run_command(commands[at])))
 }
 
-fn saved_ledger() -> Text {
+pub fn saved_ledger() -> Text {
   read_file("data/ledger.json") else panic("a command has saved it")
 }
 
@@ -66,7 +67,7 @@ fn write_purchases(rows: [Str]) {
 }
 
 // Imports these purchases, and tells the suppliers about them.
-fn buy(rows: [Str]) -> Text {
+pub fn buy(rows: [Str]) -> Text {
   for row in rows {
     [supplier, reference, _, amount, date] =
       row.split(',').list() else panic("a row has five cells")
@@ -101,7 +102,7 @@ const slow_reply = Behavior { delay: 20s }
 const lost_reply = Behavior { delay: 1m }
 
 // The reply comes in time, but a test can do something else while the program waits for it.
-fn slow_replies_from(supplier: Str) { set_peer_behavior(supplier, slow_reply) }
+pub fn slow_replies_from(supplier: Str) { set_peer_behavior(supplier, slow_reply) }
 
 // The supplier acts on each call, but the program has given up before the reply comes.
 fn lose_replies_from(supplier: Str) { set_peer_behavior(supplier, lost_reply) }
@@ -119,7 +120,7 @@ fn accept_two() {
 }
 
 // T1 is accepted in claim 1, and T2 stays on the shelf.
-fn accept_one_of_two() {
+pub fn accept_one_of_two() {
   buy_alternators(2)
   for scanned in ["T1 ALT-1", "T2 STR-7"] { _ = cores("scan {scanned}") }
   _ = cores("file")
@@ -196,85 +197,6 @@ table Stock  | part: Str {
   starter    | "STR"
 }
 
-// ## The ledger's folder
-
-const no_ledger = CommandResult { exit_code: 2, stderr: "cores: there's no ledger in dta\n" }
-
-test "a misspelled folder is an error, until a scan starts a ledger there" {
-  at_the_store(() => {
-    accept_one_of_two()
-    for command in ["file", "discard T2", "status"] {
-      expect run_command("--data dta {command}") == no_ledger
-    }
-
-    expect cores("--data dta scan T9 ALT-1") == "Scanned T9, a sound ALT-1.\n"
-    expect cores("--data dta status") == """
-      Cores on the shelf: 1
-      Tag  Part   Condition
-      T9   ALT-1  sound
-
-      Open deposits: none
-
-      Claims: none
-
-      """
-  })
-}
-
-test "without a ledger, a command that needs one says so first, and creates nothing" {
-  without_settings(() => {
-    other_file = each("notes.txt", "dta/notes.txt", "dta")
-    write_file(other_file, "not a ledger")
-    before = main_host().edit_disk(disk => (disk.files.keys(), disk.is_folder("dta")))
-    for command in [
-      "file",
-      "credits",
-      "status",
-      "slip 1",
-      "discard T1",
-      "discard Té",
-      "ship 1",
-      "pull T1 lost",
-      "write-off 1 T1 0",
-      "prune",
-      "prune --before 2099-01-01",
-    ] {
-      expect run_command("--data dta {command}") == no_ledger
-      expect run_command(command).stderr == "cores: there's no ledger in data\n"
-    }
-
-    expect main_host().edit_disk(disk => (disk.files.keys(), disk.is_folder("dta"))) == before
-    expect not main_host().edit_disk(disk => disk.is_folder("dta/filing"))
-  })
-}
-
-test "a scan or an import starts a ledger" {
-  at_the_store(() => {
-    (command, contents) = each(
-      ("scan T1 ALT", ""),
-      ("scan-batch in.csv", "tag,part,condition\nT1,ALT,sound"),
-      ("purchases in.csv", "supplier,reference,part,deposit,return_by\nfirst,D1,ALT,80,2027-03-31"),
-      ("interchange first in.csv", "group,part\nG,ALT"),
-    )
-    write_file("in.csv", contents)
-    _ = cores("--data new {command}")
-    expect cores("--data new file").starts_with("Nothing more can be claimed.")
-  })
-}
-
-test "a run whose ledger is removed while it waits for a supplier doesn't succeed or start another" {
-  at_the_store(() => {
-    _ = buy(["second,E1,ALT,80,2027-03-10"])
-    _ = cores("scan T1 ALT")
-    slow_replies_from("first")
-    waiting = start_command(each("file", "credits"))
-    wait(1s)
-
-    remove_file("data/ledger.json")
-    expect waiting.wait_for_exit(5m) == 2 and read_file("data/ledger.json") is none
-  })
-}
-
 // ## Scanning
 
 test "scanned cores wait on the shelf" {
@@ -317,27 +239,6 @@ test "a discard leaves the other cores in the order they were scanned" {
 
 test "a tag that isn't ASCII is refused" {
   at_the_store(() => expect_refused("scan Té ALT", parts.code_rule))
-}
-
-test "a damaged ledger is reported and left alone" {
-  at_the_store(() => {
-    _ = cores("scan T1 ALT-1")
-    write_file("data/ledger.json", `{"cores": `)
-    ran = run_command("scan T2 ALT-1")
-    expect ran.exit_code == 2 and ran.stderr.contains("the ledger is damaged")
-    expect saved_ledger() == `{"cores": `
-  })
-}
-
-test "a ledger that a newer version saved is left alone" {
-  at_the_store(() => {
-    _ = cores("scan T1 ALT-1")
-    newer = saved_ledger().replace(`"serial":`, `"bin":7,"serial":`)
-    write_file("data/ledger.json", newer)
-    ran = run_command("scan T2 ALT-1")
-    expect ran.exit_code == 2 and ran.stderr.contains("a newer one may have saved it")
-    expect saved_ledger() == newer
-  })
 }
 
 test "two counters can scan at once" {
