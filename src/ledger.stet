@@ -154,15 +154,19 @@ pub proof fn nothing_is_claimed_twice(books: Ledger, a: Size, b: Size) {
   claim books.lines[a].offer.deposit.id != books.lines[b].offer.deposit.id
 }
 
-// Why a change was refused.
-pub type Conflict =
+// Why the ledger turns down a request.
+pub type Refused =
+  | unknown_tag(Code)
   | tag_in_use(Core)
   | tag_in_claim(Code, claim_number: Size)
-  | unknown_tag(Code)
   | core_claimed(Code)
   | deposit_claimed(DepositId)
-  | shipped_before_claim(filed: time.Date)
   | after_today(time.Date)
+  | unknown_claim
+  | claim_unanswered
+  | nothing_accepted
+  | all_pulled
+  | shipped_before_claim(filed: time.Date)
   | not_accepted(Code)
   | core_shipped(Code, claim_number: Size)
   | already_damaged(Code, claim_number: Size)
@@ -170,18 +174,21 @@ pub type Conflict =
   | not_shipped(claim_number: Size)
   | bad_write_off(claimed: Money)
 
-pub Conflict is Shown {
+pub Refused is Shown {
   fn text(self) -> Text {
     match self {
-      :tag_in_use(core) => "{core.tag} is already the tag of a {core.condition.name} {core.part}"
-      :tag_in_claim(tag, number) =>
-        "{tag} is in claim {number}: if this is another core, give it a new tag"
       :unknown_tag(tag) => "no core has the tag {tag}"
+      :tag_in_use(core) => "{core.tag} is already the tag of a {core.condition.name} {core.part}"
+      :tag_in_claim(tag, number) => claimed_tag_notice(tag, number)
       :core_claimed(tag) => "{tag} is in a live claim"
       :deposit_claimed(id) => "the deposit {id.reference} is in a live claim, so it can't change"
+      :after_today(date) => "{date} is after today"
+      :unknown_claim => "there's no such claim"
+      :claim_unanswered => "the supplier hasn't answered that claim, so don't ship it yet"
+      :nothing_accepted => "the supplier accepted no core in that claim"
+      :all_pulled => "every accepted core in that claim was pulled"
       :shipped_before_claim(filed) =>
         "that claim can't have shipped before it was filed, on {filed}"
-      :after_today(date) => "{date} is after today"
       :not_accepted(tag) => "no supplier has accepted {tag}"
       :core_shipped(tag, number) => "{tag} has shipped in claim {number}"
       :already_damaged(tag, number) => "{tag} is already claimed as damaged in claim {number}"
@@ -221,7 +228,7 @@ pub fn Ledger.scan(edit self, scanned: Scan) -> Bool {
 
   Scan { tag, part, condition } = scanned
   if @cores.get(tag) is some(known) {
-    if known.as_scanned() != scanned { fail Conflict.tag_in_use(known) }
+    if known.as_scanned() != scanned { fail Refused.tag_in_use(known) }
     return false
   }
 
@@ -285,21 +292,24 @@ fn Ledger.retired_rows(self) -> Set<Scan> {
   rows
 }
 
-// A claimed core may have shipped, so a scan of its tag may be of another core, which would never
-// be claimed. Returns what the clerk has to be told, or none if the tag isn't in a live claim.
-pub fn Ledger.tag_conflict(self, tag: Code) -> Conflict? {
-  claim if result is some(conflict) {
+// Returns the number of the live claim that has this tag, if there is one.
+pub fn Ledger.claim_holding(self, tag: Code) -> Size? {
+  claim if result is some(number) {
     any line in @lines {
-      line.is_live()
-        and line.offer.core.tag == tag
-        and conflict == :tag_in_claim(tag, line.claim_number)
+      line.is_live() and line.offer.core.tag == tag and line.claim_number == number
     }
   } else {
     every line in @lines { not (line.is_live() and line.offer.core.tag == tag) }
   }
 
   at = try @core_holders.get(tag)
-  :tag_in_claim(tag, @lines[at].claim_number)
+  @lines[at].claim_number
+}
+
+// A claimed core may have shipped, so a scan of its tag may be of another core, which would never
+// be claimed. The clerk is told this, whether the scan is refused or is in a batch that succeeds.
+pub fn claimed_tag_notice(tag: Code, claim_number: Size) -> Text {
+  "{tag} is in claim {claim_number}: if this is another core, give it a new tag"
 }
 
 // Forgets a core that was scrapped, or scanned by mistake, and retires its row.
@@ -307,8 +317,8 @@ pub fn Ledger.discard(edit self, tag: Code) {
   claim if succeeds { not @cores.has(tag) } else { identical(self, old self) }
   claim @keeps_other_cores(old self, tag)
 
-  core = @cores.get(tag) else fail Conflict.unknown_tag(tag)
-  if @core_holders.has(tag) { fail Conflict.core_claimed(tag) }
+  core = @cores.get(tag) else fail Refused.unknown_tag(tag)
+  if @core_holders.has(tag) { fail Refused.core_claimed(tag) }
   _ = @discarded.add(core.as_scanned())
   @cores.retain((other, _) => other != tag)
 }
@@ -323,7 +333,7 @@ pub fn Ledger.shelf(self) -> List<Core> {
 // Adds a deposit or corrects it. Returns false if it's on record just like this already.
 pub fn Ledger.record_deposit(edit self, deposit: Deposit) -> Bool {
   if @deposits.get(deposit.id) == deposit { return false }
-  if @deposit_holders.has(deposit.id) { fail Conflict.deposit_claimed(deposit.id) }
+  if @deposit_holders.has(deposit.id) { fail Refused.deposit_claimed(deposit.id) }
   @deposits[deposit.id] = deposit
   true
 }
@@ -366,7 +376,7 @@ pub fn Ledger.prune(edit self, cutoff: time.Date, today: time.Date) -> List<Depo
     }
   }
 
-  if cutoff > today { fail Conflict.after_today(cutoff) }
+  if cutoff > today { fail Refused.after_today(cutoff) }
 
   pruned = @open_deposits().filter(deposit => deposit.is_expired(cutoff))
   ids = Set.of(pruned.map(deposit => deposit.id))
@@ -518,27 +528,19 @@ pub fn Ledger.offers_of(self, number: Size) -> List<Offer> {
 
 // ## Shipping
 
-// Why a claim has no packing slip.
-pub table NoSlip   | message: Str {
-  unknown          | "there's no such claim"
-  unanswered       | "the supplier hasn't answered that claim, so don't ship it yet"
-  nothing_accepted | "the supplier accepted no core in that claim"
-  all_pulled       | "every accepted core in that claim was pulled"
-}
-
 // Returns the lines on a claim's packing slip, and fails if it has none.
 pub fn Ledger.slip_lines(self, number: Int) -> List<Line> {
-  if not 1 <= number <= @claims.size { fail NoSlip.unknown }
+  if not 1 <= number <= @claims.size { fail Refused.unknown_claim }
   match @claims[number - 1].state {
-    :unanswered => fail NoSlip.unanswered
-    :withdrawn => fail NoSlip.nothing_accepted
+    :unanswered => fail Refused.claim_unanswered
+    :withdrawn => fail Refused.nothing_accepted
     :decided(_) => {}
   }
 
   lines = @lines_of(number)
-  if not lines.any(line => line.outcome is :accepted) { fail NoSlip.nothing_accepted }
+  if not lines.any(line => line.outcome is :accepted) { fail Refused.nothing_accepted }
   packed = lines.filter(line => line.is_on_slip())
-  if packed.is_empty() { fail NoSlip.all_pulled }
+  if packed.is_empty() { fail Refused.all_pulled }
   packed
 }
 
@@ -559,8 +561,8 @@ pub fn Ledger.ship(edit self, number: Int, given: time.Date?, today: time.Date) 
   if given is none and filed.shipped is some(kept) { return kept }
 
   date = given else today
-  if date < filed.date { fail Conflict.shipped_before_claim(filed.date) }
-  if date > today { fail Conflict.after_today(date) }
+  if date < filed.date { fail Refused.shipped_before_claim(filed.date) }
+  if date > today { fail Refused.after_today(date) }
   filed.shipped = date
   date
 }
@@ -602,16 +604,16 @@ pub fn Ledger.pull(edit self, tag: Code, reason: PullReason) -> Cancellation {
     every at, line in old @lines { @lines[at].is_on_slip() == line.is_on_slip() }
   }
 
-  if not @cores.has(tag) { fail Conflict.unknown_tag(tag) }
-  at = @core_holders.get(tag) else fail Conflict.not_accepted(tag)
+  if not @cores.has(tag) { fail Refused.unknown_tag(tag) }
+  at = @core_holders.get(tag) else fail Refused.not_accepted(tag)
   line = @lines[at]
-  if line.outcome is not :accepted { fail Conflict.not_accepted(tag) }
+  if line.outcome is not :accepted { fail Refused.not_accepted(tag) }
   if line.is_on_slip() and @claims[line.claim_number - 1].shipped is not none {
-    fail Conflict.core_shipped(tag, line.claim_number)
+    fail Refused.core_shipped(tag, line.claim_number)
   }
 
   if line.is_on_slip() and reason is :damaged and line.offer.core.condition is :damaged {
-    fail Conflict.already_damaged(tag, line.claim_number)
+    fail Refused.already_damaged(tag, line.claim_number)
   }
 
   @lines[at].pull = Pull { reason, is_confirmed: false }
@@ -722,14 +724,14 @@ pub fn Ledger.write_off(edit self, number: Int, tag: Code, amount: Money) -> Mon
     }
   }
 
-  if not 1 <= number <= @claims.size { fail NoSlip.unknown }
+  if not 1 <= number <= @claims.size { fail Refused.unknown_claim }
   at = @lines.find_where(
     line => line.claim_number == number and line.offer.core.tag == tag and line.is_on_slip()
-  ) else fail Conflict.not_on_slip(tag, number)
-  if @claims[number - 1].shipped is none { fail Conflict.not_shipped(number) }
+  ) else fail Refused.not_on_slip(tag, number)
+  if @claims[number - 1].shipped is none { fail Refused.not_shipped(number) }
 
   claimed = @lines[at].offer.amount
-  if not 0 <= amount <= claimed { fail Conflict.bad_write_off(claimed) }
+  if not 0 <= amount <= claimed { fail Refused.bad_write_off(claimed) }
   @lines[at].written_off = amount
   claimed
 }

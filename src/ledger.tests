@@ -141,7 +141,7 @@ test "a claim with every accepted core pulled has no slip, and can't ship" {
   var books = with_two_accepted()
   for tag in ["T1", "T2"] { _ = books.pull(code(tag), :lost) }
   expect books.slip_lines(1) fails :all_pulled
-  expect books.ship(1, none, day(0)) fails NoSlip.all_pulled
+  expect books.ship(1, none, day(0)) fails :all_pulled
 }
 
 test "a saved ledger with a pull, a shipping date or a write-off that breaks a rule isn't read" {

@@ -14,7 +14,7 @@ import ./claims { PullReason }
 import ./credits
 import ./filing
 import ./imports
-import ./ledger { Ledger }
+import ./ledger { Ledger, Refused }
 import ./matching
 import ./parts { Code, Money, Scan, Supplier }
 import ./reports
@@ -130,8 +130,8 @@ data ShipOptions {
 
 ShipOptions is cli.Cli { on as "--on DATE" }
 
-// The user asked for something that can't be done.
-data Refused { message: Text }
+// A tag or a part number on the command line breaks `parts.code_rule`.
+data BadCode {}
 
 // A supplier didn't answer, so only part of the work was done.
 data Unfinished { message: Text }
@@ -144,10 +144,9 @@ fn main() -> u8 {
   options = cli.read<Options>("cores") catch e { return cli.report(e) }
   run(options.folder?.path() else "data", options.command) catch failure {
     return match failure {
-      Refused(refused) => report(exit_refused, refused.message)
+      BadCode(_) => report(exit_refused, parts.code_rule)
       imports.BadFile(bad) => report(exit_refused, "nothing was imported: {bad.message}")
-      ledger.Conflict(conflict) => report(exit_refused, "{conflict}")
-      ledger.NoSlip(why) => report(exit_refused, why.message)
+      Refused(why) => report(exit_refused, "{why}")
       Unfinished(unfinished) => report(exit_no_answer, unfinished.message)
       NoLedger(missing) => report(exit_cannot_run, "there's no ledger in {missing.folder}")
       settings.Invalid(e) => report(exit_cannot_run, "{e}")
@@ -189,9 +188,7 @@ fn run(folder: Path, command: Command) {
   }
 }
 
-fn code_argument(text: Str) -> Code {
-  parts.read_code(text) else fail Refused { message: parts.code_rule }
-}
+fn code_argument(text: Str) -> Code { parts.read_code(text) else fail BadCode {} }
 
 fn scan(store: Store, tag: Str, part: Str, is_damaged: Bool) {
   // A scan only succeeds if the ledger that's saved has that core, and it's free to be claimed.
@@ -211,7 +208,10 @@ fn scan(store: Store, tag: Str, part: Str, is_damaged: Bool) {
 
   is_new = store.change((edit books) => {
     is_added = books.scan(scanned)
-    if books.tag_conflict(scanned.tag) is some(conflict) { fail conflict }
+    if books.claim_holding(scanned.tag) is some(number) {
+      fail Refused.tag_in_claim(scanned.tag, number)
+    }
+
     is_added
   })
 

@@ -88,8 +88,8 @@ pub fn batch_summary(books: Ledger, rows: [Scan], added: Int, skipped: Set<Code>
   for tag in Set.of(rows.map(row => row.tag)) {
     if skipped.has(tag) {
       text.add("\n  {tag} skipped: that scan was pulled or discarded")
-    } else if books.tag_conflict(tag) is some(conflict) {
-      text.add("\n  {conflict}")
+    } else if books.claim_holding(tag) is some(number) {
+      text.add("\n  {ledger.claimed_tag_notice(tag, number)}")
     }
   }
 

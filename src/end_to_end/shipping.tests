@@ -1,7 +1,6 @@
 // Printing packing slips, and recording that a claim has left.
 import server/scenarios { Peers, run_command, set_peer, wait, write_file }
 import ../fake_suppliers { Suppliers }
-import ../ledger
 import ../main {
   accept_two, at_the_store, buy, buy_alternators, cores, expect_refused, import_table,
   ledger_before_shipping, without_settings,
@@ -89,14 +88,14 @@ test "there's no slip for a claim that's unanswered, withdrawn or rejected" {
     Peers.reject("first T1", "wrong_part")
     set_peer("first", :status(503))
     expect run_command("file").exit_code == 3
-    expect_refused("slip 1", ledger.NoSlip.unanswered.message)
-    expect_refused("ship 1", ledger.NoSlip.unanswered.message)
+    for command in ["slip 1", "ship 1"] {
+      expect_refused(command, "the supplier hasn't answered that claim, so don't ship it yet")
+    }
 
     set_peer("first", :ok)
     _ = cores("file")
-    for number in 1..=2 {
-      expect_refused("slip {number}", ledger.NoSlip.nothing_accepted.message)
-      expect_refused("ship {number}", ledger.NoSlip.nothing_accepted.message)
+    for command in ["slip 1", "ship 1", "slip 2", "ship 2"] {
+      expect_refused(command, "the supplier accepted no core in that claim")
     }
 
     expect not cores("status").contains("not yet")
