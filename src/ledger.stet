@@ -508,14 +508,22 @@ fn Ledger.settle_line(edit self, at: Size, outcome: Outcome) {
 
   @lines[at].outcome = outcome
   offer = @lines[at].offer
-  if not @lines[at].is_live() {
-    _ = @core_holders.swap_remove(offer.core.tag)
-    _ = @deposit_holders.swap_remove(offer.deposit.id)
-  }
+  if not @lines[at].is_live() { free_holds(edit @core_holders, edit @deposit_holders, offer) }
 
   if outcome is :rejected(:core_refused) and offer.deposit.id.supplier is :first {
     @record_refusal(offer.core)
   }
+}
+
+// Frees the core and the deposit of a line that has just stopped being live. It isn't a method,
+// because the ledger's claims don't hold again until it has returned.
+fn free_holds(
+  edit core_holders: Map<Code, Size>,
+  edit deposit_holders: Map<DepositId, Size>,
+  offer: Offer,
+) {
+  _ = core_holders.swap_remove(offer.core.tag)
+  _ = deposit_holders.swap_remove(offer.deposit.id)
 }
 
 pub fn Ledger.lines_of(self, number: Size) -> List<Line> {
@@ -690,8 +698,7 @@ pub fn Ledger.confirm_pull(edit self, at: Size) -> PullReason {
 
   offer = @lines[at].offer
   @lines[at].pull = Pull { ..pull, is_confirmed: true }
-  _ = @core_holders.swap_remove(offer.core.tag)
-  _ = @deposit_holders.swap_remove(offer.deposit.id)
+  free_holds(edit @core_holders, edit @deposit_holders, offer)
   @discard(offer.core.tag)
   if pull.reason is :damaged {
     _ = @scan(Scan { ..offer.core.as_scanned(), condition: :damaged })
