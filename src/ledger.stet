@@ -6,6 +6,8 @@ import ./interchange { Interchange }
 import ./parts { Code, Core, Deposit, DepositId, Money, Scan, Supplier }
 import ./pricing { Offer }
 
+// A saved ledger is tested against the claims below in order, so the first that it breaks is the
+// one that's reported.
 pub type Ledger {
   pub readonly cores: Map<Code, Core> = Map(),
   pub readonly deposits: Map<DepositId, Deposit> = Map(),
@@ -22,15 +24,44 @@ pub type Ledger {
   // The row of each core that was discarded, by hand or by a pull, since this has been recorded.
   discarded: Set<Scan> = Set(),
 }
+  // Each record is kept under its own tag, id or number.
   claim every tag, core in @cores { core.tag == tag }
   claim every id, deposit in @deposits { deposit.id == id }
   claim every at, filed in @claims { filed.number == at + 1 }
+
+  // ## Cores
 
   // No core on record, even a discarded one, has a serial number that's still to be given out.
   claim every _, core in @cores { core.serial <= @last_serial }
   claim every core in @refused_by_first { core.serial <= @last_serial }
   claim every line in @lines { line.offer.core.serial <= @last_serial }
 
+  // No row that has been scanned is ever forgotten, and one that's retired stays so.
+  claim every method {
+    every _, core in old @cores {
+      @is_present(core.as_scanned()) or @discarded.has(core.as_scanned())
+    }
+  }
+  claim every method {
+    every row in old @discarded { @discarded.has(row) }
+  }
+
+  // Only a scan, a discard or a confirmation changes a core, or retires a row.
+  claim every method except [scan, scan_batch, discard, confirm_pull] {
+    identical(@cores, old @cores)
+  }
+  claim every method except [discard, confirm_pull] { identical(@discarded, old @discarded) }
+
+  // ## Deposits
+
+  // Only pruning forgets a deposit.
+  claim every method except [prune] {
+    every id, _ in old @deposits { @deposits.has(id) }
+  }
+
+  // ## Claims and their lines
+
+  // Each line belongs to a claim that was made to its deposit's supplier.
   claim every line in @lines {
     1 <= line.claim_number <= @claims.size
       and @claims[line.claim_number - 1].supplier == line.offer.deposit.id.supplier
@@ -54,34 +85,20 @@ pub type Ledger {
     }
   }
 
-  // Nor is a pull, and its confirmation is final.
-  claim every method {
-    every at, line in old @lines {
-      if line.pull is some(pull) {
-        @lines.get(at)?.pull is some(now) and (not pull.is_confirmed or now == pull)
-      }
-    }
+  // Only an answer or a confirmation can free what a line holds, and only an answer can close a
+  // claim. Each of these methods says what it changes.
+  claim every method except [settle, settle_line, pull, confirm_pull, write_off] {
+    every at, line in old @lines { @lines.get(at) == line }
+  }
+  claim every method except [settle, ship] {
+    every at, filed in old @claims { @claims.get(at) == filed }
   }
 
-  // No row that has been scanned is ever forgotten, and one that's retired stays so.
-  claim every method {
-    every _, core in old @cores {
-      @is_present(core.as_scanned()) or @discarded.has(core.as_scanned())
-    }
-  }
-  claim every method {
-    every row in old @discarded { @discarded.has(row) }
-  }
+  // ## Shipping
 
-  // Only a scan, a discard or a confirmation changes a core, or retires a row.
-  claim every method except [scan, scan_batch, discard, confirm_pull] {
-    identical(@cores, old @cores)
-  }
-  claim every method except [discard, confirm_pull] { identical(@discarded, old @discarded) }
-
-  // Only pruning forgets a deposit.
-  claim every method except [prune] {
-    every id, _ in old @deposits { @deposits.has(id) }
+  // Only a decided claim ships, and not before it was filed.
+  claim every filed in @claims {
+    if filed.shipped is some(date) { filed.state is :decided(_) and date >= filed.date }
   }
 
   // Once a claim has shipped, no line joins it, and none joins or leaves its slip.
@@ -95,27 +112,31 @@ pub type Ledger {
     }
   }
 
-  // Only an answer or a confirmation can free what a line holds, and only an answer can close a
-  // claim. Each of these methods says what it changes.
-  claim every method except [settle, settle_line, pull, confirm_pull, write_off] {
-    every at, line in old @lines { @lines.get(at) == line }
-  }
-  claim every method except [settle, ship] {
-    every at, filed in old @claims { @claims.get(at) == filed }
+  // ## Pulling
+
+  // Only an accepted core is pulled.
+  claim every line in @lines { line.pull is none or line.outcome is :accepted }
+
+  // No pull is lost, and its confirmation is final.
+  claim every method {
+    every at, line in old @lines {
+      if line.pull is some(pull) {
+        @lines.get(at)?.pull is some(now) and (not pull.is_confirmed or now == pull)
+      }
+    }
   }
 
-  // Only a decided claim ships, only an accepted core is pulled, and only a shipped one is written
-  // off.
-  claim every filed in @claims {
-    if filed.shipped is some(date) { filed.state is :decided(_) and date >= filed.date }
-  }
-  claim every line in @lines { line.pull is none or line.outcome is :accepted }
+  // ## Writing off
+
+  // Only a shipped core is written off, and for no more than was claimed.
   claim every line in @lines {
     line.written_off == 0
       or (0 < line.written_off <= line.offer.amount
         and line.is_on_slip()
         and @claims[line.claim_number - 1].shipped is not none)
   }
+
+  // ## What live lines hold
 
   // A live line is the one holder of its core and its deposit, and has them as they're on record.
   claim every at, line in @lines {
@@ -134,6 +155,8 @@ pub type Ledger {
   claim every id, at in @deposit_holders {
     at < @lines.size and @lines[at].is_live() and @lines[at].offer.deposit.id == id
   }
+
+  // ## First refusal
 
   // The second supplier's claims only have cores that the first has refused.
   claim every line in @lines {
