@@ -1,4 +1,7 @@
-// Everything that the store has on record. The fields can only be changed in this module.
+// Everything that the store has on record. The fields can only be changed in this module. This file
+// has the rules that every change keeps, and each part has the changes for one subject.
+part ledger/cores, ledger/deposits
+
 import json { Json }
 import time
 import ./claims { Answer, Cancellation, Claim, Line, Outcome, Pull, PullReason }
@@ -222,218 +225,6 @@ pub Refused is Shown {
   }
 }
 
-// ## Cores
-
-spec fn Ledger.keeps_other_cores(self, earlier: Ledger, tag: Code) -> Bool {
-  every other: Code {
-    other == tag or @cores.get(other) == earlier.cores.get(other)
-  }
-}
-
-// Returns false if this core has been scanned already. A scan that disagrees with the first is
-// refused, so that scanning a damaged core twice can't make it a sound one.
-pub fn Ledger.scan(edit self, scanned: Scan) -> Bool {
-  claim if succeeds {
-    @cores.get(scanned.tag) is some(core)
-      and (core.part, core.condition) == (scanned.part, scanned.condition)
-  }
-
-  claim if (old @cores).has(scanned.tag) { identical(self, old self) }
-  claim @keeps_other_cores(old self, scanned.tag)
-
-  // A new core has never been refused or rejected, whatever became of an earlier one with its tag.
-  claim if not (old @cores).has(scanned.tag) {
-    succeeds
-      and result
-      and not @refused_by_first.has(@cores[scanned.tag])
-      and every line in @lines { line.offer.core != @cores[scanned.tag] }
-  }
-
-  Scan { tag, part, condition } = scanned
-  if @cores.get(tag) is some(known) {
-    if known.as_scanned() != scanned { fail Refused.tag_in_use(known) }
-    return false
-  }
-
-  @last_serial += 1
-  @cores[tag] = Core { tag, part, condition, serial: @last_serial }
-  true
-}
-
-// This row agrees with its tag's present core.
-pub spec fn Ledger.is_present(self, row: Scan) -> Bool {
-  @cores.get(row.tag) is some(core) and core.part == row.part and core.condition == row.condition
-}
-
-// A core with this row was discarded, or its pull was confirmed.
-pub spec fn Ledger.is_retired(self, row: Scan) -> Bool {
-  @discarded.has(row) or any line in @lines {
-    line.pull is some(pull) and pull.is_confirmed and line.offer.core.as_scanned() == row
-  }
-}
-
-pub spec fn Ledger.has_scanned(self, rows: [Scan]) -> Bool {
-  every row in rows { @is_present(row) or @is_retired(row) }
-}
-
-// Scans a batch's rows, except for the retired ones that disagree with their tag's present core.
-// Returns the number of new cores, and the tags of the rows that it skipped.
-pub fn Ledger.scan_batch(edit self, rows: [Scan]) -> (Int, Set<Code>) {
-  // A batch that has been imported once succeeds again, and changes nothing.
-  claim if succeeds { @has_scanned(rows) }
-  claim if (old self).has_scanned(rows) { succeeds and identical(self, old self) }
-
-  // No batch changes a core, or brings back a retired one.
-  claim every tag, core in old @cores { @cores.get(tag) == core }
-  claim every tag, core in @cores {
-    (old @cores).has(tag)
-      or (rows.has(core.as_scanned()) and not (old self).is_retired(core.as_scanned()))
-  }
-
-  retired = @retired_rows()
-  var added = 0, skipped = Set<Code>()
-  for row in rows {
-    if retired.has(row) and @cores.get(row.tag)?.as_scanned() != row {
-      _ = skipped.add(row.tag)
-    } else if @scan(row) {
-      added += 1
-    }
-  }
-
-  (added, skipped)
-}
-
-// An older ledger's confirmed pulls are only in its lines.
-fn Ledger.retired_rows(self) -> Set<Scan> {
-  claim every row: Scan { result.has(row) == @is_retired(row) }
-
-  var rows = copy @discarded
-  for line in @lines {
-    if line.pull is some(pull) and pull.is_confirmed { _ = rows.add(line.offer.core.as_scanned()) }
-  }
-
-  rows
-}
-
-// Returns the number of the live claim that has this tag, if there is one.
-pub fn Ledger.claim_holding(self, tag: Code) -> Size? {
-  claim if result is some(number) {
-    any line in @lines {
-      line.is_live() and line.offer.core.tag == tag and line.claim_number == number
-    }
-  } else {
-    every line in @lines { not (line.is_live() and line.offer.core.tag == tag) }
-  }
-
-  at = try @core_holders.get(tag)
-  @lines[at].claim_number
-}
-
-// A claimed core may have shipped, so a scan of its tag may be of another core, which would never
-// be claimed. The clerk is told this, whether the scan is refused or is in a batch that succeeds.
-pub fn claimed_tag_notice(tag: Code, claim_number: Size) -> Text {
-  "{tag} is in claim {claim_number}: if this is another core, give it a new tag"
-}
-
-// Forgets a core that was scrapped, or scanned by mistake, and retires its row.
-pub fn Ledger.discard(edit self, tag: Code) {
-  claim if succeeds { not @cores.has(tag) } else { identical(self, old self) }
-  claim @keeps_other_cores(old self, tag)
-
-  core = @cores.get(tag) else fail Refused.unknown_tag(tag)
-  if @core_holders.has(tag) { fail Refused.core_claimed(tag) }
-  _ = @discarded.add(core.as_scanned())
-  @cores.retain((other, _) => other != tag)
-}
-
-// Returns the cores that are waiting to be claimed, in the order they were scanned.
-pub fn Ledger.shelf(self) -> List<Core> {
-  @cores.values().filter(core => not @core_holders.has(core.tag))
-}
-
-// ## Deposits
-
-// Adds a deposit or corrects it. Returns false if it's on record just like this already.
-pub fn Ledger.record_deposit(edit self, deposit: Deposit) -> Bool {
-  if @deposits.get(deposit.id) == deposit { return false }
-  if @deposit_holders.has(deposit.id) { fail Refused.deposit_claimed(deposit.id) }
-  @deposits[deposit.id] = deposit
-  true
-}
-
-// Returns the deposits that are waiting for a core.
-pub fn Ledger.open_deposits(self) -> List<Deposit> {
-  @deposits.values().filter(deposit => not @deposit_holders.has(deposit.id))
-}
-
-// Forgets the open deposits whose last day is before the cutoff, and returns them. One that's in an
-// unanswered claim or an unconfirmed pull is on no slip, but it stays too, since the supplier may
-// still have it. Rejections are kept in the lines, so they apply if a deposit is imported again.
-pub fn Ledger.prune(edit self, cutoff: time.Date, today: time.Date) -> List<Deposit> {
-  claim fails == (cutoff > today)
-  claim if fails { identical(self, old self) }
-
-  // A deposit goes exactly if it's past the cutoff, and no supplier may have it in a claim.
-  claim if succeeds {
-    every id, deposit in old @deposits {
-      @deposits.has(id)
-        == (deposit.return_by >= cutoff
-          or any line in @lines { line.is_with_supplier() and line.offer.deposit.id == id })
-    }
-  }
-
-  // Whatever the cutoff, one that's still on time stays.
-  claim every id, deposit in old @deposits {
-    if today <= deposit.return_by { @deposits.get(id) == deposit }
-  }
-
-  // Nothing else changes. Slips and expected credits come from the claims and their lines alone.
-  claim every id, deposit in @deposits { (old @deposits).get(id) == deposit }
-  claim identical(self, Ledger { ..old self, deposits: @deposits })
-
-  // It returns just those that went.
-  claim if succeeds {
-    every deposit: Deposit {
-      result.has(deposit)
-        == ((old @deposits).get(deposit.id) == deposit and not @deposits.has(deposit.id))
-    }
-  }
-
-  if cutoff > today { fail Refused.after_today(cutoff) }
-
-  pruned = @open_deposits().filter(deposit => deposit.is_expired(cutoff))
-  ids = Set.of(pruned.map(deposit => deposit.id))
-  prove every deposit in pruned { @deposits.get(deposit.id) == deposit }
-  prove every id, deposit in @deposits {
-    pruned.has(deposit) == (deposit.return_by < cutoff and not @deposit_holders.has(id))
-  }
-
-  prove every id, deposit in @deposits { ids.has(id) == pruned.has(deposit) }
-  @deposits.retain((id, _) => not ids.has(id))
-  pruned
-}
-
-// No live line holds this core or this deposit.
-pub spec fn Ledger.are_free(self, tag: Code, id: DepositId) -> Bool {
-  not @core_holders.has(tag) and not @deposit_holders.has(id)
-}
-
-// ## Interchange tables
-
-pub fn Ledger.interchange(self, supplier: Supplier) -> Interchange {
-  @interchanges.get(supplier) else Interchange {}
-}
-
-pub fn Ledger.replace_interchange(edit self, supplier: Supplier, take latest: Interchange) {
-  // A supplier's table is only ever its own latest one.
-  claim identical(@interchange(supplier), latest)
-  claim every other: Supplier {
-    other == supplier or identical(@interchange(other), (old self).interchange(other))
-  }
-
-  @interchanges[supplier] = latest
-}
-
 // ## Claims
 
 // Starts a claim that holds the offers' cores and deposits. The matcher only proposes the offers,
@@ -538,6 +329,21 @@ fn Ledger.settle_line(edit self, at: Size, outcome: Outcome) {
   }
 }
 
+pub fn Ledger.lines_of(self, number: Size) -> List<Line> {
+  @lines.filter(line => line.claim_number == number)
+}
+
+pub fn Ledger.offers_of(self, number: Size) -> List<Offer> {
+  @lines_of(number).map(line => line.offer)
+}
+
+// ## What live lines hold
+
+// No live line holds this core or this deposit.
+pub spec fn Ledger.are_free(self, tag: Code, id: DepositId) -> Bool {
+  not @core_holders.has(tag) and not @deposit_holders.has(id)
+}
+
 // Frees the core and the deposit of a line that has just stopped being live. It isn't a method,
 // because the ledger's claims don't hold again until it has returned.
 fn free_holds(
@@ -547,14 +353,6 @@ fn free_holds(
 ) {
   _ = core_holders.swap_remove(offer.core.tag)
   _ = deposit_holders.swap_remove(offer.deposit.id)
-}
-
-pub fn Ledger.lines_of(self, number: Size) -> List<Line> {
-  @lines.filter(line => line.claim_number == number)
-}
-
-pub fn Ledger.offers_of(self, number: Size) -> List<Offer> {
-  @lines_of(number).map(line => line.offer)
 }
 
 // ## Shipping
