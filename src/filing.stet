@@ -1,4 +1,5 @@
 // Files claims with the suppliers, rematches the lines that they reject, and follows up pulls.
+// Each step that calls a supplier fails with NoAnswer if it gets none.
 import error
 import io
 import json
@@ -13,39 +14,50 @@ import ./parts { Core }
 import ./pricing { Offer }
 import ./reports
 import ./store { Store }
-import ./suppliers { Api }
+import ./suppliers { Api, NoAnswer, Unfinished }
 
-// Claims all that can be claimed, and returns the number of cores that are left on the shelf.
-// Returns none if a supplier didn't answer.
-pub fn file_claims(store: Store, first: Api, second: Api, local: zone.Zone) -> Int? {
+// Claims all that can be claimed, and returns the number of cores that are left on the shelf. If a
+// supplier doesn't answer, it warns, ends the round, and then fails with Unfinished.
+pub fn file_all(store: Store, first: Api, second: Api, local: zone.Zone) -> Int {
   require first.supplier is :first, second.supplier is :second
 
   // A supplier that didn't answer isn't called again, except for that round's inquiry.
   claim before file_with(_, api, _) {
-    every file_with(_, earlier, _) returned answered {
-      answered or earlier.supplier != api.supplier
-    }
+    every file_with(_, earlier, _) failed _ { earlier.supplier != api.supplier }
   }
 
   // Nothing more goes to the first supplier once an inquiry has had no answer.
-  claim before file_with(_, api, _) {
-    api.supplier is :second or not collect_refusals returned false
-  }
-
-  claim before collect_refusals(_, _, _, _) { not collect_refusals returned false }
+  claim before file_with(_, api, _) { api.supplier is :second or collect_refusals never failed }
+  claim before collect_refusals(_, _, _, _) { collect_refusals never failed }
 
   // Whatever the first supplier did, its inquiry comes before the second's turn.
-  claim before file_with(_, api, _) { api.supplier is :first or collect_refusals returned _ }
+  claim before file_with(_, api, _) {
+    api.supplier is :first or collect_refusals returned _ or collect_refusals failed NoAnswer(_)
+  }
 
   _turn = store.take_filing_turn()
   var asked = Set<Core>()
   loop {
-    first_answered = file_with(store, first, local)
+    var is_complete = true
+    file_with(store, first, local) catch NoAnswer(trouble) {
+      trouble.warn(first.supplier)
+      is_complete = false
+    }
 
     // It's asked even after a failure, or one stuck call would keep all new cores from the second.
-    inquiry_answered = collect_refusals(store, first, local, edit asked)
-    second_answered = file_with(store, second, local)
-    if not (first_answered and inquiry_answered and second_answered) { return none }
+    collect_refusals(store, first, local, edit asked) catch NoAnswer(trouble) {
+      trouble.warn(first.supplier)
+      is_complete = false
+    }
+
+    file_with(store, second, local) catch NoAnswer(trouble) {
+      trouble.warn(second.supplier)
+      is_complete = false
+    }
+
+    if not is_complete {
+      fail Unfinished { message: "filing isn't finished, so run `cores file` again later" }
+    }
 
     // A scan, an import, midnight or the second supplier's answers may have made new matches,
     // and a core may have been pulled.
@@ -66,33 +78,29 @@ fn still_to_ask(books: Ledger, today: time.Date, asked: Set<Core>) -> List<Core>
   matching.awaiting_refusal(books, today).filter(core => not asked.has(core))
 }
 
+// Follows up one supplier's unanswered claim and unconfirmed pulls, and then sends it claims until
+// no match is left. It fails at the first call that gets no answer.
+//
 // A claim that's decided uses up each of its matches or rules it out, and a pull is only confirmed
 // once, so the rounds come to an end.
-fn file_with(store: Store, api: Api, local: zone.Zone) -> Bool {
+fn file_with(store: Store, api: Api, local: zone.Zone) {
   // Another round only follows a decision.
   claim before Api.submit(_, _, _) {
     Api.submit never failed and not Api.submit returned :withdrawn
   }
 
-  claim if succeeds and result {
+  claim if succeeds {
     Api.submit never failed and not Api.submit returned :withdrawn and Api.cancel never failed
   }
 
-  {
-    withdraw_unanswered(store, api)
-    loop {
-      match save_next_step(store, api, local) {
-        :follow_up(pulls) => for pulled in pulls { confirm_pull(store, api, pulled) }
-        :submit(draft) => submit(store, api, draft, local)
-        :stop => break
-      }
+  withdraw_unanswered(store, api)
+  loop {
+    match save_next_step(store, api, local) {
+      :follow_up(pulls) => for pulled in pulls { confirm_pull(store, api, pulled) }
+      :submit(draft) => submit(store, api, draft, local)
+      :stop => break
     }
-  } catch suppliers.NoAnswer(trouble) {
-    trouble.warn(api.supplier)
-    return false
   }
-
-  true
 }
 
 // A claim that an earlier run left unanswered isn't sent again, because its deposits may have
@@ -112,7 +120,7 @@ fn submit(store: Store, api: Api, draft: Draft, local: zone.Zone) {
 
   // This rules nothing out, so the next claim would be the same as this one.
   if answer is :withdrawn {
-    fail suppliers.NoAnswer { reason: "it withdrew claim {draft.filed.number} without deciding it" }
+    fail NoAnswer { reason: "it withdrew claim {draft.filed.number} without deciding it" }
   }
 }
 
@@ -191,24 +199,19 @@ pub fn confirm_pull(store: Store, api: Api, pulled: Cancellation) {
 }
 
 // Having no deposit with the first supplier isn't a refusal, since it may hold one that the store
-// hasn't imported. So it's asked. Returns false if it didn't answer.
-fn collect_refusals(store: Store, first: Api, local: zone.Zone, edit asked: Set<Core>) -> Bool {
-  claim if succeeds and result { Api.ask_refusals never failed }
+// hasn't imported. So it's asked, and the cores that it refuses are recorded.
+fn collect_refusals(store: Store, first: Api, local: zone.Zone, edit asked: Set<Core>) {
+  claim if succeeds { Api.ask_refusals never failed }
 
   (books, today) = (store.load(), calendar.today(local))
   cores = still_to_ask(books, today, asked)
-  if cores.is_empty() { return true }
+  if cores.is_empty() { return }
 
-  refused = first.ask_refusals(cores) catch trouble {
-    trouble.warn(first.supplier)
-    return false
-  }
-
+  refused = first.ask_refusals(cores)
   record_refusals(store, refused)
   asked.extend(cores)
   unexplained = matching.unexplained_cores(books, :first, today)
   io.write_stdout(reports.inquiry_summary(cores, refused, unexplained))
-  true
 }
 
 fn record_refusals(store: Store, refused: [Core]) {

@@ -19,7 +19,7 @@ import ./matching
 import ./parts { Code, Money, Scan, Supplier }
 import ./reports
 import ./store { NoLedger, Store }
-import ./suppliers { Api }
+import ./suppliers { Api, NoAnswer, Unfinished }
 
 // A claim is saved before it's sent, so a crash can't lose one that a supplier has received.
 claim before Api.submit(_, filed, offers) {
@@ -132,9 +132,6 @@ ShipOptions is cli.Cli { on as "--on DATE" }
 
 // A tag or a part number on the command line breaks `parts.code_rule`.
 data BadCode {}
-
-// A supplier didn't answer, so only part of the work was done.
-data Unfinished { message: Text }
 
 const exit_refused: u8 = 1
 const exit_cannot_run: u8 = 2
@@ -279,9 +276,7 @@ fn file_claims(store: Store) {
   }
 
   (first, second) = (Api.from_env(:first), Api.from_env(:second))
-  left = filing.file_claims(store, first, second, calendar.local_zone())
-    else fail Unfinished { message: "filing isn't finished, so run `cores file` again later" }
-
+  left = filing.file_all(store, first, second, calendar.local_zone())
   Console.print("Nothing more can be claimed. Cores on the shelf: {left}.")
 }
 
@@ -292,7 +287,7 @@ fn pull(store: Store, tag: Code, reason: PullReason) {
     (cancellation, Api.from_env(cancellation.supplier))
   })
 
-  filing.confirm_pull(store, api, pulled) catch suppliers.NoAnswer(trouble) {
+  filing.confirm_pull(store, api, pulled) catch NoAnswer(trouble) {
     trouble.warn(api.supplier)
     fail Unfinished { message: "{tag} is off the slip but unconfirmed, so run `cores file` later" }
   }

@@ -22,6 +22,9 @@ pub fn NoAnswer.warn(self, supplier: Supplier) {
   io.print_error("cores: no answer from the {supplier.name} supplier: {reason}")
 }
 
+// A command has warned of each call that got no answer, and has done only part of its work.
+pub data Unfinished { message: Text }
+
 // Each token goes only to its own supplier's host.
 pub fn Api.from_env(supplier: Supplier) -> Api {
   client = match supplier {
