@@ -36,8 +36,10 @@ pub table Reason | description: Str {
   core_refused   | "core refused"
   wrong_part     | "wrong part for this deposit"
   deposit_closed | "deposit unknown or already refunded"
-  other          | "no known reason"
+  unexplained    | "no known reason"
 }
+
+pub Reason is Json { unexplained as "other" }  // Saved ledgers spell it so.
 
 // The store has taken an accepted core out of its claim.
 pub data Pull is Json { reason: PullReason, is_confirmed: Bool }

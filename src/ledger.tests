@@ -46,11 +46,17 @@ test "a saved ledger that breaks a rule isn't read" {
   expect json.try_decode<Ledger>(saved.replace("T2", "T1")) is none
 }
 
+test "an unexplained rejection is saved as older versions saved it" {
+  var books = with_one_claim()
+  books.settle(1, decision(:accepted, :rejected(:unexplained, "")))
+  expect json.encode(books).contains(`"outcome":{"rejected":"other"}`)
+}
+
 test "only a refusal of the core itself lets it go to the second supplier" {
   var books = with_one_claim()
   expect not books.may_offer(books.cores["T1"], :second)
 
-  reason = each(claims.Reason.wrong_part, :deposit_closed, :other)
+  reason = each(claims.Reason.wrong_part, :deposit_closed, :unexplained)
   books.settle(1, decision(:rejected(:core_refused, ""), :rejected(reason, "")))
   expect books.may_offer(books.cores["T1"], :second)
     and not books.may_offer(books.cores["T2"], :second)
@@ -130,7 +136,7 @@ test "only an accepted core that hasn't shipped can be pulled" {
   expect books.pull("T9", :lost) fails :unknown_tag("T9")
   expect books.pull("T1", :lost) fails :not_accepted("T1")
 
-  books.settle(1, decision(:accepted, :rejected(:other, "")))
+  books.settle(1, decision(:accepted, :rejected(:unexplained, "")))
   expect books.pull("T2", :lost) fails :not_accepted("T2")
 
   _ = books.ship(1, none, day(0))

@@ -25,7 +25,7 @@ spec fn rules_out(line: Line, core: Core, deposit: Deposit, today: time.Date) ->
     :core_refused => offer.core == core
     :deposit_closed => offer.deposit == deposit
     :wrong_part => offer.core == core and offer.deposit.part == deposit.part
-    :other => offer.core == core and offer.deposit == deposit and offer.date == today
+    :unexplained => offer.core == core and offer.deposit == deposit and offer.date == today
   }
 }
 
@@ -37,7 +37,7 @@ pub spec fn unexplained_count(
   day: time.Date,
 ) -> Int {
   lines.count(
-    line => line.outcome is :rejected(:other)
+    line => line.outcome is :rejected(:unexplained)
       and line.offer.core == core
       and line.offer.deposit.id.supplier == supplier
       and line.offer.date == day
@@ -164,7 +164,7 @@ fn Rejections.new(books: Ledger, supplier: Supplier, today: time.Date) -> Reject
       :deposit_closed => _ = found.deposits.add(offer.deposit)
       :wrong_part => _ = found.wrong_parts.get_or_insert(offer.core, Set()).add(offer.deposit.part)
       // An unexplained rejection may be a passing one, such as an account that's on hold.
-      :other => if offer.date == today {
+      :unexplained => if offer.date == today {
         found.unexplained.get_or_insert(offer.core, []).push(offer.deposit)
       }
     }
@@ -176,7 +176,7 @@ fn Rejections.new(books: Ledger, supplier: Supplier, today: time.Date) -> Reject
 // They count and rule out just what these lines do.
 spec fn Rejections.summarize(self, lines: [Line], supplier: Supplier, today: time.Date) -> Bool {
   (every core: Core {
-    @tried(core).size == unexplained_count(lines, core, supplier, today)
+    @unexplained_for(core).size == unexplained_count(lines, core, supplier, today)
   })
     and every core: Core {
       every deposit: Deposit {
@@ -191,16 +191,16 @@ spec fn Rejections.rule_out(self, core: Core, deposit: Deposit) -> Bool {
   @cores.has(core)
     or @deposits.has(deposit)
     or (@wrong_parts.get(core) is some(wrong) and wrong.has(deposit.part))
-    or @tried(core).has(deposit)
+    or @unexplained_for(core).has(deposit)
 }
 
-fn Rejections.tried(self, core: Core) -> [Deposit] { @unexplained.get(core) else [] }
+fn Rejections.unexplained_for(self, core: Core) -> [Deposit] { @unexplained.get(core) else [] }
 
 fn Rejections.limit(self, core: Core) -> Bool { @wrong_parts.has(core) or @unexplained.has(core) }
 
 // The core isn't to be offered to this supplier today, against any deposit.
 fn Rejections.stop(self, core: Core) -> Bool {
-  @cores.has(core) or @tried(core).size >= max_unexplained_per_day
+  @cores.has(core) or @unexplained_for(core).size >= max_unexplained_per_day
 }
 
 // ## A supplier's open deposits
@@ -281,7 +281,7 @@ fn Pool.find_best(self, core: Core) -> (Code, Size)? {
   if @rejections.stop(core) { return none }
   by_part = try @queues.get(@interchange.family(core.part))
   wrong_parts = @rejections.wrong_parts.get(core)
-  tried = @rejections.tried(core)
+  unexplained = @rejections.unexplained_for(core)
 
   var best: ((Code, Size), (Bool, Int, Int))? = none
   for part, queue in by_part {
@@ -295,7 +295,7 @@ fn Pool.find_best(self, core: Core) -> (Code, Size)? {
       }
     }
 
-    at = find_untried(queue, tried) else continue
+    at = find_first_except(queue, unexplained) else continue
     rank = urgency(queue[at], @today)
     if best is some((_, best_rank)) and best_rank <= rank { continue }
     if wrong_parts is some(wrong) and wrong.has(part) { continue }
@@ -305,15 +305,15 @@ fn Pool.find_best(self, core: Core) -> (Code, Size)? {
   (try best).0
 }
 
-fn find_untried(queue: Deque<Deposit>, tried: [Deposit]) -> Size? {
+fn find_first_except(queue: Deque<Deposit>, excluded: [Deposit]) -> Size? {
   claim if result is some(at) {
-    at < queue.size and not tried.has(queue[at])
+    at < queue.size and not excluded.has(queue[at])
   } else {
-    every deposit in queue { tried.has(deposit) }
+    every deposit in queue { excluded.has(deposit) }
   }
 
   for at, deposit in queue {
-    if not tried.has(deposit) { return at }
+    if not excluded.has(deposit) { return at }
   }
 
   none

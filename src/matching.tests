@@ -79,7 +79,7 @@ test "what's rematched depends on the reason for the rejection" {
   (reason, today, tomorrow) = each(
     (Reason.deposit_closed, "A:D2", "A:D2"),
     (Reason.wrong_part, "A:D3", "A:D3"),
-    (Reason.other, "A:D2", "A:D1"),
+    (Reason.unexplained, "A:D2", "A:D1"),
     (Reason.core_refused, "", ""),
   )
   var books = stocked([scan("A")], deposits)
@@ -126,7 +126,7 @@ test "pruning doesn't change which of two like deposits goes first" {
 
 test "a discarded core's rejections don't apply to the next one with its tag" {
   var books = stocked([scan("A")], [deposit("D1")])
-  reject_all(edit books, each(Reason.core_refused, :wrong_part, :other))
+  reject_all(edit books, each(Reason.core_refused, :wrong_part, :unexplained))
   expect pairs(books) == ""
 
   books.discard("A")
@@ -184,7 +184,7 @@ test "no match is missed, and no deposit is passed over for a less urgent one" (
 fn is_ruled_out(books: Ledger, core: Core, bought: Deposit, today: time.Date) -> Bool {
   lines = books.lines.filter(line => line.offer.deposit.id.supplier == bought.id.supplier)
   unexplained = lines.count(
-    line => line.outcome is :rejected(:other)
+    line => line.outcome is :rejected(:unexplained)
       and line.offer.core == core
       and line.offer.date == today
   )
@@ -195,7 +195,7 @@ fn is_ruled_out(books: Ledger, core: Core, bought: Deposit, today: time.Date) ->
       :core_refused => earlier.core == core
       :deposit_closed => earlier.deposit == bought
       :wrong_part => earlier.core == core and earlier.deposit.part == bought.part
-      :other => earlier.core == core and earlier.deposit == bought and earlier.date == today
+      :unexplained => earlier.core == core and earlier.deposit == bought and earlier.date == today
     }
   })
 }
@@ -205,7 +205,7 @@ fn has_fewer_choices(books: Ledger, core: Core, supplier: Supplier, today: time.
     line => line.offer.core == core
       and line.offer.deposit.id.supplier == supplier
       and (line.outcome is :rejected(:wrong_part)
-        or (line.outcome is :rejected(:other) and line.offer.date == today))
+        or (line.outcome is :rejected(:unexplained) and line.offer.date == today))
   )
 }
 
@@ -294,7 +294,10 @@ test "through rejections, corrections and new days, each core gets the best depo
 
     // On hold, most lines are rejected for no known reason. One in five of the rest is accepted.
     verdicts = Map.of(offers, offer => {
-      if is_on_hold and rng.below(5) > 0 { return (offer.core.tag, Verdict.rejected(:other, "")) }
+      if is_on_hold and rng.below(5) > 0 {
+        return (offer.core.tag, Verdict.rejected(:unexplained, ""))
+      }
+
       reason = Reason.all.get(rng.below(5)) else return (offer.core.tag, Verdict.accepted)
       (offer.core.tag, Verdict.rejected(reason, ""))
     })

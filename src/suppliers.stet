@@ -187,7 +187,7 @@ fn LineReply.to_verdict(self) -> Verdict {
   words = @reason else ""
   match @verdict {
     :accepted => :accepted
-    :rejected => :rejected(Reason.from_name(words) else :other, words)
+    :rejected => :rejected(Reason.from_name(words) else :unexplained, words)
   }
 }
 

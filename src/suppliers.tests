@@ -41,8 +41,8 @@ test "a claim is sent under its key, with the amounts in cents" {
 test "verdicts are read by tag, and an unknown reason isn't a refusal of the core" {
   (given, reason) = each(
     (`"core_refused"`, Reason.core_refused),
-    (`"on hold"`, Reason.other),
-    ("null", Reason.other),
+    (`"on hold"`, Reason.unexplained),
+    ("null", Reason.unexplained),
   )
   reject_t2 = `{"core":"T2","verdict":"rejected","reason":` + given + "\}"
   answer = answer_to(200, `{"state":"decided","rma":"R1","lines":[` + "{reject_t2},{accept_t1}]\}")
@@ -57,7 +57,7 @@ test "a line names the core's own part, and not the one that was bought" {
 test "a verdict's tag may be in any case" {
   lines = `[{"core":"t1","verdict":"accepted"},{"core":" t2 ","verdict":"rejected"}]`
   answer = answer_to(200, `{"state":"decided","lines":` + "{lines}\}")
-  expect answer.outcome("T1") is :accepted and answer.outcome("T2") is :rejected(:other)
+  expect answer.outcome("T1") is :accepted and answer.outcome("T2") is :rejected(:unexplained)
   expect answer.state() == :decided("")
 }
 

@@ -145,6 +145,13 @@ fn reason_shown(given: Str, is_late: Bool) -> Text {
   lines[1].trim_prefix("  T1 against D1: ")
 }
 
+test "a reason that's spelled like the program's own name for an unknown one is shown too" {
+  at_the_store(() => {
+    given = each("other", "unexplained")
+    expect reason_shown(given, is_late: false) == "no known reason ({given})"
+  })
+}
+
 type Padding = Int where 1 <= it <= 62
 
 test "any unknown reason is shown on its own line, as up to 60 printable characters" (
@@ -198,7 +205,7 @@ test "the advice is to take up a rejection just if that core had an unexplained 
     page = cores("file")
     for n, (reason, since) in pasts {
       is_asked = reason != :core_refused or since is :scanned_anew
-      advice: Str = if reason == :other and since is :nothing {
+      advice: Str = if reason == :unexplained and since is :nothing {
         "take up its rejection with"
       } else {
         "look for its purchase from"
