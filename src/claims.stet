@@ -67,28 +67,32 @@ pub fn Line.is_unconfirmed(self) -> Bool { @pull is some(pull) and not pull.is_c
 // A supplier's final word on a claim. The verdicts are by the cores' tags.
 pub type Answer = decided(rma: Text, verdicts: Map<Code, Verdict>) | withdrawn
 
-// `words` is the reason as the supplier gave it, or empty if it gave none. It isn't saved.
-pub type Verdict = accepted | rejected(Reason, words: Text)
+// `words` is the supplier's own reason, if it gave one. It's shown, and isn't saved.
+pub type Verdict = accepted | rejected(KnownReason) | unexplained(words: Text?)
+
+pub type KnownReason = Reason where it is not :unexplained
 
 pub fn Answer.outcome(self, tag: Code) -> Outcome {
   claim (result is :withdrawn) == (self is :withdrawn)
   claim if self is :decided(_, verdicts) {
     (result is :accepted and verdicts.get(tag) == :accepted)
-      or (verdicts.get(tag) is some(:rejected(reason, _)) and result == :rejected(reason))
+      or (verdicts.get(tag) is some(:rejected(reason)) and result == :rejected(reason))
+      or (verdicts.get(tag) is some(:unexplained(_)) and result is :rejected(:unexplained))
   }
 
   :decided(_, verdicts) = self else return :withdrawn
   match verdicts.get(tag) else panic("an answer has a verdict for each line of its claim") {
     :accepted => :accepted
-    :rejected(reason, _) => :rejected(reason)
+    :rejected(reason) => :rejected(reason)
+    :unexplained(_) => :rejected(:unexplained)
   }
 }
 
-// Returns the supplier's own words for why it rejected this core, if it gave any.
+// Returns the supplier's own words, if it gave any for this core's unexplained rejection.
 pub fn Answer.words(self, tag: Code) -> Str? {
   :decided(_, verdicts) = self else return none
-  some(:rejected(_, words)) = verdicts.get(tag) else return none
-  if words.is_empty() { none } else { words }
+  some(:unexplained(some(words))) = verdicts.get(tag) else return none
+  words
 }
 
 pub fn Answer.state(self) -> State {

@@ -10,7 +10,7 @@ fn after_one_claim() -> Ledger {
     _ = books.scan(scan("T{n}"))
     _ = books.record_deposit(deposit("D{n}"))
     offers.push(Offer(books.cores[code("T{n}")], deposit("D{n}"), day(0)))
-    verdicts[code("T{n}")] = if n < 5 { :accepted } else { :rejected(:wrong_part, "") }
+    verdicts[code("T{n}")] = if n < 5 { :accepted } else { :rejected(:wrong_part) }
   }
 
   _ = books.open_claim("k1", :first, day(0), offers)

@@ -1,5 +1,5 @@
 import ./claims { Verdict }
-import ./samples { code, day, deposit, scan }
+import ./samples { code, day, deposit, rejection, scan }
 
 // Returns a ledger in which claim 1 offers T1 for D1 and T2 for D2, and has no answer yet.
 fn with_one_claim() -> Ledger {
@@ -28,7 +28,7 @@ test "an unanswered claim holds its cores and deposits" {
 
 test "a rejected line frees its core and deposit, and an accepted one doesn't" {
   var books = with_one_claim()
-  books.settle(1, decision(:accepted, :rejected(:wrong_part, "")))
+  books.settle(1, decision(:accepted, :rejected(:wrong_part)))
   expect books.shelf() == [books.cores["T2"]] and books.open_deposits() == [deposit("D2")]
   expect books.lines_of(1).map(line => line.outcome) == [:accepted, :rejected(:wrong_part)]
 }
@@ -48,7 +48,7 @@ test "a saved ledger that breaks a rule isn't read" {
 
 test "an unexplained rejection is saved as older versions saved it" {
   var books = with_one_claim()
-  books.settle(1, decision(:accepted, :rejected(:unexplained, "")))
+  books.settle(1, decision(:accepted, :unexplained(none)))
   expect json.encode(books).contains(`"outcome":{"rejected":"other"}`)
 }
 
@@ -57,7 +57,7 @@ test "only a refusal of the core itself lets it go to the second supplier" {
   expect not books.may_offer(books.cores["T1"], :second)
 
   reason = each(claims.Reason.wrong_part, :deposit_closed, :unexplained)
-  books.settle(1, decision(:rejected(:core_refused, ""), :rejected(reason, "")))
+  books.settle(1, decision(:rejected(:core_refused), rejection(reason)))
   expect books.may_offer(books.cores["T1"], :second)
     and not books.may_offer(books.cores["T2"], :second)
   expect not books.may_offer(Core { ..books.cores["T1"], part: "STR" }, :second)
@@ -71,7 +71,7 @@ test "a withdrawal isn't a refusal" {
 
 test "a refusal doesn't pass to the next core with the same tag, even if it arrives late" {
   var books = with_one_claim()
-  books.settle(1, decision(:rejected(:core_refused, ""), :rejected(:wrong_part, "")))
+  books.settle(1, decision(:rejected(:core_refused), :rejected(:wrong_part)))
   asked_about = copy books.cores["T2"]
   for tag in ["T1", "T2"] {
     books.discard(code(tag))
@@ -136,7 +136,7 @@ test "only an accepted core that hasn't shipped can be pulled" {
   expect books.pull("T9", :lost) fails :unknown_tag("T9")
   expect books.pull("T1", :lost) fails :not_accepted("T1")
 
-  books.settle(1, decision(:accepted, :rejected(:unexplained, "")))
+  books.settle(1, decision(:accepted, :unexplained(none)))
   expect books.pull("T2", :lost) fails :not_accepted("T2")
 
   _ = books.ship(1, none, day(0))

@@ -1,7 +1,7 @@
 import random
 import ./claims { Reason, Verdict }
 import ./parts { Condition, Scan }
-import ./samples { code, day, deposit, scan }
+import ./samples { code, day, deposit, rejection, scan }
 
 // The first supplier takes ALT and ALT-B in place of each other.
 fn stocked(scans: [Scan], deposits: [Deposit]) -> Ledger {
@@ -25,7 +25,7 @@ fn pairs(books: Ledger, supplier: Supplier = :first, today: Int = 0) -> Text {
 fn reject_all(edit books: Ledger, reason: Reason) {
   offers = propose(books, :first, day(0))
   filed = books.open_claim("key", :first, day(0), offers)
-  verdicts = Map.of(offers, offer => (offer.core.tag, Verdict.rejected(reason, "")))
+  verdicts = Map.of(offers, offer => (offer.core.tag, rejection(reason)))
   books.settle(filed.number, :decided("", verdicts))
 }
 
@@ -138,7 +138,7 @@ test "a core with fewer choices chooses first" {
   var books = stocked([scan("A"), scan("B")], [deposit("D1", days_left: 9)])
   offer = Offer(books.cores["B"], deposit("D1", days_left: 9), day(0))
   _ = books.open_claim("key", :first, day(0), [offer])
-  books.settle(1, :decided("", Map.of_pairs([("B", Verdict.rejected(:wrong_part, ""))])))
+  books.settle(1, :decided("", Map.of_pairs([("B", Verdict.rejected(:wrong_part))])))
 
   // A is ahead of B on the shelf. If it chose first, it would take the only deposit that B can.
   _ = books.record_deposit(deposit("D2", part: "ALT-B", days_left: 1))
@@ -294,12 +294,10 @@ test "through rejections, corrections and new days, each core gets the best depo
 
     // On hold, most lines are rejected for no known reason. One in five of the rest is accepted.
     verdicts = Map.of(offers, offer => {
-      if is_on_hold and rng.below(5) > 0 {
-        return (offer.core.tag, Verdict.rejected(:unexplained, ""))
-      }
+      if is_on_hold and rng.below(5) > 0 { return (offer.core.tag, Verdict.unexplained(none)) }
 
       reason = Reason.all.get(rng.below(5)) else return (offer.core.tag, Verdict.accepted)
-      (offer.core.tag, Verdict.rejected(reason, ""))
+      (offer.core.tag, rejection(reason))
     })
 
     books.settle(books.open_claim("key", supplier, today, offers).number, :decided("", verdicts))

@@ -108,9 +108,7 @@ pub fn claim_summary(books: Ledger, number: Size, answer: Answer) -> Text {
     :rejected(reason) = line.outcome else continue
     reference = printf.replace_control_chars(line.offer.deposit.id.reference)
     text.add("  {line.offer.core.tag} against {reference}: {reason.description}")
-    if reason is :unexplained and answer.words(line.offer.core.tag) is some(words) {
-      text.add(" ({excerpt(words)})")
-    }
+    if answer.words(line.offer.core.tag) is some(words) { text.add(" ({excerpt(words)})") }
 
     text.push('\n')
   }

@@ -18,7 +18,7 @@ fn after_answer(reference: Str, rma: Str, verdict: Verdict) -> Ledger {
 test "a supplier's text can't add a row to a slip or a summary" {
   forged = "X\nT9"
   expect not packing_slip(after_answer(forged, forged, :accepted), 1).contains("\nT9")
-  verdict = Verdict.rejected(:unexplained, forged)
+  verdict = Verdict.unexplained(forged)
   answer = Answer.decided("", Map.of_pairs([("T1", verdict)]))
   expect not claim_summary(after_answer(forged, "", verdict), 1, answer).contains("\nT9")
 }
@@ -33,7 +33,7 @@ test "a slip says when the supplier gave no RMA number" {
 }
 
 test "the status doesn't count down a deposit that its supplier has closed" {
-  expect status(after_answer("D1", "", :rejected(:deposit_closed, "")), day(0))
+  expect status(after_answer("D1", "", :rejected(:deposit_closed)), day(0))
     .contains("2027-03-31  closed by the supplier\n")
 }
 

@@ -1,5 +1,6 @@
 // Values for the other modules' tests.
 import time
+import ./claims { KnownReason, Reason, Verdict }
 import ./parts { Code, Condition, Core, Deposit, DepositAmount, DepositId, Scan, Supplier }
 
 // Returns the date this many days after the one on which the tests take place.
@@ -27,4 +28,8 @@ pub fn deposit(
 ) -> Deposit {
   id = DepositId { supplier, reference }
   Deposit { id, part: code(part), amount, return_by: day(days_left) }
+}
+
+pub fn rejection(reason: Reason) -> Verdict {
+  if KnownReason.of(reason) is some(known) { :rejected(known) } else { :unexplained(none) }
 }

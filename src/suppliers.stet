@@ -6,7 +6,7 @@ import time
 import web
 import zone
 import ./calendar
-import ./claims { Answer, Cancellation, Claim, Reason, Verdict }
+import ./claims { Answer, Cancellation, Claim, KnownReason, Reason, Verdict }
 import ./credits { Credit }
 import ./parts { Code, Condition, Core, Money, Supplier }
 import ./pricing { Offer }
@@ -181,14 +181,17 @@ fn mismatch() -> NoAnswer {
 
 fn LineReply.to_verdict(self) -> Verdict {
   claim (result is :accepted) == (@verdict is :accepted)
-  claim (result is :rejected(:core_refused, _))
+  claim (result is :rejected(:core_refused))
     == (@verdict is :rejected and @reason == "core_refused")
 
+  if @verdict is :accepted { return :accepted }
+
   words = @reason else ""
-  match @verdict {
-    :accepted => :accepted
-    :rejected => :rejected(Reason.from_name(words) else :unexplained, words)
+  if Reason.from_name(words) is some(named) and KnownReason.of(named) is some(known) {
+    return :rejected(known)
   }
+
+  :unexplained(if words.is_empty() { none } else { words })
 }
 
 // ## Cancellations

@@ -73,7 +73,7 @@ pub fn Ledger.settle(edit self, number: Size, answer: Answer) {
       or (@claims[number - 1].supplier is :first
         and (any line in old @lines { line.claim_number == number and line.offer.core == core })
         and answer is :decided(_, verdicts)
-        and verdicts.get(core.tag) is some(:rejected(:core_refused, _)))
+        and verdicts.get(core.tag) is some(:rejected(:core_refused)))
   }
 
   @claims[number - 1].state = answer.state()
