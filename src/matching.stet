@@ -79,7 +79,8 @@ pub fn propose(books: Ledger, supplier: Supplier, today: time.Date) -> List<Offe
 
   // Sound cores choose first, since a damaged one uses up a deposit for part of its value. Then
   // come those that a rejection has left with fewer choices, and then the longest on the shelf.
-  in_turn = cores.sorted_by(core => (core.condition is :damaged, not pool.rejections.limit(core)))
+  in_turn =
+    cores.sorted_by(core => (core.condition is :damaged, not pool.rejections.narrow_choices(core)))
   spec full = pool
   for at, core in in_turn {
     invariant if offers.is_empty() {
@@ -127,15 +128,21 @@ pub fn unexplained_cores(books: Ledger, supplier: Supplier, today: time.Date) ->
 }
 
 // Returns the deposits that no core will be matched to, because their supplier has closed them.
-pub fn closed_deposits(books: Ledger, today: time.Date) -> Set<Deposit> {
-  Rejections(books, :first, today).deposits.union(Rejections(books, :second, today).deposits)
+pub fn closed_deposits(books: Ledger) -> Set<Deposit> {
+  closing = books.lines.filter(line => line.outcome is :rejected(:deposit_closed))
+  Set.of(closing.map(line => line.offer.deposit))
 }
 
 // Lower is more urgent. Deposits that are about to expire come first, and expired ones come last,
 // the most recent of them first. On the same day, the larger one wins.
-fn urgency(deposit: Deposit, today: time.Date) -> (Bool, Int, Int) {
-  days_away = time.days_between(today, deposit.return_by).abs()
-  (deposit.is_expired(today), days_away, -deposit.amount.units)
+data Urgency is Ordered { is_expired: Bool, days_away: Int, negated_cents: Int }
+
+fn Urgency.new(deposit: Deposit, today: time.Date) -> Urgency {
+  Urgency {
+    is_expired: deposit.is_expired(today),
+    days_away: time.days_between(today, deposit.return_by).abs(),
+    negated_cents: -deposit.amount.units,
+  }
 }
 
 // ## What a supplier's rejections rule out
@@ -196,10 +203,13 @@ spec fn Rejections.rule_out(self, core: Core, deposit: Deposit) -> Bool {
 
 fn Rejections.unexplained_for(self, core: Core) -> [Deposit] { @unexplained.get(core) else [] }
 
-fn Rejections.limit(self, core: Core) -> Bool { @wrong_parts.has(core) or @unexplained.has(core) }
+// The core has fewer deposits to choose from than another of the same part.
+fn Rejections.narrow_choices(self, core: Core) -> Bool {
+  @wrong_parts.has(core) or @unexplained.has(core)
+}
 
-// The core isn't to be offered to this supplier today, against any deposit.
-fn Rejections.stop(self, core: Core) -> Bool {
+// The core has been refused, or has reached the day's limit of unexplained rejections.
+fn Rejections.rule_out_every_deposit(self, core: Core) -> Bool {
   @cores.has(core) or @unexplained_for(core).size >= max_unexplained_per_day
 }
 
@@ -233,7 +243,7 @@ spec fn Pool.holds(self, deposit: Deposit) -> Bool {
 spec fn Pool.suits(self, core: Core, deposit: Deposit) -> Bool {
   deposit.id.supplier == @supplier
     and @interchange.allows(core.part, deposit.part)
-    and not @rejections.stop(core)
+    and not @rejections.rule_out_every_deposit(core)
     and not @rejections.rule_out(core, deposit)
 }
 
@@ -255,7 +265,7 @@ fn Pool.new(books: Ledger, supplier: Supplier, today: time.Date) -> Pool {
     .filter(deposit => deposit.id.supplier == supplier and not rejections.deposits.has(deposit))
 
   var pool = Pool { supplier, today, interchange: books.interchange(supplier), rejections }
-  for deposit in deposits.sorted_by(deposit => urgency(deposit, today)) { pool.add(deposit) }
+  for deposit in deposits.sorted_by(deposit => Urgency(deposit, today)) { pool.add(deposit) }
   pool
 }
 
@@ -270,25 +280,28 @@ fn Pool.add(edit self, deposit: Deposit) {
   @queues.get_or_insert(family, Map()).get_or_insert(deposit.part, Deque()).push_back(deposit)
 }
 
-// Finds the most urgent deposit for this core, and returns its part number and place in the queue.
-fn Pool.find_best(self, core: Core) -> (Code, Size)? {
-  claim if result is some((part, at)) {
-    @suits(core, @queues[@interchange.family(core.part)][part][at])
+// A deposit in the pool, by its part number and its place in that part's queue.
+data Candidate { part: Code, at: Size, urgency: Urgency }
+
+// Finds the most urgent deposit for this core.
+fn Pool.find_best(self, core: Core) -> Candidate? {
+  claim if result is some(best) {
+    @suits(core, @queues[@interchange.family(core.part)][best.part][best.at])
   } else {
     @has_none_for(core)
   }
 
-  if @rejections.stop(core) { return none }
+  if @rejections.rule_out_every_deposit(core) { return none }
   by_part = try @queues.get(@interchange.family(core.part))
   wrong_parts = @rejections.wrong_parts.get(core)
   unexplained = @rejections.unexplained_for(core)
 
-  var best: ((Code, Size), (Bool, Int, Int))? = none
+  var best: Candidate? = none
   for part, queue in by_part {
-    invariant if best is some(((best_part, best_at), _)) {
-      by_part.get(best_part) is some(best_queue)
-        and best_at < best_queue.size
-        and @suits(core, best_queue[best_at])
+    invariant if best is some(leader) {
+      by_part.get(leader.part) is some(its_queue)
+        and leader.at < its_queue.size
+        and @suits(core, its_queue[leader.at])
     } else {
       every passed, passed_queue in by_part {
         _rest.has(passed) or every deposit in passed_queue { not @suits(core, deposit) }
@@ -296,13 +309,13 @@ fn Pool.find_best(self, core: Core) -> (Code, Size)? {
     }
 
     at = find_first_except(queue, unexplained) else continue
-    rank = urgency(queue[at], @today)
-    if best is some((_, best_rank)) and best_rank <= rank { continue }
+    urgency = Urgency(queue[at], @today)
+    if best is some(leader) and leader.urgency <= urgency { continue }
     if wrong_parts is some(wrong) and wrong.has(part) { continue }
-    best = ((part, at), rank)
+    best = Candidate { part, at, urgency }
   }
 
-  (try best).0
+  best
 }
 
 fn find_first_except(queue: Deque<Deposit>, excluded: [Deposit]) -> Size? {
@@ -327,6 +340,6 @@ fn Pool.take_best(edit self, core: Core) -> Deposit? {
     identical(self, old self) and @has_none_for(core)
   }
 
-  (part, at) = try @find_best(core)
-  @queues[@interchange.family(core.part)][part].remove(at)
+  best = try @find_best(core)
+  @queues[@interchange.family(core.part)][best.part].remove(best.at)
 }

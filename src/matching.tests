@@ -295,7 +295,6 @@ test "through rejections, corrections and new days, each core gets the best depo
     // On hold, most lines are rejected for no known reason. One in five of the rest is accepted.
     verdicts = Map.of(offers, offer => {
       if is_on_hold and rng.below(5) > 0 { return (offer.core.tag, Verdict.unexplained(none)) }
-
       reason = Reason.all.get(rng.below(5)) else return (offer.core.tag, Verdict.accepted)
       (offer.core.tag, rejection(reason))
     })

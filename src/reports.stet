@@ -26,7 +26,7 @@ fn shelf_section(books: Ledger) -> Text {
 }
 
 fn deposits_section(books: Ledger, today: time.Date) -> Text {
-  closed = matching.closed_deposits(books, today)
+  closed = matching.closed_deposits(books)
   var rows = List<List<Text>>()
   for deposit in books.open_deposits().sorted_by(deposit => deposit.return_by) {
     rows.push([
