@@ -1,25 +1,7 @@
-import ./claims { Verdict }
-import ./samples { code, day, deposit, rejection, scan }
-
-// Returns a ledger in which claim 1 offers T1 for D1 and T2 for D2, and has no answer yet.
-fn with_one_claim() -> Ledger {
-  var books = Ledger(), offers = List<Offer>()
-  for n in 1..=2 {
-    _ = books.scan(scan("T{n}"))
-    _ = books.record_deposit(deposit("D{n}"))
-    offers.push(Offer(books.cores[code("T{n}")], deposit("D{n}"), day(0)))
-  }
-
-  _ = books.open_claim("key", :first, day(0), offers)
-  books
-}
-
-fn decision(first: Verdict, second: Verdict) -> Answer {
-  :decided("RMA-1", Map.of_pairs([("T1", first), ("T2", second)]))
-}
+import ./samples { after_answer, code, day, decision, deposit, rejection, scan, with_one_claim }
 
 test "an unanswered claim holds its cores and deposits" {
-  var books = with_one_claim()
+  var books = with_one_claim(["D1", "D2"])
   expect books.shelf().is_empty() and books.open_deposits().is_empty()
   expect books.discard("T1") fails :core_claimed("T1")
   expect books.record_deposit(deposit("D1", amount: 99)) fails :deposit_claimed(_)
@@ -27,51 +9,47 @@ test "an unanswered claim holds its cores and deposits" {
 }
 
 test "a rejected line frees its core and deposit, and an accepted one doesn't" {
-  var books = with_one_claim()
-  books.settle(1, decision(:accepted, :rejected(:wrong_part)))
+  books = after_answer(["D1", "D2"], decision([:accepted, :rejected(:wrong_part)]))
   expect books.shelf() == [books.cores["T2"]] and books.open_deposits() == [deposit("D2")]
   expect books.lines_of(1).map(line => line.outcome) == [:accepted, :rejected(:wrong_part)]
 }
 
 test "a withdrawn claim frees everything" {
-  var books = with_one_claim()
-  books.settle(1, :withdrawn)
+  books = after_answer(["D1", "D2"], :withdrawn)
   expect books.shelf().size == 2 and books.open_deposits().size == 2
 }
 
 test "a saved ledger that breaks a rule isn't read" {
-  saved = json.encode(with_one_claim())
-  expect json.try_decode<Ledger>(saved) == with_one_claim()
+  saved = json.encode(with_one_claim(["D1", "D2"]))
+  expect json.try_decode<Ledger>(saved) == with_one_claim(["D1", "D2"])
   expect json.try_decode<Ledger>(saved.replace("sound", "damaged")) is none
   expect json.try_decode<Ledger>(saved.replace("T2", "T1")) is none
 }
 
 test "an unexplained rejection is saved as older versions saved it" {
-  var books = with_one_claim()
-  books.settle(1, decision(:accepted, :unexplained(none)))
+  books = after_answer(["D1", "D2"], decision([:accepted, :unexplained(none)]))
   expect json.encode(books).contains(`"outcome":{"rejected":"other"}`)
 }
 
 test "only a refusal of the core itself lets it go to the second supplier" {
-  var books = with_one_claim()
+  var books = with_one_claim(["D1", "D2"])
   expect not books.may_offer(books.cores["T1"], :second)
 
   reason = each(claims.Reason.wrong_part, :deposit_closed, :unexplained)
-  books.settle(1, decision(:rejected(:core_refused), rejection(reason)))
+  books.settle(1, decision([:rejected(:core_refused), rejection(reason)]))
   expect books.may_offer(books.cores["T1"], :second)
     and not books.may_offer(books.cores["T2"], :second)
   expect not books.may_offer(Core { ..books.cores["T1"], part: "STR" }, :second)
 }
 
 test "a withdrawal isn't a refusal" {
-  var books = with_one_claim()
-  books.settle(1, :withdrawn)
+  books = after_answer(["D1", "D2"], :withdrawn)
   expect not books.may_offer(books.cores["T1"], :second)
 }
 
 test "a refusal doesn't pass to the next core with the same tag, even if it arrives late" {
-  var books = with_one_claim()
-  books.settle(1, decision(:rejected(:core_refused), :rejected(:wrong_part)))
+  var books =
+    after_answer(["D1", "D2"], decision([:rejected(:core_refused), :rejected(:wrong_part)]))
   asked_about = copy books.cores["T2"]
   for tag in ["T1", "T2"] {
     books.discard(code(tag))
@@ -94,16 +72,12 @@ test "a ledger from before serial numbers keeps its refusals, but not for a new 
 
 // ## Pulling
 
-fn with_two_accepted() -> Ledger {
-  var books = with_one_claim()
-  books.settle(1, decision(:accepted, :accepted))
-  books
-}
+fn with_two_accepted() -> Ledger { after_answer(["D1", "D2"], decision([:accepted, :accepted])) }
 
 test "a pulled core is off the slip at once, and is held with its deposit until it's confirmed" {
   var books = with_two_accepted()
   expect books.pull("T1", each(PullReason.all))
-    == Cancellation { at: 0, supplier: :first, claim_key: "key", tag: "T1" }
+    == Cancellation { at: 0, supplier: :first, claim_key: "k1", tag: "T1" }
   expect books.slip_lines(1).map(line => line.offer.core.tag) == ["T2"]
   expect books.shelf().is_empty() and books.open_deposits().is_empty()
   expect books.discard("T1") fails :core_claimed("T1")
@@ -132,11 +106,11 @@ test "a second confirmation leaves the core's next claim alone" {
 }
 
 test "only an accepted core that hasn't shipped can be pulled" {
-  var books = with_one_claim()
+  var books = with_one_claim(["D1", "D2"])
   expect books.pull("T9", :lost) fails :unknown_tag("T9")
   expect books.pull("T1", :lost) fails :not_accepted("T1")
 
-  books.settle(1, decision(:accepted, :unexplained(none)))
+  books.settle(1, decision([:accepted, :unexplained(none)]))
   expect books.pull("T2", :lost) fails :not_accepted("T2")
 
   _ = books.ship(1, none, day(0))

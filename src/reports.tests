@@ -1,26 +1,14 @@
 import ./claims { Verdict }
 import ./matching
 import ./parts { Supplier }
-import ./samples { day, deposit, scan }
-
-// Returns a ledger in which claim 1 offered T1 for this deposit, and got this answer.
-fn after_answer(reference: Str, rma: Str, verdict: Verdict) -> Ledger {
-  var books = Ledger()
-  _ = books.scan(scan("T1"))
-  _ = books.record_deposit(deposit(reference))
-  _ = books.open_claim("key", :first, day(0), [
-    Offer(books.cores["T1"], deposit(reference), day(0)),
-  ])
-  books.settle(1, :decided(rma, Map.of_pairs([("T1", verdict)])))
-  books
-}
+import ./samples { after_answer, day, decision, deposit, scan }
 
 test "a supplier's text can't add a row to a slip or a summary" {
   forged = "X\nT9"
-  expect not packing_slip(after_answer(forged, forged, :accepted), 1).contains("\nT9")
-  verdict = Verdict.unexplained(forged)
-  answer = Answer.decided("", Map.of_pairs([("T1", verdict)]))
-  expect not claim_summary(after_answer(forged, "", verdict), 1, answer).contains("\nT9")
+  books = after_answer([forged], decision([:accepted], rma: forged))
+  expect not packing_slip(books, 1).contains("\nT9")
+  answer = decision([:unexplained(forged)])
+  expect not claim_summary(after_answer([forged], answer), 1, answer).contains("\nT9")
 }
 
 test "an excerpt counts characters, and not bytes" {
@@ -29,16 +17,17 @@ test "an excerpt counts characters, and not bytes" {
 }
 
 test "a slip says when the supplier gave no RMA number" {
-  expect packing_slip(after_answer("D1", "", :accepted), 1).contains("RMA:    none given\n")
+  books = after_answer(["D1"], decision([:accepted], rma: ""))
+  expect packing_slip(books, 1).contains("RMA:    none given\n")
 }
 
 test "the status doesn't count down a deposit that its supplier has closed" {
-  expect status(after_answer("D1", "", :rejected(:deposit_closed)), day(0))
+  expect status(after_answer(["D1"], decision([:rejected(:deposit_closed)])), day(0))
     .contains("2027-03-31  closed by the supplier\n")
 }
 
 test "the status gives what the supplier decided, and then the pulls" {
-  var books = after_answer("D1", "", :accepted)
+  var books = after_answer(["D1"], decision([:accepted]))
   at = books.pull("T1", :lost).at
   expect status(books, day(0)).ends_with("1 of 1 accepted, for 80.00, 1 pulled, 1 unconfirmed\n")
   _ = books.confirm_pull(at)
