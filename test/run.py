@@ -1,122 +1,90 @@
 #!/usr/bin/env python3
-# Runs the built program over real sockets, on many years of a busy store's cores at once. One small
-# server stands in for both suppliers. The program's path is in PROGRAM, and a free port in PORT.
+# Runs the built program over real sockets, on many years of a busy store's cores at once. The
+# program's path is in PROGRAM, and a free port in PORT.
 import datetime
-import http.server
-import json
 import os
 import subprocess
-import threading
 import time
-import urllib.parse
+
+import stand_ins
 
 CORES = int(os.environ.get("CORES", 30_000))
 PARTS = 500
-PAGE_SIZE = 1000
-
-answers = {}
-memos = {"first": [], "second": []}
-refused = set()
-taken = set()
-held_by = {}
-# Every reply to a cancellation of these cores is lost.
-unconfirmed = set()
-# The first supplier rejects these cores for a reason of its own, and doesn't refuse them.
-on_hold = set()
-broken_rules = []
 
 
 def number(name):
     return int(name[1:])
 
 
-# The first supplier refuses every tenth core, and has closed every seventh deposit.
-def decide(supplier, key, line):
-    core, deposit = line["core"], (supplier, line["deposit"])
-    if core in taken or deposit in taken:
-        broken_rules.append(("claimed twice", line))
-    if supplier == "second" and core not in refused:
-        broken_rules.append(("not refused by the first", line))
-    if line["cents"] != (4000 if line["condition"] == "damaged" else 8000):
-        broken_rules.append(("wrong amount", line))
-
-    if core in on_hold:
-        return {"core": core, "verdict": "rejected", "reason": "account_on_hold"}
-    if supplier == "first" and number(core) % 10 == 0:
-        refused.add(core)
-        return {"core": core, "verdict": "rejected", "reason": "core_refused"}
-    if supplier == "first" and number(line["deposit"]) % 7 == 0:
-        return {"core": core, "verdict": "rejected", "reason": "deposit_closed"}
-
-    taken.update([core, deposit])
-    held_by[key, core] = [core, deposit]
-    memos[supplier].append({"id": f"M-{key}-{core}", "claim_key": key, "core": core, "cents": line["cents"]})
-    return {"core": core, "verdict": "accepted"}
+def rejection(core, reason):
+    return {"core": core, "verdict": "rejected", "reason": reason}
 
 
-class Suppliers(http.server.BaseHTTPRequestHandler):
-    def do_PUT(self):
-        _, supplier, _, key = self.path.split("/")
-        sent = json.loads(self.rfile.read(int(self.headers["Content-Length"])))
-        if key not in answers:
-            lines = [decide(supplier, key, line) for line in sent["lines"]]
-            answers[key] = {"state": "decided", "rma": f"R-{sent['number']}", "lines": lines}
+class StrictSuppliers(stand_ins.Suppliers):
+    """They check the store's rules, reject some lines, and lose some replies."""
 
-        # The first claim is carried out, but every reply to it is lost.
-        if sent["number"] > 1:
-            self.reply(answers[key])
+    def __init__(self):
+        super().__init__()
+        # Every reply to a cancellation of these cores is lost.
+        self.unconfirmed = set()
+        # The first supplier rejects these cores for a reason of its own, and doesn't refuse them.
+        self.on_hold = set()
 
-    def do_POST(self):
-        if self.path == "/first/inquiries":
-            return self.answer_inquiry(json.loads(self.rfile.read(int(self.headers["Content-Length"])))["cores"])
+        self.refused = set()
+        self.taken = set()
+        self.held_by = {}
+        self.broken_rules = []
 
-        _, _, _, key, action = self.path.split("/")
-        if action == "cancellation":
-            self.cancel(key, json.loads(self.rfile.read(int(self.headers["Content-Length"])))["core"])
-        else:
-            # This answer is larger than the HTTP client's usual limit of 16 MB.
-            self.reply(answers.setdefault(key, {"state": "withdrawn"}), padding=16 << 20)
+    # The first claim is carried out, but every reply to it is lost.
+    def decide_claim(self, supplier, key, sent):
+        answer = super().decide_claim(supplier, key, sent)
+        return answer if sent["number"] > 1 else None
 
-    def answer_inquiry(self, asked):
-        tags = [core["core"] for core in asked if core["core"] not in on_hold]
-        refused.update(tags)
-        self.reply({"refused": tags})
+    # The first supplier refuses every tenth core, and has closed every seventh deposit.
+    def decide_line(self, supplier, key, line):
+        core, deposit = line["core"], (supplier, line["deposit"])
+        if core in self.taken or deposit in self.taken:
+            self.broken_rules.append(("claimed twice", line))
+        if supplier == "second" and core not in self.refused:
+            self.broken_rules.append(("not refused by the first", line))
+        if line["cents"] != (4000 if line["condition"] == "damaged" else 8000):
+            self.broken_rules.append(("wrong amount", line))
+
+        if core in self.on_hold:
+            return rejection(core, "account_on_hold")
+        if supplier == "first" and number(core) % 10 == 0:
+            self.refused.add(core)
+            return rejection(core, "core_refused")
+        if supplier == "first" and number(line["deposit"]) % 7 == 0:
+            return rejection(core, "deposit_closed")
+
+        self.taken.update([core, deposit])
+        self.held_by[key, core] = [core, deposit]
+        return super().decide_line(supplier, key, line)
+
+    # This answer is larger than the HTTP client's usual limit of 16 MB.
+    def withdraw(self, key):
+        return {**super().withdraw(key), "padding": " " * (16 << 20)}
 
     def cancel(self, key, core):
-        taken.difference_update(held_by.pop((key, core), []))
-        if core not in unconfirmed:
-            self.reply({"cancelled": core})
+        self.taken.difference_update(self.held_by.pop((key, core), []))
+        return None if core in self.unconfirmed else super().cancel(key, core)
 
-    def do_GET(self):
-        url = urllib.parse.urlparse(self.path)
-        listed = memos[url.path.split("/")[1]]
-        start = int(dict(urllib.parse.parse_qsl(url.query)).get("after", 0))
-        end = start + PAGE_SIZE
-        self.reply({"credits": listed[start:end], "next": str(end) if end < len(listed) else None})
-
-    def reply(self, value, padding=0):
-        body = json.dumps(value).encode() + b" " * padding
-        self.send_response(200)
-        self.send_header("Content-Length", str(len(body)))
-        self.end_headers()
-        self.wfile.write(body)
-
-    def log_message(self, *_):
-        pass
+    def answer_inquiry(self, tags):
+        refused = [tag for tag in tags if tag not in self.on_hold]
+        self.refused.update(refused)
+        return {"refused": refused}
 
 
-server = http.server.ThreadingHTTPServer(("127.0.0.1", int(os.environ["PORT"])), Suppliers)
-threading.Thread(target=server.serve_forever, daemon=True).start()
-
-environment = dict(os.environ)
-for name in ["first", "second"]:
-    environment[f"{name.upper()}_SUPPLIER_URL"] = f"http://127.0.0.1:{server.server_port}/{name}"
-    environment[f"{name.upper()}_SUPPLIER_TOKEN"] = f"placeholder-{name}"
+suppliers = StrictSuppliers()
+server = stand_ins.Server(suppliers, int(os.environ["PORT"]))
+server.start()
+os.environ.update(server.settings())
 
 
 def cores(*arguments, exit_code=0):
     started = time.monotonic()
-    ran = subprocess.run([os.environ["PROGRAM"], *arguments], env=environment, capture_output=True, text=True)
+    ran = subprocess.run([os.environ["PROGRAM"], *arguments], capture_output=True, text=True)
     assert ran.returncode == exit_code, (arguments, ran.returncode, ran.stderr)
     print(f"{' '.join(arguments)}: {time.monotonic() - started:.2f} s")
     return ran.stdout
@@ -146,14 +114,14 @@ cores("purchases", write_csv("purchases.csv", "supplier,reference,part,deposit,r
 cores("scan-batch", write_csv("scans.csv", "tag,part,condition", scans))
 
 cores("file", exit_code=3)
-assert not memos["second"], "a refusal that never arrived was acted on"
+assert not suppliers.memos["second"], "a refusal that never arrived was acted on"
 cores("slip", "1", exit_code=1)
 
 assert cores("file").endswith("Cores on the shelf: 0.\n")
-assert not broken_rules, broken_rules[:5]
-assert len(memos["first"]) + len(memos["second"]) == CORES and len(memos["second"]) == CORES // 10
+assert not suppliers.broken_rules, suppliers.broken_rules[:5]
+assert len(suppliers.memos["first"]) + len(suppliers.memos["second"]) == CORES and len(suppliers.memos["second"]) == CORES // 10
 
-first_answer = next(iter(answers.values()))
+first_answer = next(iter(suppliers.answers.values()))
 accepted = [line["core"] for line in first_answer["lines"] if line["verdict"] == "accepted"]
 slip_rows = cores("slip", "1").splitlines()[6:-2]
 assert [row.split()[0] for row in slip_rows] == accepted
@@ -167,18 +135,18 @@ cores("discard", "ONE-MORE")
 
 # Two sound cores are pulled from the largest claim, which then ships. The supplier has paid for all.
 cracked, lost, kept = accepted[:3]
-unconfirmed.add(lost)
+suppliers.unconfirmed.add(lost)
 cores("pull", lost, "lost", exit_code=3)
 assert cores("pull", cracked, "damaged") == f"Pulled {cracked} from claim 1 as damaged.\n"
 assert f": {len(accepted) - 2:,} cores, " in cores("ship", "1")
 slip = cores("slip", "1")
 assert [row.split()[0] for row in slip.splitlines()[6:-2]] == accepted[2:]
 
-unconfirmed.clear()
+suppliers.unconfirmed.clear()
 filed = cores("file")
 assert filed.startswith(f"Pulled {lost} from claim 1 as lost.\n")
 assert filed.endswith("1 of 1 accepted, for 40.00.\nNothing more can be claimed. Cores on the shelf: 0.\n")
-assert not broken_rules, broken_rules[:5]
+assert not suppliers.broken_rules, suppliers.broken_rules[:5]
 
 assert cores("write-off", "1", kept, "30") == f"Wrote off 30.00 of 80.00 for {kept} in claim 1.\n"
 compared = cores("credits")
@@ -210,13 +178,13 @@ bought = [("first", "H"), ("second", "H"), ("second", "S")]
 more = [f"{supplier},{part}{n},{part},80.00,{later}" for supplier, part in bought for n in range(HALF)]
 cores("purchases", write_csv("more.csv", "supplier,reference,part,deposit,return_by", more))
 cores("scan-batch", write_csv("held.csv", "tag,part,condition", [f"H{n},H,sound" for n in range(HALF)]))
-on_hold.update(f"H{n}" for n in range(HALF))
+suppliers.on_hold.update(f"H{n}" for n in range(HALF))
 filed = cores("file")
 assert filed.count(" wasn't refused: take up its rejection ") == HALF
-assert {row.split()[0] for row in filed.splitlines() if row.endswith(" (account_on_hold)")} == on_hold
+assert {row.split()[0] for row in filed.splitlines() if row.endswith(" (account_on_hold)")} == suppliers.on_hold
 
-unconfirmed.add(cracked)
+suppliers.unconfirmed.add(cracked)
 cores("pull", cracked, "lost", exit_code=3)
 cores("scan-batch", write_csv("second.csv", "tag,part,condition", [f"S{n},S,sound" for n in range(HALF)]))
 assert f" to the second supplier: {HALF} of {HALF} accepted, " in cores("file", exit_code=3)
-assert not broken_rules, broken_rules[:5]
+assert not suppliers.broken_rules, suppliers.broken_rules[:5]
