@@ -75,11 +75,8 @@ class StrictSuppliers(stand_ins.Suppliers):
         self.refused.update(refused)
         return {"refused": refused}
 
-
-suppliers = StrictSuppliers()
-server = stand_ins.Server(suppliers, int(os.environ["PORT"]))
-server.start()
-os.environ.update(server.settings())
+    def expect_rules_kept(self):
+        assert not self.broken_rules, self.broken_rules[:5]
 
 
 def cores(*arguments, exit_code=0):
@@ -96,95 +93,161 @@ def write_csv(name, headings, rows):
     return name
 
 
+def import_purchases(rows):
+    return cores("purchases", write_csv("purchases.csv", "supplier,reference,part,deposit,return_by", rows))
+
+
+def import_batch(rows):
+    return cores("scan-batch", write_csv("batch.csv", "tag,part,condition", rows))
+
+
+def in_days(count):
+    return datetime.date.today() + datetime.timedelta(days=count)
+
+
 def purchase(supplier, n):
-    return_by = datetime.date.today() + datetime.timedelta(days=2 + n % 365)
-    return f"{supplier},D{n},NEW-{n % PARTS},80.00,{return_by}"
+    return f"{supplier},D{n},NEW-{n % PARTS},80.00,{in_days(2 + n % 365)}"
 
 
-table = [f"G{n},{age}-{n}" for n in range(PARTS) for age in ["OLD", "NEW"]]
-purchases = [purchase("first", n) for n in range(2 * CORES)] + [purchase("second", n) for n in range(0, CORES, 10)]
-scans = [f"T{n},OLD-{n % PARTS},{'damaged' if n % 9 == 0 else 'sound'}" for n in range(CORES)]
+def first_batch():
+    return [f"T{n},OLD-{n % PARTS},{'damaged' if n % 9 == 0 else 'sound'}" for n in range(CORES)]
 
-cores("file", exit_code=2)
-assert not os.path.exists("data"), "filing without a ledger made its folder"
 
-for name in ["first", "second"]:
-    cores("interchange", name, write_csv("table.csv", "group,part", table))
-cores("purchases", write_csv("purchases.csv", "supplier,reference,part,deposit,return_by", purchases))
-cores("scan-batch", write_csv("scans.csv", "tag,part,condition", scans))
+def tags_on(slip):
+    return [row.split()[0] for row in slip.splitlines()[6:-2]]
 
-cores("file", exit_code=3)
-assert not suppliers.memos["second"], "a refusal that never arrived was acted on"
-cores("slip", "1", exit_code=1)
 
-assert cores("file").endswith("Cores on the shelf: 0.\n")
-assert not suppliers.broken_rules, suppliers.broken_rules[:5]
-assert len(suppliers.memos["first"]) + len(suppliers.memos["second"]) == CORES and len(suppliers.memos["second"]) == CORES // 10
+def saved_ledger():
+    with open("data/ledger.json") as file:
+        return file.read()
 
-first_answer = next(iter(suppliers.answers.values()))
-accepted = [line["core"] for line in first_answer["lines"] if line["verdict"] == "accepted"]
-slip_rows = cores("slip", "1").splitlines()[6:-2]
-assert [row.split()[0] for row in slip_rows] == accepted
 
-assert cores("credits").count("Differences: none") == 2
-assert cores("scan-batch", "scans.csv").count(" is in claim ") == CORES
-cores("scan", "T1", "OLD-1", exit_code=1)
-cores("scan", "ONE-MORE", "OLD-1")
-assert "Cores on the shelf: 1\n" in cores("status")
-cores("discard", "ONE-MORE")
+# The stages, which main runs in this order on one ledger.
 
-# Two sound cores are pulled from the largest claim, which then ships. The supplier has paid for all.
-cracked, lost, kept = accepted[:3]
-suppliers.unconfirmed.add(lost)
-cores("pull", lost, "lost", exit_code=3)
-assert cores("pull", cracked, "damaged") == f"Pulled {cracked} from claim 1 as damaged.\n"
-assert f": {len(accepted) - 2:,} cores, " in cores("ship", "1")
-slip = cores("slip", "1")
-assert [row.split()[0] for row in slip.splitlines()[6:-2]] == accepted[2:]
 
-suppliers.unconfirmed.clear()
-filed = cores("file")
-assert filed.startswith(f"Pulled {lost} from claim 1 as lost.\n")
-assert filed.endswith("1 of 1 accepted, for 40.00.\nNothing more can be claimed. Cores on the shelf: 0.\n")
-assert not suppliers.broken_rules, suppliers.broken_rules[:5]
+def file_without_a_ledger():
+    cores("file", exit_code=2)
+    assert not os.path.exists("data"), "filing without a ledger made its folder"
 
-assert cores("write-off", "1", kept, "30") == f"Wrote off 30.00 of 80.00 for {kept} in claim 1.\n"
-compared = cores("credits")
-assert ", 30.00 written off.\nDifferences: 3\n" in compared
-assert compared.count(" not expected\n") == 2 and compared.count(" over\n") == 1
-assert cores("slip", "1") == slip
-assert ", 2 pulled  " in cores("status")
 
-# The old batch brings neither back.
-imported = cores("scan-batch", "scans.csv")
-assert imported.startswith(f"Cores: 0 new, {CORES} already scanned.\n")
-assert imported.count(" skipped: ") == 2 and imported.count(" is in claim ") == CORES - 2
-cores("pull", cracked, "damaged", exit_code=1)
+def stock_the_store():
+    table = [f"G{n},{age}-{n}" for n in range(PARTS) for age in ["OLD", "NEW"]]
+    for name in ["first", "second"]:
+        cores("interchange", name, write_csv("table.csv", "group,part", table))
 
-# As many deposits again have expired. Pruning them leaves the ledger just as it was without them.
-with open("data/ledger.json") as file:
-    saved = file.read()
-expired = [f"{['first', 'second'][n % 2]},X{n},NEW-{n % PARTS},80.00,2020-01-01" for n in range(2 * CORES)]
-cores("purchases", write_csv("expired.csv", "supplier,reference,part,deposit,return_by", expired))
-assert cores("prune") == f"Pruned {len(expired):,} deposits, worth {80 * len(expired)}.00.\n"
-with open("data/ledger.json") as file:
-    assert file.read() == saved
+    at_first = [purchase("first", n) for n in range(2 * CORES)]
+    at_second = [purchase("second", n) for n in range(0, CORES, 10)]
+    import_purchases(at_first + at_second)
+    import_batch(first_batch())
 
-# As many cores again come in. Half are on hold at the first supplier, and then a pull gets stuck there.
-# The other half still go to the second.
-HALF = CORES // 2
-later = datetime.date.today() + datetime.timedelta(days=30)
-bought = [("first", "H"), ("second", "H"), ("second", "S")]
-more = [f"{supplier},{part}{n},{part},80.00,{later}" for supplier, part in bought for n in range(HALF)]
-cores("purchases", write_csv("more.csv", "supplier,reference,part,deposit,return_by", more))
-cores("scan-batch", write_csv("held.csv", "tag,part,condition", [f"H{n},H,sound" for n in range(HALF)]))
-suppliers.on_hold.update(f"H{n}" for n in range(HALF))
-filed = cores("file")
-assert filed.count(" wasn't refused: take up its rejection ") == HALF
-assert {row.split()[0] for row in filed.splitlines() if row.endswith(" (account_on_hold)")} == suppliers.on_hold
 
-suppliers.unconfirmed.add(cracked)
-cores("pull", cracked, "lost", exit_code=3)
-cores("scan-batch", write_csv("second.csv", "tag,part,condition", [f"S{n},S,sound" for n in range(HALF)]))
-assert f" to the second supplier: {HALF} of {HALF} accepted, " in cores("file", exit_code=3)
-assert not suppliers.broken_rules, suppliers.broken_rules[:5]
+def file_through_a_lost_reply(suppliers):
+    """Returns the tags that were accepted in claim 1, which is the largest."""
+    memos = suppliers.memos
+    cores("file", exit_code=3)
+    assert not memos["second"], "a refusal that never arrived was acted on"
+    cores("slip", "1", exit_code=1)
+
+    assert cores("file").endswith("Cores on the shelf: 0.\n")
+    suppliers.expect_rules_kept()
+    assert len(memos["first"]) + len(memos["second"]) == CORES and len(memos["second"]) == CORES // 10
+
+    first_answer = next(iter(suppliers.answers.values()))
+    accepted = [line["core"] for line in first_answer["lines"] if line["verdict"] == "accepted"]
+    assert tags_on(cores("slip", "1")) == accepted
+    assert cores("credits").count("Differences: none") == 2
+    return accepted
+
+
+def scan_claimed_tags_again():
+    assert import_batch(first_batch()).count(" is in claim ") == CORES
+    cores("scan", "T1", "OLD-1", exit_code=1)
+    cores("scan", "ONE-MORE", "OLD-1")
+    assert "Cores on the shelf: 1\n" in cores("status")
+    cores("discard", "ONE-MORE")
+
+
+def pull_two_and_ship(suppliers, cracked, lost, rest):
+    """Pulls two sound cores from claim 1, and returns the slip that the rest ship with."""
+    suppliers.unconfirmed.add(lost)
+    cores("pull", lost, "lost", exit_code=3)
+    assert cores("pull", cracked, "damaged") == f"Pulled {cracked} from claim 1 as damaged.\n"
+    assert f": {len(rest):,} cores, " in cores("ship", "1")
+    slip = cores("slip", "1")
+    assert tags_on(slip) == rest
+
+    suppliers.unconfirmed.clear()
+    filed = cores("file")
+    assert filed.startswith(f"Pulled {lost} from claim 1 as lost.\n")
+    assert filed.endswith("1 of 1 accepted, for 40.00.\nNothing more can be claimed. Cores on the shelf: 0.\n")
+    suppliers.expect_rules_kept()
+    return slip
+
+
+def write_off_a_paid_core(tag, slip):
+    """The supplier has paid for this core and for both pulled ones, so all three differ."""
+    assert cores("write-off", "1", tag, "30") == f"Wrote off 30.00 of 80.00 for {tag} in claim 1.\n"
+    compared = cores("credits")
+    assert ", 30.00 written off.\nDifferences: 3\n" in compared
+    assert compared.count(" not expected\n") == 2 and compared.count(" over\n") == 1
+    assert cores("slip", "1") == slip
+    assert ", 2 pulled  " in cores("status")
+
+
+def repeat_the_batch_and_a_pull(cracked):
+    """The old batch brings back neither pulled core, and the cracked one keeps its new claim."""
+    imported = import_batch(first_batch())
+    assert imported.startswith(f"Cores: 0 new, {CORES} already scanned.\n")
+    assert imported.count(" skipped: ") == 2 and imported.count(" is in claim ") == CORES - 2
+    cores("pull", cracked, "damaged", exit_code=1)
+
+
+def prune_expired_deposits():
+    """As many deposits again have expired. Pruning them leaves the ledger just as it was without them."""
+    before = saved_ledger()
+    expired = [f"{['first', 'second'][n % 2]},X{n},NEW-{n % PARTS},80.00,2020-01-01" for n in range(2 * CORES)]
+    import_purchases(expired)
+    assert cores("prune") == f"Pruned {len(expired):,} deposits, worth {80 * len(expired)}.00.\n"
+    assert saved_ledger() == before
+
+
+def file_cores_that_are_on_hold(suppliers, count):
+    """Both suppliers have deposits for these, but the first neither takes nor refuses them."""
+    tags = [f"H{n}" for n in range(count)]
+    import_purchases([f"{supplier},{tag},H,80.00,{in_days(30)}" for supplier in ["first", "second"] for tag in tags])
+    import_batch([f"{tag},H,sound" for tag in tags])
+    suppliers.on_hold.update(tags)
+    filed = cores("file")
+    assert filed.count(" wasn't refused: take up its rejection ") == count
+    assert {row.split()[0] for row in filed.splitlines() if row.endswith(" (account_on_hold)")} == set(tags)
+
+
+def file_past_a_stuck_pull(suppliers, stuck, count):
+    """New cores still go to the second supplier while the first leaves a pull unconfirmed."""
+    suppliers.unconfirmed.add(stuck)
+    cores("pull", stuck, "lost", exit_code=3)
+    import_purchases([f"second,S{n},S,80.00,{in_days(30)}" for n in range(count)])
+    import_batch([f"S{n},S,sound" for n in range(count)])
+    assert f" to the second supplier: {count} of {count} accepted, " in cores("file", exit_code=3)
+    suppliers.expect_rules_kept()
+
+
+def main():
+    suppliers = StrictSuppliers()
+    server = stand_ins.Server(suppliers, int(os.environ["PORT"]))
+    server.start()
+    os.environ.update(server.settings())
+
+    file_without_a_ledger()
+    stock_the_store()
+    cracked, lost, *rest = file_through_a_lost_reply(suppliers)
+    scan_claimed_tags_again()
+    slip = pull_two_and_ship(suppliers, cracked, lost, rest)
+    write_off_a_paid_core(rest[0], slip)
+    repeat_the_batch_and_a_pull(cracked)
+    prune_expired_deposits()
+    file_cores_that_are_on_hold(suppliers, count=CORES // 2)
+    file_past_a_stuck_pull(suppliers, stuck=cracked, count=CORES // 2)
+
+
+main()
