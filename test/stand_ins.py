@@ -1,10 +1,14 @@
 # One small server on this machine that stands in for both suppliers, as API.md describes them.
+# run.py builds on it, and README.md's example runs it as a command.
 import http.server
 import json
+import os
 import threading
+import time
 import urllib.parse
 
 PAGE_SIZE = 1000
+LIFETIME_SECONDS = 3600
 
 
 class Suppliers:
@@ -95,3 +99,22 @@ class Server(http.server.ThreadingHTTPServer):
             variables[f"{name.upper()}_SUPPLIER_URL"] = f"http://127.0.0.1:{self.server_port}/{name}"
             variables[f"{name.upper()}_SUPPLIER_TOKEN"] = f"placeholder-{name}"
         return variables
+
+
+def serve_in_background():
+    """Leaves a server running on a free port, and prints the shell commands that select it."""
+    server = Server(Suppliers(), port=0)
+    pid = os.fork()
+    if pid == 0:
+        os.close(1)  # The shell reads this output until every process has closed it.
+        server.start()
+        time.sleep(LIFETIME_SECONDS)
+        return
+
+    for name, value in server.settings().items():
+        print(f"export {name}={value}")
+    print(f"stand_ins_pid={pid}")
+
+
+if __name__ == "__main__":
+    serve_in_background()
