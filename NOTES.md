@@ -4,6 +4,8 @@
 None.
 
 ## Rules that must always hold
+These are about one ledger and the right suppliers. README.md gives the limits.
+
 1. No core is in two live claims, and no deposit is either. A claim's line is live from the moment
    it's written until the supplier rejects or withdraws it, or confirms that it's pulled.
 2. The second supplier never hears of a core until the first has said that it won't take it. Silence,
@@ -32,83 +34,67 @@ None.
 18. Repeating a pull never takes a core out of a second claim, unless someone has scanned it anew.
 
 ## Other rules
-- The first supplier is a fixed one. So a deposit at the second can expire while a core goes to the
-  first, even at a reduced value.
-- Having no match at the first supplier isn't a refusal. It's asked before the core goes to the second.
-- Half and quarter values are rounded down to the cent.
-- Both suppliers speak the API in API.md.
-- Claims aren't split: all of a round's lines go in one.
-- Each core in turn takes the most urgent deposit. Matches aren't swapped to get more money, or to
-  place one more core.
-- A deposit is worth its full amount up to and including its `return_by` day, in the machine's time
-  zone.
-- Sound cores are matched before damaged ones. Within each, a core that a rejection has left with
-  fewer choices goes first, and then the one that was scanned first.
-- Of two deposits with the same last day, the larger is used first. An expired deposit is only used
-  when no other is left for the core, and then the most recently expired goes first.
-- Correcting a deposit lifts `deposit_closed`. It also lifts a rejection for no known reason, though that
-  still counts toward the core's five for the day.
-- `wrong_part` rules out that core against that part number, so correcting a deposit's amount or date
-  doesn't lift it.
-- Discarding a core lifts its refusals and rejections, even if the next scan of its tag is the same.
-- A rejection for no known reason counts for the day of its claim, even if it's heard of later.
-- An unknown reason is shown when its answer arrives, and isn't saved. It's cut to its first 60
-  characters (code points), with `?` for each that isn't printable ASCII. A missing or empty one gets
-  no brackets.
-- An inquiry isn't an offer. So the first supplier is still asked about a core that it has rejected
-  five times that day, if the second has a deposit for it.
-- A deposit that its supplier has closed stays in the status, marked as closed, until it's corrected
-  or pruned.
-- `prune` forgets every deposit whose `return_by` is before its date, unless it's in a live claim. That
-  includes one that a core on the shelf could still claim at a reduced value. The date can't be after
-  today, in the machine's time zone.
-- `prune` keeps a deposit that's in an unanswered claim or an unconfirmed pull, and doesn't count it. If
-  the supplier's answer frees it, the next `prune` takes it.
-- A pruned deposit that's imported again counts as new, and is open. Its earlier rejections apply just
-  as if it had never been pruned.
+These are the ones that neither SPEC.md nor README.md gives.
+
+### Scans and imports
+- Tags and part numbers are ASCII, and their case doesn't matter. A deposit's reference is exact, and
+  its amount is from 0.01 to 1,000,000.00.
+- A file with a bad row imports nothing. A reference that's listed twice for one supplier is a bad
+  row, and so is a part number in a second group.
 - A scan that disagrees with its tag's present core is refused, unless it's a retired row in a batch.
   To correct one, discard it first.
 - A batch lists its skipped and claimed tags once each, in the order of each tag's first row. A tag
   that's both is listed as skipped.
-- A core or a deposit that's in a live claim can't be discarded or changed.
-- Tags and part numbers are ASCII, and their case doesn't matter. A deposit's reference is exact.
-- A deposit is from 0.01 to 1,000,000.00.
-- A file with a bad row imports nothing. A reference that's listed twice for one supplier is a bad
-  row, and so is a part number in a second group.
-- A core that the first supplier doesn't refuse when it's asked stays on the shelf, and is asked about
-  once in each filing. The advice is to take up its rejection if the first has rejected it that day for
-  no known reason, in any run, and otherwise to look for its purchase.
+- A core in a live claim can't be discarded or changed, even while its pull is unconfirmed.
+
+### Matching and pricing
+- Sound cores are matched before damaged ones. Within each, a core that a rejection has left with
+  fewer choices goes first, and then the one that was scanned first. Matches aren't swapped to get
+  more money, or to place one more core.
+- Of two deposits with the same last day, the larger is used first. An expired deposit is only used
+  when no other is left for the core, and then the most recently expired goes first.
+- The first supplier is a fixed one. So a deposit at the second can expire while a core goes to the
+  first, even at a reduced value.
+- Half and quarter values are rounded down to the cent.
+
+### Rejections
+- A deposit that its supplier has closed stays in the status, marked as closed, until it's corrected
+  or pruned.
+- `wrong_part` rules out that core against that part number, so correcting a deposit's amount or date
+  doesn't lift it.
+- A rejection for no known reason counts for the day of its claim, even if it's heard of later.
+  Correcting the deposit lifts it, though it still counts toward the core's five for the day.
+- An unknown reason is shown when its answer arrives, and isn't saved. It's cut to its first 60
+  characters (code points), with `?` for each that isn't printable ASCII. A missing or empty one gets
+  no brackets.
+
+### Filing
+- With each supplier, filing follows up an unanswered claim, then the unconfirmed pulls, including any
+  that are made during the run, and then makes new claims. All of a round's lines go in one claim.
 - Filing goes back to the first supplier if a scan, an import, midnight or the second supplier's
   answers have made a new match during the run.
-- While a supplier has an unanswered claim, it gets no new one. The other supplier still does.
-- If a supplier answers a new claim by withdrawing it, the cores go back on the shelf.
-- Once a supplier has left a claim or a pull unanswered, or withdrawn a new claim, it isn't called again
-  in that run, except that the first still gets its usual inquiry. The cores that it refuses are claimed
-  from the second, and filing ends with exit code 3, without going back to the first.
-- A core with an open deposit to try at the first supplier isn't asked about, even while that supplier
-  gets no claims. A deposit in an unanswered claim or an unconfirmed pull isn't open.
-- A claim is priced on the day it's written, and is tried up to three times, but never after that
-  day. One that got no answer is never sent again on a later run: it's withdrawn, and if it never
+- The first supplier is asked, once in each filing, about each core that has an open deposit to try at
+  the second and none at the first. That's the test even while the first gets no claims. An inquiry
+  isn't an offer, so it includes a core that the first has rejected five times that day.
+- A core that isn't refused when it's asked about stays on the shelf. The advice is to take up its
+  rejection if the first has rejected it that day for no known reason, in any run, and otherwise to
+  look for its purchase.
+- A claim is tried up to three times, and never on a later run. Until it has a proper answer, it can't
+  be released by hand, and its supplier gets no new claim. A later run withdraws it, and if it never
   arrived, its cores are matched and priced afresh.
-- A claim stays unanswered until its supplier gives a proper answer. It can't be released by hand.
-- A shipping date is from the claim's date to today, in the machine's time zone. It can be corrected,
-  but a claim can't be made unshipped again.
-- A pull can't be undone. Until it's confirmed, its tag can't be scanned or discarded, and its
-  deposit can't be changed.
-- A pull stays unconfirmed until its supplier confirms it, even if that's never. It can't be released by
-  hand, and that supplier gets no new claims meanwhile.
+- A supplier that leaves a claim or a pull unanswered, or withdraws a new claim, isn't called again in
+  that run, except that the first still gets its inquiry. The other supplier still gets its claims, but
+  filing then ends without going back to the first. A withdrawn claim's cores go back on the shelf.
+
+### Pulls, credits and pruning
 - A pull goes by the tag. So once a damaged core has been pulled and claimed again, pulling that tag
   as lost takes it out of the new claim.
-- A pull from a claim that's unanswered or has shipped is refused for that reason, even if the core is
-  already claimed as damaged.
 - If two runs follow up one pull at once, it takes effect once, and both print the reason that stood.
-- Filing follows up a supplier's unanswered claim first, and then its unconfirmed pulls, including
-  any that are made during the run. It doesn't succeed while one is unconfirmed.
 - A credit for anything but a core on a slip is shown as not expected, even if its claim is still
   unanswered or its pull is unconfirmed. So is one for a core that's written off in full. The
   comparison covers every claim ever filed.
 - A core whose credits add up to 0.00 counts as unpaid, so it's not shipped, due or overdue. One
   that's partly paid is short, even before it ships.
 - A negative write-off is refused. An amount with a fraction of a cent is a wrong command line.
-- Filing doesn't detect a restored backup or a wrong supplier URL, so rule 1 is about one ledger and
-  the right suppliers. README.md warns of both.
+- A deposit in an unanswered claim or an unconfirmed pull isn't open, so `prune` keeps it and doesn't
+  count it. If the supplier's answer frees it, the next `prune` takes it.
